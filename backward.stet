@@ -1,0 +1,3 @@
+// Grows pushing and sliding puzzles by undoing moves from a solved board.
+
+pub module
