@@ -3,7 +3,17 @@
 pub module
 
 import ./src/grid
+import ./src/legend
+import ./src/patch
 
 pub type Point = grid.Point
 pub type Grid<T: Copy + Owned> = grid.Grid<T>
 pub type UnevenRow = grid.UnevenRow
+
+pub trait Cell = patch.Cell
+pub type Direction = patch.Direction
+pub type Patch<C: Cell> = patch.Patch<C>
+pub type PatchError = patch.PatchError
+
+pub type Legend<C: Cell> = legend.Legend<C>
+pub type SymbolError = legend.SymbolError
