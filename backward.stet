@@ -5,6 +5,7 @@ pub module
 import ./src/grid
 import ./src/legend
 import ./src/patch
+import ./src/rules
 
 pub type Point = grid.Point
 pub type Grid<T: Copy + Owned> = grid.Grid<T>
@@ -17,3 +18,8 @@ pub type PatchError = patch.PatchError
 
 pub type Legend<C: Cell> = legend.Legend<C>
 pub type SymbolError = legend.SymbolError
+
+pub type Rules<C: Cell> = rules.Rules<C>
+pub type Move<C: Cell> = rules.Move<C>
+pub type Step = rules.Step
+pub type NotTerrain = rules.NotTerrain

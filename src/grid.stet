@@ -71,8 +71,16 @@ pub fn Grid.put(edit self, at: Point, take cell: T) {
 
 // Returns the points whose cells pass a test, in reading order.
 pub fn Grid.points_where(self, passes: pure fn(T) -> Bool) -> List<Point> {
+  claim every index, cell in @cells {
+    if passes(cell) { result.has(@point_of(index)) }
+  }
+
   var points = List<Point>()
   for index, cell in @cells {
+    invariant every done in 0..index {
+      if passes(@cells[done]) { points.has(@point_of(done)) }
+    }
+
     if passes(cell) { points.push(@point_of(index)) }
   }
 

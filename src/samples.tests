@@ -1,7 +1,9 @@
 // The cells and games that the tests share.
 
+import ./grid { Grid }
 import ./legend { Legend }
 import ./patch { Cell }
+import ./rules { Rules }
 
 pub table Tile     | symbol: Char {
   floor            | '.'
@@ -35,4 +37,30 @@ pub fn tiles() -> Legend<Tile> {
     ('X', [:wall, :crate, :crate_on_target]),
     ('P', [:keeper, :crate]),
   ])
+}
+
+pub fn board(picture: Str) -> Grid<Tile> {
+  Grid.of_rows(picture.lines().map(line => line.char_list().map(tile_of)))
+}
+
+fn tile_of(symbol: Char) -> Tile {
+  Tile.all.first_where(tile => tile.symbol == symbol) else panic("'{symbol}' isn't a tile")
+}
+
+pub fn pushing() -> Rules<Tile> {
+  var rules = Rules<Tile>.new(:floor, :wall)
+  rules.add("walk", tiles().patch("@.", ".@"))
+  rules.add("push", tiles().patch("@$.", ".@$"))
+  rules
+}
+
+// The keeper slides until a wall or a crate stops it.
+pub fn sliding() -> Rules<Tile> {
+  var rules = Rules<Tile>.new(:floor, :wall)
+  for distance in 1..8 {
+    gap = ".".repeat(distance)
+    rules.add("slide", tiles().patch("@{gap}X", "{gap}@X"))
+  }
+
+  rules
 }

@@ -1,0 +1,19 @@
+// Generic code is only proved for the types that something calls it with, so this file calls it
+// with a cell that can stand for any other. The package's users can't import it.
+
+import ./backward { Cell, Grid, Rules, Step }
+
+// Any terrain, with any piece or none.
+pub data AnyCell { ground: Int, piece: Int? }
+
+AnyCell is Cell {
+  fn terrain(self) -> AnyCell { AnyCell { ground: @ground, piece: none } }
+}
+
+pub fn legal_steps(rules: Rules<AnyCell>, board: Grid<AnyCell>) -> List<Step> {
+  rules.legal_steps(board)
+}
+
+pub fn play(rules: Rules<AnyCell>, start: Grid<AnyCell>, steps: [Step]) -> Grid<AnyCell>? {
+  rules.play(start, steps)
+}

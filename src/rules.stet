@@ -1,0 +1,163 @@
+// A game's moves, and how they're played forward.
+
+import ./grid { Grid, Point }
+import ./patch { Cell, Direction, Patch, Spot, has_piece }
+
+// A patch that has been turned to face one direction.
+pub data Move<C: Cell> { name: Text, direction: Direction, patch: Patch<C> }
+
+// Plays `rules.moves[move]`, with the first piece of its "before" picture standing on `at`.
+pub data Step { move: Size, at: Point }
+
+pub type Rules<C: Cell> {
+  pub readonly floor: C,
+  pub readonly obstacle: C,
+  pub readonly other_terrain: List<C>,
+  pub readonly moves: List<Move<C>>,
+}
+
+// A cell that was given as terrain has a piece on it.
+pub data NotTerrain {}
+
+NotTerrain is Shown {
+  fn text(self) -> Text { "a cell that was given as terrain has a piece on it" }
+}
+
+// An undecided cell can only become one of the cells given here, so terrain such as a target stays
+// where the goal put it. Everything beyond the board's edge counts as `obstacle`.
+pub fn Rules.new(floor: C, obstacle: C, other_terrain: [C] = []) -> Rules<C> fails NotTerrain {
+  if has_piece(floor) or has_piece(obstacle) or other_terrain.any(has_piece) { fail NotTerrain {} }
+  Rules { floor, obstacle, other_terrain, moves: [] }
+}
+
+// Adds a move for each direction, by rotating a patch that was drawn facing right.
+pub fn Rules.add(edit self, name: Str, patch: Patch<C>, directions: [Direction] = Direction.all) {
+  for direction in directions {
+    @moves.push(Move { name, direction, patch: patch.facing(direction) })
+  }
+}
+
+pub fn Rules.allows(self, board: Grid<C>, step: Step) -> Bool {
+  move = @moves.get(step.move) else return false
+  anchor = board.get(step.at) else return false
+  has_piece(anchor) and move.patch.spots.all(spot => @fits(spot, board, step.at))
+}
+
+fn Rules.fits(self, spot: Spot<C>, board: Grid<C>, anchor: Point) -> Bool {
+  cell = board.get(anchor.plus(spot.offset)) else return @may_overhang(spot)
+  spot.outcome(cell) is not none
+}
+
+// A spot may lie beyond the edge if it would accept an obstacle there, and leave it alone.
+internal fn Rules.may_overhang(self, spot: Spot<C>) -> Bool { spot.outcome(@obstacle) == @obstacle }
+
+pub fn Rules.legal_steps(self, board: Grid<C>) -> List<Step> {
+  claim every step in result { @allows(board, step) }
+  claim every step: Step {
+    if @allows(board, step) { result.has(step) }
+  }
+
+  var steps = List<Step>()
+  pieces = board.points_where(has_piece)
+  prove every step: Step {
+    if @allows(board, step) { pieces.has(step.at) and step.move < @moves.size }
+  }
+
+  for done, at in pieces {
+    invariant every step in steps { @allows(board, step) }
+    invariant every step: Step {
+      if @allows(board, step) and pieces[..done].has(step.at) { steps.has(step) }
+    }
+
+    for move in 0..@moves.size {
+      invariant every step in steps { @allows(board, step) }
+      invariant every step: Step {
+        was_tried = pieces[..done].has(step.at) or (step.at == at and step.move < move)
+        if @allows(board, step) and was_tried { steps.has(step) }
+      }
+
+      step = Step { move, at }
+      if @allows(board, step) { steps.push(step) }
+    }
+  }
+
+  steps
+}
+
+// Returns the board after a step, or none if the step isn't allowed.
+pub fn Rules.apply(self, board: Grid<C>, step: Step) -> Grid<C>? {
+  claim (result is not none) == @allows(board, step)
+  claim if result is some(after) { has_same_terrain(board, after) }
+
+  // Each cell under the patch changes as its spot says, and no other cell changes.
+  claim if result is some(after) {
+    every spot in @moves[step.move].patch.spots { follows(spot, step.at, board, after) }
+  }
+
+  claim if result is some(after) {
+    every at: Point {
+      covers(@moves[step.move].patch.spots, step.at, at) or after.get(at) == board.get(at)
+    }
+  }
+
+  if not @allows(board, step) { return none }
+  var next = copy board
+  spots = @moves[step.move].patch.spots
+  for done, spot in spots {
+    invariant has_same_terrain(board, next)
+    invariant every i in 0..done { follows(spots[i], step.at, board, next) }
+    invariant every other: Point {
+      covers(spots[..done], step.at, other) or next.get(other) == board.get(other)
+    }
+
+    at = step.at.plus(spot.offset)
+    if board.get(at) is some(cell) {
+      next.put(at, spot.outcome(cell) else panic("every spot of an allowed step fits"))
+    }
+  }
+
+  next
+}
+
+// Returns the board after all of the steps, or none if one of them isn't allowed.
+pub fn Rules.play(self, start: Grid<C>, steps: [Step]) -> Grid<C>? {
+  claim result == @played(start, steps)
+  claim if result is some(end) { has_same_terrain(start, end) }
+
+  var board = copy start
+  for done, step in steps {
+    invariant @played(start, steps[..done]) == board
+    invariant has_same_terrain(start, board)
+
+    board = try @apply(board, step)
+  }
+
+  board
+}
+
+pub spec fn Rules.played(self, start: Grid<C>, steps: [Step]) -> Grid<C>? {
+  last = steps.last() else return start
+  @apply(try @played(start, steps[..steps.size - 1]), last)
+}
+
+pub spec fn has_same_terrain<C: Cell>(a: Grid<C>, b: Grid<C>) -> Bool {
+  a.width == b.width
+    and a.height == b.height
+    and every index, cell in a.cells { b.cells[index].terrain() == cell.terrain() }
+}
+
+spec fn lies_on<C: Cell>(spot: Spot<C>, anchor: Point, at: Point) -> Bool {
+  at.x == anchor.x + spot.offset.x and at.y == anchor.y + spot.offset.y
+}
+
+internal spec fn covers<C: Cell>(spots: [Spot<C>], anchor: Point, at: Point) -> Bool {
+  any spot in spots { lies_on(spot, anchor, at) }
+}
+
+spec fn follows<C: Cell>(spot: Spot<C>, anchor: Point, before: Grid<C>, after: Grid<C>) -> Bool {
+  every at: Point {
+    if lies_on(spot, anchor, at) and before.get(at) is some(cell) {
+      after.get(at) == spot.outcome(cell)
+    }
+  }
+}

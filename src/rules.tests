@@ -1,0 +1,40 @@
+import ./samples { Tile, board, pushing, sliding, tiles }
+
+fn outcomes(rules: Rules<Tile>, picture: Str) -> List<Text> {
+  start = board(picture)
+  rules.legal_steps(start).filter_map(step => rules.apply(start, step)?.draw(tile => tile.symbol))
+}
+
+expect outcomes(pushing(), "+$o") == ["o@*"]
+expect outcomes(pushing(), "@$$.") == []
+expect outcomes(pushing(), ".@\n..") == ["..\n.@", "@.\n.."]
+
+test "nothing is pushed over the edge" { expect outcomes(pushing(), "@$\n#.") == [] }
+
+test "a slide stops at the edge as it does at a wall or a crate" {
+  expect outcomes(sliding(), "..@..#.") == ["....@#.", "@....#."]
+  expect outcomes(sliding(), "@.o$.") == ["..+$."]
+}
+
+test "a move only faces the directions that it was given" {
+  var rules = Rules<Tile>.new(:floor, :wall)
+  rules.add("fall", tiles().patch("$.", ".$"), directions: [:down])
+  expect outcomes(rules, "..\n$.\n..") == ["..\n..\n$."]
+}
+
+test "play refuses a list with one bad step" {
+  rules = pushing()
+  walk = Step { move: 0, at: Point { x: 0, y: 0 } }
+  bad = each(
+    walk,
+    Step { move: 99, at: Point { x: 1, y: 0 } },
+    Step { move: 0, at: Point { x: Int.max_value(), y: 0 } },
+  )
+
+  expect rules.play(board("@.."), [walk]) == board(".@.")
+  expect rules.play(board("@.."), [walk, bad]) is none
+}
+
+expect Rules<Tile>.new(:floor, :crate) fails NotTerrain {}
+expect Rules<Tile>.new(:keeper, :wall) fails NotTerrain {}
+expect Rules<Tile>.new(:floor, :wall, [:crate]) fails NotTerrain {}
