@@ -2,6 +2,7 @@
 
 pub module
 
+import ./src/goal
 import ./src/grid
 import ./src/legend
 import ./src/patch
@@ -23,3 +24,6 @@ pub type Rules<C: Cell> = rules.Rules<C>
 pub type Move<C: Cell> = rules.Move<C>
 pub type Step = rules.Step
 pub type NotTerrain = rules.NotTerrain
+
+pub type Goal<C: Cell> = goal.Goal<C>
+pub type GoalError = goal.GoalError

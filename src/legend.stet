@@ -1,5 +1,6 @@
 // Reads pictures that are drawn as text, with a line for each row and a symbol for each square.
 
+import ./goal { Goal }
 import ./grid { Grid, UnevenRow }
 import ./patch { Cell, Patch, PatchError }
 
@@ -40,14 +41,39 @@ pub fn Legend.patch(self, before: Str, after: Str) -> Patch<C>
   Patch.new(@look_up(symbols_in(before)), @look_up(symbols_in(after)))
 }
 
+// Reads a solved board, on which ? is undecided and any other symbol is the first of its cells. A
+// win has to match every symbol, apart from those that are listed in `incidental`.
+pub fn Legend.goal(self, picture: Str, incidental: Str = "") -> Goal<C>
+    fails SymbolError | UnevenRow {
+  symbols = symbols_in(picture)
+  unwanted = incidental.char_list()
+  @check_known(unwanted)
+
+  var goal = Goal<C>.new(symbols.width, symbols.height)
+  for index, cells in @look_up(symbols).cells {
+    first = cells.first() else continue
+    at = symbols.point_of(index)
+    {
+      if unwanted.has(symbols.cells[index]) { goal.place(at, first) } else { goal.want(at, cells) }
+    } catch _ {
+      panic("each square of the picture is on the board, and is decided once")
+    }
+  }
+
+  goal
+}
+
 fn symbols_in(picture: Str) -> Grid<Char> {
   Grid.of_rows(picture.lines().map(line => line.char_list()))
 }
 
 fn Legend.look_up(self, symbols: Grid<Char>) -> Grid<List<C>> {
-  if symbols.cells.first_where(symbol => not @meanings.has(symbol)) is some(stranger) {
-    fail SymbolError.unknown(stranger)
-  }
-
+  @check_known(symbols.cells)
   symbols.map(symbol => copy @meanings[symbol])
+}
+
+fn Legend.check_known(self, symbols: [Char]) {
+  for symbol in symbols {
+    if not @meanings.has(symbol) { fail SymbolError.unknown(symbol) }
+  }
 }

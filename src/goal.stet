@@ -1,0 +1,48 @@
+// The arrangement that wins, on a board whose other cells are undecided.
+
+import ./grid { Grid, Point }
+import ./patch { Cell }
+
+type Want<C: Cell> { at: Point, any_of: List<C> }
+
+pub type Goal<C: Cell> {
+  // The solved board that puzzles are grown from. An undecided cell is none.
+  pub readonly arrangement: Grid<C?>,
+  wants: List<Want<C>>,
+}
+
+pub type GoalError = off_board(Point) | already_decided(Point) | no_cells(Point)
+
+GoalError is Shown {
+  fn text(self) -> Text {
+    match self {
+      :off_board(at) => "{at} is off the board"
+      :already_decided(at) => "the goal already has a cell at {at}"
+      :no_cells(at) => "no cell could meet the goal at {at}"
+    }
+  }
+}
+
+// Returns a board on which every cell is undecided.
+pub fn Goal.new(width: Size, height: Size) -> Goal<C> {
+  Goal { arrangement: Grid<C?>.filled(width, height, none), wants: [] }
+}
+
+// Says that a win needs one of these cells at a point. The solved board has the first of them.
+pub fn Goal.want(edit self, at: Point, any_of: [C]) fails GoalError {
+  first = any_of.first() else fail :no_cells(at)
+  @place(at, first)
+  @wants.push(Want { at, any_of })
+}
+
+// Puts a cell on the solved board without making a win depend on it. That suits fixed scenery, and
+// a piece such as the player, which may end up anywhere.
+pub fn Goal.place(edit self, at: Point, cell: C) fails GoalError {
+  decided = @arrangement.get(at) else fail :off_board(at)
+  if decided is not none { fail :already_decided(at) }
+  @arrangement.put(at, cell)
+}
+
+pub fn Goal.is_met(self, board: Grid<C>) -> Bool {
+  @wants.all(want => board.get(want.at) is some(cell) and want.any_of.has(cell))
+}

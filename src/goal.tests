@@ -1,0 +1,25 @@
+import ./legend { SymbolError }
+import ./samples { board, tiles }
+
+test "a win ignores incidental and undecided cells" {
+  goal = tiles().goal("?@*", incidental: "@")
+  expect goal.arrangement.draw(tile => tile?.symbol else '?') == "?@*"
+  expect goal.is_met(board("#@*")) and goal.is_met(board("@.*"))
+  expect not goal.is_met(board("@$o")) and not goal.is_met(board("@*"))
+}
+
+test "any of a symbol's cells wins" {
+  goal = tiles().goal("P?")
+  expect goal.is_met(board("@.")) and goal.is_met(board("$."))
+  expect not goal.is_met(board(".@"))
+}
+
+test "a cell that's refused leaves the goal as it was" {
+  var goal = tiles().goal("*?")
+  expect goal.want(Point { x: 0, y: 0 }, [:wall]) fails :already_decided(_)
+  expect goal.want(Point { x: 1, y: 0 }, []) fails :no_cells(_)
+  expect goal.want(Point { x: 2, y: 0 }, [:wall]) fails :off_board(_)
+  expect goal == tiles().goal("*?")
+}
+
+expect tiles().goal("?@*", incidental: "p") fails SymbolError.unknown('p')
