@@ -1,7 +1,8 @@
 // Generic code is only proved for the types that something calls it with, so this file calls it
 // with a cell that can stand for any other. The package's users can't import it.
 
-import ./backward { Cell, Grid, Rules, Step }
+import ./backward { Cell, Goal, Grid, Rules, Step }
+import ./src/search
 
 // Any terrain, with any piece or none.
 pub data AnyCell { ground: Int, piece: Int? }
@@ -16,4 +17,12 @@ pub fn legal_steps(rules: Rules<AnyCell>, board: Grid<AnyCell>) -> List<Step> {
 
 pub fn play(rules: Rules<AnyCell>, start: Grid<AnyCell>, steps: [Step]) -> Grid<AnyCell>? {
   rules.play(start, steps)
+}
+
+pub fn find_shortcut(
+  rules: Rules<AnyCell>,
+  goal: Goal<AnyCell>,
+  start: Grid<AnyCell>,
+) -> search.SearchResult {
+  search.find_shortcut(rules, goal, start, 10, 1000)
 }

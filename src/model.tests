@@ -1,0 +1,66 @@
+// The two sample games, played directly on their pictures. This uses none of the package's code.
+
+pub type Game = pushing | sliding
+
+type Rows = List<List<Char>>
+
+fn symbol_at(rows: Rows, x: Int, y: Int) -> Char {
+  if 0 <= y < rows.size and 0 <= x < rows[y].size { rows[y][x] } else { '#' }
+}
+
+fn is_open(rows: Rows, x: Int, y: Int) -> Bool { symbol_at(rows, x, y) is '.' | 'o' }
+
+fn shift(edit rows: Rows, x: Int, y: Int, dx: Int, dy: Int) {
+  is_crate = rows[y][x] is '$' | '*'
+  rows[y][x] = if rows[y][x] is '+' | '*' { 'o' } else { '.' }
+  rows[y + dy][x + dx] = match (is_crate, rows[y + dy][x + dx] == 'o') {
+    (true, true) => '*'
+    (true, false) => '$'
+    (false, true) => '+'
+    (false, false) => '@'
+  }
+}
+
+fn moved(game: Game, before: Rows, dx: Int, dy: Int) -> Rows {
+  var rows = copy before
+  var y = rows.find_where(row => row.has('@') or row.has('+')) else panic("there's a keeper")
+  var x = rows[y].find_where(symbol => symbol is '@' | '+') else panic("there's a keeper")
+  if game is :pushing
+      and symbol_at(rows, x + dx, y + dy) is '$' | '*'
+      and is_open(rows, x + 2 * dx, y + 2 * dy) {
+    shift(edit rows, x + dx, y + dy, dx, dy)
+  }
+
+  while is_open(rows, x + dx, y + dy) {
+    shift(edit rows, x, y, dx, dy)
+    if game is :pushing { break }
+    x += dx
+    y += dy
+  }
+
+  rows
+}
+
+fn is_won(game: Game, rows: Rows) -> Bool {
+  match game {
+    :pushing => not rows.any(row => row.has('o') or row.has('+'))
+    :sliding => rows.any(row => row.has('+'))
+  }
+}
+
+pub fn fewest_moves(game: Game, picture: Str) -> Int? {
+  var distances = Map<Rows, Int>(), next = 0
+  distances[picture.lines().map(line => line.char_list())] = 0
+  while next < distances.size {
+    rows = copy distances.key_at(next)
+    distance = distances[rows]
+    if is_won(game, rows) { return distance }
+    for (dx, dy) in [(1, 0), (0, 1), (-1, 0), (0, -1)] {
+      _ = distances.get_or_insert(moved(game, rows, dx, dy), distance + 1)
+    }
+
+    next += 1
+  }
+
+  none
+}
