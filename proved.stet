@@ -1,7 +1,9 @@
 // Generic code is only proved for the types that something calls it with, so this file calls it
 // with a cell that can stand for any other. The package's users can't import it.
 
+import random
 import ./backward { Cell, Goal, Grid, Rules, Step }
+import ./src/draft
 import ./src/search
 
 // Any terrain, with any piece or none.
@@ -25,4 +27,15 @@ pub fn find_shortcut(
   start: Grid<AnyCell>,
 ) -> search.SearchResult {
   search.find_shortcut(rules, goal, start, 10, 1000)
+}
+
+pub fn undo_and_fill(
+  rules: Rules<AnyCell>,
+  edit solved: Grid<AnyCell?>,
+  step: Step,
+) -> Grid<AnyCell>? {
+  var rng = random.new(0)
+  draft.fix_cells_for(rules, edit solved, step, edit rng)
+  earlier = try draft.undo(rules, solved, step, edit rng)
+  draft.fill(rules, earlier, 50, edit rng)
 }

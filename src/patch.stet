@@ -14,8 +14,12 @@ pub type Direction = right | down | left | up
 
 internal data Change<C: Cell> { before: C, after: C } where before.terrain() == after.terrain()
 
+// The largest Size, which no picture's side can exceed.
+const max_side = 1 << 56
+
 // One square of a patch, with a change for each cell that may be found there.
 internal data Spot<C: Cell> { offset: Point, changes: List<Change<C>> }
+  where -max_side <= offset.x <= max_side, -max_side <= offset.y <= max_side
 
 // Returns what this spot turns a cell into, or none if that cell prevents the move.
 internal fn Spot.outcome(self, cell: C) -> C? {
@@ -23,11 +27,23 @@ internal fn Spot.outcome(self, cell: C) -> C? {
   change.after
 }
 
+internal fn Spot.can_leave(self, cell: C) -> Bool { @changes.any(change => change.after == cell) }
+
+// Returns the cells that this spot turns into the given one.
+internal fn Spot.origins(self, cell: C) -> List<C> {
+  claim every origin in result { @outcome(origin) == cell }
+
+  @changes.filter_map(change => if @outcome(change.before) == cell { change.before } else { none })
+}
+
 // Offsets are measured from the patch's anchor, which is the first piece of its "before" picture.
 pub type Patch<C: Cell> { internal readonly spots: List<Spot<C>> }
-  where every j in 0..spots.size {
-    every i in 0..j { spots[i].offset != spots[j].offset }
-  }
+  where spots.any(spot => spot.offset == Point { x: 0, y: 0 } and spot.needs_piece()),
+    every j in 0..spots.size {
+      every i in 0..j { spots[i].offset != spots[j].offset }
+    }
+
+fn Spot.needs_piece(self) -> Bool { @changes.all(change => has_piece(change.before)) }
 
 // Each point is a place in the patch's pictures.
 pub type PatchError =
@@ -62,8 +78,7 @@ pub fn Patch.new(before: Grid<List<C>>, after: Grid<List<C>>) -> Patch<C> fails 
     spots.push(pair_by_terrain(before.point_of(index), found, left))
   }
 
-  anchor = spots.first_where(spot => spot.changes.all(change => has_piece(change.before)))
-    else fail :no_piece
+  anchor = spots.first_where(spot => spot.needs_piece()) else fail :no_piece
   if spots.all(spot => spot.changes.all(change => change.before == change.after)) {
     fail :changes_nothing
   }

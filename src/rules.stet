@@ -12,9 +12,10 @@ pub data Step { move: Size, at: Point }
 pub type Rules<C: Cell> {
   pub readonly floor: C,
   pub readonly obstacle: C,
-  pub readonly other_terrain: List<C>,
+  // What a move may fix an undecided cell as.
+  pub readonly terrain: List<C>,
   pub readonly moves: List<Move<C>>,
-}
+} where not has_piece(obstacle)
 
 // A cell that was given as terrain has a piece on it.
 pub data NotTerrain {}
@@ -26,8 +27,10 @@ NotTerrain is Shown {
 // An undecided cell can only become one of the cells given here, so terrain such as a target stays
 // where the goal put it. Everything beyond the board's edge counts as `obstacle`.
 pub fn Rules.new(floor: C, obstacle: C, other_terrain: [C] = []) -> Rules<C> fails NotTerrain {
-  if has_piece(floor) or has_piece(obstacle) or other_terrain.any(has_piece) { fail NotTerrain {} }
-  Rules { floor, obstacle, other_terrain, moves: [] }
+  var terrain: List<C> = [floor, obstacle]
+  terrain.extend(other_terrain)
+  if terrain.any(has_piece) { fail NotTerrain {} }
+  Rules { floor, obstacle, terrain, moves: [] }
 }
 
 // Adds a move for each direction, by rotating a patch that was drawn facing right.
@@ -86,6 +89,7 @@ pub fn Rules.legal_steps(self, board: Grid<C>) -> List<Step> {
 
 // Returns the board after a step, or none if the step isn't allowed.
 pub fn Rules.apply(self, board: Grid<C>, step: Step) -> Grid<C>? {
+  claim never panics
   claim (result is not none) == @allows(board, step)
   claim if result is some(after) { has_same_terrain(board, after) }
 
@@ -146,7 +150,7 @@ pub spec fn has_same_terrain<C: Cell>(a: Grid<C>, b: Grid<C>) -> Bool {
     and every index, cell in a.cells { b.cells[index].terrain() == cell.terrain() }
 }
 
-spec fn lies_on<C: Cell>(spot: Spot<C>, anchor: Point, at: Point) -> Bool {
+internal spec fn lies_on<C: Cell>(spot: Spot<C>, anchor: Point, at: Point) -> Bool {
   at.x == anchor.x + spot.offset.x and at.y == anchor.y + spot.offset.y
 }
 

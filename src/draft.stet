@@ -1,0 +1,143 @@
+// Boards that still have undecided cells: undoing a move on one, and deciding its cells.
+
+import random { Rng }
+import ./grid { Grid, Point }
+import ./patch { Cell, Spot, has_piece }
+import ./rules { Rules, Step, covers, lies_on }
+
+part proofs/draft
+
+// An undecided cell is none.
+pub type Draft<C: Cell> = Grid<C?>
+
+pub type Percent = Int where 0 <= it <= 100
+
+// Whether a step could be the one that led to a draft.
+pub type Readiness = ready | needs_cells | impossible
+
+pub fn readiness<C: Cell>(rules: Rules<C>, draft: Draft<C>, step: Step) -> Readiness {
+  var needs_cells = false
+  for spot in rules.moves[step.move].patch.spots {
+    is_possible = match draft.get(step.at.plus(spot.offset)) {
+      none => rules.may_overhang(spot)
+      some(some(cell)) => spot.can_leave(cell)
+      some(none) => {
+        needs_cells = true
+        rules.terrain.any(terrain => spot.can_leave(terrain))
+      }
+    }
+
+    if not is_possible { return :impossible }
+  }
+
+  if needs_cells { :needs_cells } else { :ready }
+}
+
+// Returns a draft from which the step leads to this one, or none if the step isn't ready. Where
+// several cells could have been there before, it picks one.
+pub fn undo<C: Cell>(rules: Rules<C>, draft: Draft<C>, step: Step, edit rng: Rng) -> Draft<C>? {
+  claim if result is some(before) {
+    keeps_terrain(draft, before) and keeps_terrain(before, draft)
+  }
+
+  claim if result is some(before) { leads_to(rules, before, step, draft) }
+
+  var earlier = copy draft
+  spots = rules.moves[step.move].patch.spots
+  for done, spot in spots {
+    invariant keeps_terrain(draft, earlier) and keeps_terrain(earlier, draft)
+    invariant every i in 0..done { is_undone(rules, spots[i], step.at, earlier, draft) }
+    invariant every other: Point {
+      covers(spots[..done], step.at, other) or earlier.get(other) == draft.get(other)
+    }
+
+    at = step.at.plus(spot.offset)
+    match draft.get(at) {
+      none => if not rules.may_overhang(spot) { return none }
+      some(decided) => earlier.put(at, try rng.choice(spot.origins(try decided)))
+    }
+  }
+
+  prove every board: Grid<C> {
+    if completes(board, earlier) {
+      rules.apply(board, step) is some(next) and completes(next, draft)
+    }
+  } by {
+    undone_step_replays(rules, earlier, step, draft, board)
+  }
+
+  earlier
+}
+
+// Fixes the undecided cells under a step's patch as terrain that the step could leave behind.
+pub fn fix_cells_for<C: Cell>(rules: Rules<C>, edit draft: Draft<C>, step: Step, edit rng: Rng) {
+  claim keeps_cells(old draft, draft)
+  claim every at: Point {
+    covers(rules.moves[step.move].patch.spots, step.at, at) or draft.get(at) == (old draft).get(at)
+  }
+
+  for spot in rules.moves[step.move].patch.spots {
+    at = step.at.plus(spot.offset)
+    if draft.get(at) is some(none) {
+      terrain = rng.choice(rules.terrain.filter(each => spot.can_leave(each)))
+        else panic("cells are only fixed for a step that's possible")
+      draft.put(at, terrain)
+    }
+  }
+}
+
+// Makes each cell that's still undecided an obstacle or floor.
+pub fn fill<C: Cell>(
+  rules: Rules<C>,
+  draft: Draft<C>,
+  obstacle_percent: Percent,
+  edit rng: Rng,
+) -> Grid<C> {
+  claim completes(result, draft)
+
+  var board = draft.map(decided => decided else rules.floor)
+  for index, decided in draft.cells {
+    invariant completes(board, draft)
+
+    if decided is none and rng.below(100) < obstacle_percent {
+      board.put(draft.point_of(index), rules.obstacle)
+    }
+  }
+
+  board
+}
+
+// The board has every cell that the draft has decided.
+pub spec fn completes<C: Cell>(board: Grid<C>, draft: Draft<C>) -> Bool {
+  board.width == draft.width and board.height == draft.height and every at: Point {
+    if draft.get(at) is some(some(cell)) { board.get(at) == cell }
+  }
+}
+
+pub spec fn keeps_cells<C: Cell>(draft: Draft<C>, later: Draft<C>) -> Bool {
+  later.width == draft.width and later.height == draft.height and every at: Point {
+    if draft.get(at) is some(some(_)) { later.get(at) == draft.get(at) }
+  }
+}
+
+pub spec fn keeps_terrain<C: Cell>(draft: Draft<C>, other: Draft<C>) -> Bool {
+  other.width == draft.width and other.height == draft.height and every at: Point {
+    if draft.get(at) is some(some(cell)) {
+      other.get(at) is some(some(kept)) and kept.terrain() == cell.terrain()
+    }
+  }
+}
+
+// The step leads from one draft to the other, whatever their undecided cells become.
+pub spec fn leads_to<C: Cell>(
+  rules: Rules<C>,
+  before: Draft<C>,
+  step: Step,
+  after: Draft<C>,
+) -> Bool {
+  every board: Grid<C> {
+    if completes(board, before) {
+      rules.apply(board, step) is some(next) and completes(next, after)
+    }
+  }
+}

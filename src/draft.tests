@@ -1,0 +1,50 @@
+import random
+import ./samples { Tile, board, pushing, sliding, tiles }
+
+fn drafted(picture: Str) -> Draft<Tile> { tiles().goal(picture).arrangement }
+
+// Each kind of move is added in four directions, of which the first is right.
+fn rightward(kind: Size, x: Int) -> Step { Step { move: 4 * kind, at: Point { x, y: 0 } } }
+
+test "a push waits for the one cell that it needs" {
+  var draft = drafted("??@*?"), rng = random.new(0)
+  push = rightward(1, x: 1)
+  expect readiness(pushing(), draft, push) == :needs_cells
+  expect undo(pushing(), draft, push, edit rng) is none
+
+  fix_cells_for(pushing(), edit draft, push, edit rng)
+  expect draft == drafted("?.@*?")
+  expect readiness(pushing(), draft, push) == :ready
+  expect undo(pushing(), draft, push, edit rng) == drafted("?@$o?")
+}
+
+test "a slide fixes its path as floor, and what stopped it as an obstacle" {
+  var draft = drafted("???+??"), rng = random.new(each(0..8))
+  fix_cells_for(sliding(), edit draft, rightward(1, x: 1), edit rng)
+  expect draft == drafted("?..+#?")
+}
+
+test "a slide can end at the edge, but can't start beyond it" {
+  expect readiness(sliding(), drafted(".+"), rightward(0, x: 0)) == :ready
+  expect readiness(sliding(), drafted(".+"), rightward(1, x: -1)) == :impossible
+}
+
+test "fixed cells aren't bent to suit a move, and pieces aren't invented" {
+  expect readiness(sliding(), drafted("?+."), rightward(0, x: 0)) == :impossible
+  expect readiness(pushing(), drafted("#@*"), rightward(1, x: 0)) == :impossible
+  expect readiness(pushing(), drafted(".@?"), rightward(1, x: 0)) == :impossible
+}
+
+test "other terrain is only used if the rules list it" {
+  var rules = Rules<Tile>.new(:floor, :wall, other_terrain: [:target])
+  rules.add("step off", tiles().patch("+.", "o@"))
+  var draft = drafted("?@"), rng = random.new(0)
+  fix_cells_for(rules, edit draft, rightward(0, x: 0), edit rng)
+  expect draft == drafted("o@")
+}
+
+test "the fill only decides what's undecided" {
+  var rng = random.new(0)
+  expect fill(pushing(), drafted("?.#@?"), 100, edit rng) == board("#.#@#")
+  expect fill(pushing(), drafted("?.#@?"), 0, edit rng) == board("..#@.")
+}
