@@ -46,3 +46,8 @@ pub fn Goal.place(edit self, at: Point, cell: C) fails GoalError {
 pub fn Goal.is_met(self, board: Grid<C>) -> Bool {
   @wants.all(want => board.get(want.at) is some(cell) and want.any_of.has(cell))
 }
+
+// Whether the goal is met whatever the undecided cells become.
+internal fn Goal.is_met_by_draft(self, draft: Grid<C?>) -> Bool {
+  @wants.all(want => draft.get(want.at) is some(some(cell)) and want.any_of.has(cell))
+}

@@ -45,6 +45,8 @@ pub type Patch<C: Cell> { internal readonly spots: List<Spot<C>> }
 
 fn Spot.needs_piece(self) -> Bool { @changes.all(change => has_piece(change.before)) }
 
+internal fn Spot.leaves_piece(self) -> Bool { @changes.all(change => has_piece(change.after)) }
+
 // Each point is a place in the patch's pictures.
 pub type PatchError =
   | different_sizes

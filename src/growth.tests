@@ -1,0 +1,49 @@
+import random
+import ./draft { fill }
+import ./samples { Tile, pushing, sliding, tiles }
+
+fn grown(rules: Rules<Tile>, picture: Str, max_moves: Size) -> (Text, Int) {
+  var rng = random.new(0)
+  line = grow(rules, tiles().goal(picture, incidental: "@"), max_moves, 10, edit rng)
+  (line.start.draw(tile => tile?.symbol else '?'), line.solution.size)
+}
+
+test "cells that no move needs stay undecided" {
+  expect grown(pushing(), "????@*??", 1) == ("???@$o??", 1)
+}
+
+test "growth stops when the board is used up" {
+  expect grown(pushing(), "??@*", 50).1 == 2
+  expect grown(pushing(), "#@*?", 50) == ("#@*?", 0)
+}
+
+test "walking about on a solved board isn't counted" {
+  expect grown(pushing(), "@??*", 1) == (".@$o", 1)
+}
+
+test "a move that takes its piece off the board can be undone" {
+  var rules = Rules<Tile>.new(:floor, :wall)
+  rules.add("leave", tiles().patch("@o", ".o"))
+  expect grown(rules, "?.o", 5) == ("?@o", 1)
+}
+
+test "a line solves its start however the rest is filled, and only with its last step" {
+  (rules, picture) = each(
+    (pushing(), "?????\n?*???\n??@*?\n?????\n?????"),
+    (sliding(), "??????\n??+???\n??????\n??????\n??????"),
+  )
+
+  goal = tiles().goal(picture, incidental: "@")
+  var rng = random.new(each(0..10))
+  line = grow(rules, goal, 8, each(1, 20), edit rng)
+  expect 1 <= line.solution.size <= 8
+  for percent in [0, 50, 100] {
+    var board = fill(rules, line.start, percent, edit rng)
+    for step in line.solution {
+      expect not goal.is_met(board)
+      board = rules.apply(board, step) else panic("the step isn't allowed")
+    }
+
+    expect goal.is_met(board)
+  }
+}
