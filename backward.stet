@@ -2,11 +2,14 @@
 
 pub module
 
+import ./src/draft
+import ./src/generator
 import ./src/goal
 import ./src/grid
 import ./src/legend
 import ./src/patch
 import ./src/rules
+import ./src/search
 
 pub type Point = grid.Point
 pub type Grid<T: Copy + Owned> = grid.Grid<T>
@@ -27,3 +30,18 @@ pub type NotTerrain = rules.NotTerrain
 
 pub type Goal<C: Cell> = goal.Goal<C>
 pub type GoalError = goal.GoalError
+
+pub type Options = generator.Options
+pub type Count = generator.Count
+pub type Percent = draft.Percent
+
+pub type Puzzle<C: Cell> = generator.Puzzle<C>
+pub type SearchReport = generator.SearchReport
+pub type Verdict = search.Verdict
+pub type NoPuzzle = generator.NoPuzzle
+
+// Grows one puzzle. The same arguments always give the same one, so vary the seed to get more.
+pub fn generate<C: Cell>(game: Rules<C>, solved: Goal<C>, options: Options, seed: Int) -> Puzzle<C>
+    fails NoPuzzle {
+  generator.generate(game, solved, options, seed)
+}

@@ -1,0 +1,94 @@
+// Grows candidates, and keeps the first that the search doesn't find too easy.
+
+import random
+import ./draft { Percent, fill }
+import ./goal { Goal }
+import ./grid { Grid }
+import ./growth { grow }
+import ./patch { Cell }
+import ./rules { Rules, Step }
+import ./search { Verdict, find_shortcut }
+
+pub type Count = Size where it >= 1
+
+pub data Options {
+  // A puzzle is discarded if it's found to have a solution with fewer moves than this.
+  min_moves: Count,
+  // How many moves to undo. Leave room above `min_moves`, since the search may find a shortcut.
+  max_moves: Count,
+  // The chance that a cell which no move needed becomes an obstacle, and not floor.
+  obstacle_percent: Percent = 100,
+  // How many boards each search for shortcuts may hold in memory.
+  max_boards: Count = 100_000,
+  // Whether to discard a puzzle whose solution wasn't proved shortest.
+  only_shortest: Bool = false,
+  // How many candidates to grow before giving up.
+  max_attempts: Count = 100,
+  // How many positions backward play follows at each distance from the goal. More takes longer, but
+  // leaves fewer shortcuts.
+  breadth: Count = 100,
+} where min_moves <= max_moves
+
+pub type Puzzle<C: Cell> {
+  pub readonly start: Grid<C>,
+  // The shortest solution that's known, which is the shortcut if the search found one.
+  pub readonly solution: List<Step>,
+  pub readonly search: SearchReport,
+}
+
+Puzzle is Equal
+
+pub data SearchReport {
+  verdict: Verdict,
+  // How many moves a shortcut took off the solution that was grown, or 0 if none was found.
+  moves_saved: Size,
+  boards_seen: Size,
+}
+
+// Every candidate was discarded. Each field counts those that were discarded for one reason.
+pub data NoPuzzle {
+  // Backward play didn't get `min_moves` from the goal.
+  stuck: Int = 0,
+  // The search found a solution with fewer than `min_moves`.
+  too_easy: Int = 0,
+  // `only_shortest` was set, and the search reached `max_boards`.
+  unproved: Int = 0,
+}
+
+NoPuzzle is Shown {
+  fn text(self) -> Text {
+    "no puzzle within max_attempts: {@stuck} didn't grow to min_moves, {@too_easy} had a "
+      + "shortcut below min_moves, and {@unproved} weren't proved shortest within max_boards"
+  }
+}
+
+pub fn generate<C: Cell>(rules: Rules<C>, goal: Goal<C>, options: Options, seed: Int) -> Puzzle<C>
+    fails NoPuzzle {
+  var discarded = NoPuzzle {}, rng = random.new(seed)
+  for _ in 0..options.max_attempts {
+    line = grow(rules, goal, options.max_moves, options.breadth, edit rng)
+    if line.solution.size < options.min_moves {
+      discarded.stuck += 1
+      continue
+    }
+
+    start = fill(rules, line.start, options.obstacle_percent, edit rng)
+    found = find_shortcut(rules, goal, start, line.solution.size, options.max_boards)
+    solution = found.shortcut else line.solution
+    if solution.size < options.min_moves {
+      discarded.too_easy += 1
+    } else if options.only_shortest and found.verdict is not :shortest {
+      discarded.unproved += 1
+    } else {
+      search = SearchReport {
+        verdict: found.verdict,
+        moves_saved: line.solution.size - solution.size,
+        boards_seen: found.boards_seen,
+      }
+
+      return Puzzle { start, solution, search }
+    }
+  }
+
+  fail discarded
+}

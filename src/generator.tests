@@ -1,0 +1,83 @@
+import ./model { Game, fewest_moves }
+import ./samples { Tile, pushing, sliding, tiles }
+
+fn sample(game: Game) -> (Rules<Tile>, Goal<Tile>) {
+  match game {
+    :pushing => (pushing(), tiles().goal("?????\n?*???\n??@*?\n?????\n?????", incidental: "@"))
+    :sliding => (sliding(), tiles().goal("???????\n??+????\n???????\n???????\n???????\n???????"))
+  }
+}
+
+test "puzzles are solved by their solutions, and their verdicts agree with a model" {
+  game = each(Game.all)
+  (rules, goal) = sample(game)
+  options = Options {
+    min_moves: 5,
+    max_moves: 10,
+    obstacle_percent: each(30, 100),
+    max_boards: each(6, 9999),
+  }
+
+  puzzle = generate(rules, goal, options, each(0..10))
+  expect rules.play(puzzle.start, puzzle.solution) is some(end) and goal.is_met(end)
+  expect 5 <= puzzle.solution.size <= 10
+
+  fewest = fewest_moves(game, puzzle.start.draw(tile => tile.symbol)) else panic("it's unsolvable")
+  match puzzle.search.verdict {
+    :shortest => expect fewest == puzzle.solution.size
+    :at_least(bound) => expect options.max_boards == 6 and bound <= fewest <= puzzle.solution.size
+  }
+}
+
+test "a seed repeats its puzzle, and other seeds give others" {
+  (rules, goal) = sample(each(Game.all))
+  options = Options { min_moves: 8, max_moves: 12 }
+  expect generate(rules, goal, options, -7) == generate(rules, goal, options, -7)
+  expect Set.of(List.filled_by(20, seed => generate(rules, goal, options, seed).start)).size >= 15
+}
+
+test "a shortcut becomes the solution, unless it makes the puzzle too easy" {
+  (rules, goal) = sample(:sliding)
+  lenient = Options { min_moves: 1, max_moves: 8, obstacle_percent: 30, max_attempts: 1 }
+  var shortcuts = 0
+  for seed in 0..30 {
+    puzzle = generate(rules, goal, lenient, seed)
+    if puzzle.search.moves_saved == 0 { continue }
+    shortcuts += 1
+    moves = puzzle.solution.size
+    expect generate(rules, goal, Options { ..lenient, min_moves: moves }, seed) == puzzle
+    expect generate(rules, goal, Options { ..lenient, min_moves: moves + 1 }, seed) fails NoPuzzle {
+      stuck: 0,
+      too_easy: 1,
+      unproved: 0,
+    }
+  }
+
+  expect shortcuts >= 3
+}
+
+test "an unfinished search keeps the puzzle, unless only_shortest is set" {
+  (rules, goal) = sample(:pushing)
+  options = Options { min_moves: 3, max_moves: 6, max_boards: 1, max_attempts: 4 }
+  expect generate(rules, goal, options, 0).search.verdict == :at_least(1)
+  expect generate(rules, goal, Options { ..options, only_shortest: true }, 0) fails NoPuzzle {
+    stuck: 0,
+    too_easy: 0,
+    unproved: 4,
+  }
+}
+
+test "a goal that no move leads to, or that every board meets, gives no puzzle" {
+  rules = each(pushing(), Rules<Tile>.new(:floor, :wall))
+  goal = tiles().goal(each("", "???", "?*?", "#@*?", "??@??"), incidental: "@")
+  expect generate(rules, goal, Options { min_moves: 1, max_moves: 5 }, 0) fails NoPuzzle {
+    stuck: 100,
+    too_easy: 0,
+    unproved: 0,
+  }
+}
+
+test "asking for more moves than the board has room for still gives a puzzle" {
+  (rules, goal) = sample(each(Game.all))
+  expect generate(rules, goal, Options { min_moves: 8, max_moves: 1 << 56 }, 0).solution.size >= 8
+}
