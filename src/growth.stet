@@ -14,12 +14,20 @@ import ./trail { PathId, Trail, empty_path }
 // A starting position, and the steps that lead from it to the goal.
 pub data Line<C: Cell> { start: Draft<C>, solution: List<Step> }
 
-// The longest line that a round found, and the farthest steps that undecided cells held up.
-type Round<C: Cell> { line: Line<C>, waiting: List<Step> }
+// The longest line that a round found, and for each name of a move, the farthest steps that
+// undecided cells held up.
+type Round<C: Cell> { line: Line<C>, waiting: List<List<Step>> }
+
+// A backward search ends early if it comes to a winning draft that it didn't start from.
+type Outcome<C: Cell> = finished(Round<C>) | another_win(Draft<C>)
 
 type Visit<C: Cell> { draft: Draft<C>, path: PathId }
 
 type Undo<C: Cell> { step: Step, earlier: Draft<C> }
+
+// What stays the same while a line grows.
+type Grower<C: Cell> { rules: read Rules<C>, goal: read Goal<C>, max_moves: Size, breadth: Size }
+  where max_moves >= 1, breadth >= 1
 
 // Returns the longest line that it can grow, of at most `max_moves` steps. It follows at most
 // `breadth` positions at each distance from the goal.
@@ -30,76 +38,90 @@ pub fn grow<C: Cell>(
   breadth: Size,
   edit rng: Rng,
 ) -> Line<C> {
-  require breadth >= 1
+  require max_moves >= 1, breadth >= 1
 
+  grower = Grower<C> { rules, goal, max_moves, breadth }
   var solved = copy goal.arrangement
   var longest = Line<C> { start: solved, solution: [] }
   while longest.solution.size < max_moves {
-    round = rewind(rules, goal, solved, max_moves, breadth, edit rng)
+    round = grower.play_round(solved, edit rng)
 
     // New cells can open shortcuts, so the last round isn't always the best.
     if round.line.solution.size > longest.solution.size { longest = round.line }
-    step = rng.choice(round.waiting) else break
+
+    // Each name gets the same chance. Otherwise a move that's nearly always possible, such as a
+    // walk, would crowd out the rest, and grow one long corridor.
+    steps = rng.choice(round.waiting) else break
+    step = rng.choice(steps) else panic("a name is only listed if it has steps")
     fix_cells_for(rules, edit solved, step, edit rng)
   }
 
   longest
 }
 
-// Searches backward, breadth first, without deciding any cell.
-fn rewind<C: Cell>(
-  rules: Rules<C>,
-  goal: Goal<C>,
-  solved: Draft<C>,
-  max_moves: Size,
-  breadth: Size,
-  edit rng: Rng,
-) -> Round<C> {
-  require breadth >= 1
-
-  var seen = winning_drafts(rules, goal, solved, breadth, edit rng)
-  var layer = seen.map(draft => Visit { draft, path: empty_path })
-  var trail = Trail.new(), farthest_waiting = List<Step>()
-  for _ in 0..max_moves {
-    var next = List<Visit<C>>(), waiting = List<Step>()
-    for visit in layer {
-      for undone in undo_each(rules, visit.draft, edit waiting, edit rng) {
-        if goal.is_met_by_draft(undone.earlier) or not seen.add(undone.earlier) { continue }
-        next.push(Visit { draft: undone.earlier, path: trail.extend(visit.path, undone.step) })
-      }
+// Many drafts may meet the goal, and any of them ends the game. So distance is counted from all
+// that are known, and the count starts again whenever another turns up.
+fn Grower.play_round(self, solved: Draft<C>, edit rng: Rng) -> Round<C> {
+  var wins = Set<Draft<C>>()
+  @add_wins(edit wins, solved, edit rng)
+  loop {
+    match @rewind(wins, edit rng) {
+      :finished(round) => return round
+      :another_win(draft) => @add_wins(edit wins, draft, edit rng)
     }
-
-    if not waiting.is_empty() { farthest_waiting = waiting }
-    if next.is_empty() { break }
-    rng.shuffle(edit next)
-    next.truncate(breadth)
-    layer = next
   }
-
-  line = Line { start: layer[0].draft, solution: trail.steps(layer[0].path).reversed() }
-  Round { line, waiting: farthest_waiting }
 }
 
-// Returns `solved`, and the drafts that undos reach from it without leaving the goal, as when only
-// the player moves. Distance is counted from all of these, since any of them ends the game.
-fn winning_drafts<C: Cell>(
-  rules: Rules<C>,
-  goal: Goal<C>,
-  solved: Draft<C>,
-  breadth: Size,
-  edit rng: Rng,
-) -> Set<Draft<C>> {
-  var found = Set<Draft<C>>(), position: Size = 0, ignored = List<Step>()
-  found.add(solved)
-  while position < min(found.size, breadth) {
-    for undone in undo_each(rules, found.key_at(position), edit ignored, edit rng) {
-      if goal.is_met_by_draft(undone.earlier) { found.add(undone.earlier) }
+// There may be millions of wins, so they get as much room as the rest of a round, and no more.
+fn Grower.has_room(self, wins: Set<Draft<C>>) -> Bool { wins.size / @max_moves < @breadth }
+
+// Adds a winning draft, and those that undos reach from it without leaving the goal, as when only
+// the player moves.
+fn Grower.add_wins(self, edit wins: Set<Draft<C>>, first: Draft<C>, edit rng: Rng) {
+  var position = wins.size
+  wins.add(first)
+  while position < wins.size and @has_room(wins) {
+    var ignored = List<Step>()
+    for undone in undo_each(@rules, wins.key_at(position), edit ignored, edit rng) {
+      if @goal.is_met_by_draft(undone.earlier) { wins.add(undone.earlier) }
     }
 
     position += 1
   }
+}
 
-  found
+// Searches backward from the wins, breadth first, without deciding any cell.
+fn Grower.rewind(self, wins: Set<Draft<C>>, edit rng: Rng) -> Outcome<C> {
+  require not wins.is_empty()
+
+  var seen = copy wins
+  var layer = wins.map(draft => Visit { draft, path: empty_path })
+  var trail = Trail.new(), farthest_waiting = Map<Text, List<Step>>()
+  for _ in 0..@max_moves {
+    var next = List<Visit<C>>(), waiting = List<Step>()
+    for visit in layer {
+      for undone in undo_each(@rules, visit.draft, edit waiting, edit rng) {
+        if not seen.add(undone.earlier) { continue }
+        if not @goal.is_met_by_draft(undone.earlier) {
+          next.push(Visit { draft: undone.earlier, path: trail.extend(visit.path, undone.step) })
+        } else if @has_room(wins) {
+          return :another_win(undone.earlier)
+        }
+      }
+    }
+
+    for name, steps in waiting.group_by(step => copy @rules.moves[step.move].name) {
+      farthest_waiting[name] = steps
+    }
+
+    if next.is_empty() { break }
+    rng.shuffle(edit next)
+    next.truncate(@breadth)
+    layer = next
+  }
+
+  line = Line { start: layer[0].draft, solution: trail.steps(layer[0].path).reversed() }
+  :finished(Round { line, waiting: farthest_waiting.values() })
 }
 
 // Undoes each step that's ready, and adds those that need more cells to `waiting`.

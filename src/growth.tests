@@ -1,6 +1,7 @@
 import random
 import ./draft { fill }
 import ./samples { Tile, pushing, sliding, tiles }
+import ./grid { Point }
 
 fn grown(rules: Rules<Tile>, picture: Str, max_moves: Size) -> (Text, Int) {
   var rng = random.new(0)
@@ -46,4 +47,17 @@ test "a line solves its start however the rest is filled, and only with its last
 
     expect goal.is_met(board)
   }
+}
+
+test "on a roomy board, walking doesn't crowd out pushing" {
+  rules = pushing()
+  var goal = Goal<Tile>.new(15, 15), rng = random.new(0), pushes = 0
+  goal.want(Point { x: 7, y: 7 }, [:crate_on_target])
+  goal.place(Point { x: 6, y: 6 }, :keeper)
+  for _ in 0..10 {
+    line = grow(rules, goal, 20, 20, edit rng)
+    pushes += line.solution.count(step => rules.moves[step.move].name == "push")
+  }
+
+  expect pushes >= 40
 }

@@ -1,0 +1,51 @@
+// Other games, described as a user of the package would.
+
+import backward { Cell, Direction, Legend, Options, Rules }
+
+// This cell owns memory, which the samples' tiles don't.
+data Square { label: Text }
+
+Square is Cell {
+  fn terrain(self) -> Square {
+    Square { label: if @label == "#" { "#" } else { "." } }
+  }
+}
+
+fn labels(symbols: Str) -> Legend<Square> {
+  Legend.new(symbols.char_list().map(symbol => (symbol, [Square { label: "{symbol}" }].list())))
+}
+
+fn no_moves() -> Rules<Square> { Rules.new(Square { label: "." }, Square { label: "#" }) }
+
+// A separate solver found that 53 of this jam's 211 positions win, and none is over 8 moves from
+// one.
+test "a traffic jam with many winning positions grows as hard as it can be" {
+  legend = labels(".<->^|vRS")
+  var rules = no_moves()
+  for (car, direction) in [
+    ("RS", Direction.right),
+    ("<>", :right),
+    ("<->", :right),
+    ("^v", :down),
+    ("^|v", :down),
+  ] {
+    rules.add("forward", legend.patch("{car}.", ".{car}"), [direction])
+    rules.add("reverse", legend.patch(".{car}", "{car}."), [direction])
+  }
+
+  goal = legend.goal("<>^..^\n^.|<>v\nv.v.RS\n<->^.^\n.^.v.|\n.v<>.v", incidental: ".<->^|v")
+  puzzle = backward.generate(rules, goal, Options { min_moves: 8, max_moves: 30 }, each(0..3))
+  expect puzzle.solution.size == 8 and puzzle.search.verdict is :shortest
+}
+
+// Three tiles in a square have a cycle of 12 positions, so only one is 6 moves from the goal.
+test "sliding tiles grow on a board with nothing undecided" {
+  legend = labels(".123")
+  var rules = no_moves()
+  for tile in 1..=3 { rules.add("slide", legend.patch("{tile}.", ".{tile}")) }
+
+  puzzle =
+    backward.generate(rules, legend.goal("12\n3."), Options { min_moves: 1, max_moves: 30 }, 0)
+  expect puzzle.solution.size == 6
+  expect puzzle.start.cells.map(square => square.label).join("") == ".321"
+}
