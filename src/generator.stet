@@ -3,11 +3,11 @@
 import random
 import ./draft { Percent, fill }
 import ./goal { Goal }
-import ./grid { Grid }
+import ./grid { Grid, Point }
 import ./growth { grow }
 import ./patch { Cell }
 import ./rules { Rules, Step }
-import ./search { Verdict, find_shortcut }
+import ./search { Verdict, find_shortcut, needs_at_least, solves }
 
 pub type Count = Size where it >= 1
 
@@ -64,6 +64,39 @@ NoPuzzle is Shown {
 
 pub fn generate<C: Cell>(rules: Rules<C>, goal: Goal<C>, options: Options, seed: Int) -> Puzzle<C>
     fails NoPuzzle {
+  // Playing the solution forward reaches the goal.
+  claim if succeeds { solves(rules, goal, result.start, result.solution) }
+
+  // The goal's terrain is where the goal put it.
+  claim if succeeds {
+    every at: Point {
+      if goal.arrangement.get(at) is some(some(given)) {
+        result.start.get(at) is some(cell) and cell.terrain() == given.terrain()
+      }
+    }
+  }
+
+  // No solution at all is shorter than the verdict says.
+  claim if succeeds {
+    match result.search.verdict {
+      :shortest => needs_at_least(rules, goal, result.start, result.solution.size)
+      :at_least(moves) => needs_at_least(rules, goal, result.start, moves)
+    }
+  }
+
+  // A puzzle can only be too easy if the search used all of its room, and the caller accepts that.
+  claim if succeeds {
+    options.min_moves <= result.solution.size <= options.max_moves
+  }
+
+  claim if succeeds and result.search.verdict is not :shortest {
+    result.search.boards_seen == options.max_boards and not options.only_shortest
+  }
+
+  claim if succeeds and options.only_shortest {
+    needs_at_least(rules, goal, result.start, options.min_moves)
+  }
+
   var discarded = NoPuzzle {}, rng = random.new(seed)
   for _ in 0..options.max_attempts {
     line = grow(rules, goal, options.max_moves, options.breadth, edit rng)

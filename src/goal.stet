@@ -10,6 +10,7 @@ pub type Goal<C: Cell> {
   pub readonly arrangement: Grid<C?>,
   wants: List<Want<C>>,
 }
+  claim @is_met_by_draft(@arrangement)
 
 pub type GoalError = off_board(Point) | already_decided(Point) | no_cells(Point)
 

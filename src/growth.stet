@@ -5,11 +5,17 @@
 // the cells for one more move, as far out as it can.
 
 import random { Rng }
-import ./draft { Draft, completes, fix_cells_for, keeps_terrain, leads_to, readiness, undo }
+import ./draft {
+  Draft, completes, fix_cells_for, keeps_cells, keeps_terrain, leads_to, readiness, undo,
+}
 import ./goal { Goal }
+import ./grid { Grid }
 import ./patch { Cell, has_piece }
 import ./rules { Rules, Step }
+import ./search { solves }
 import ./trail { PathId, Trail, empty_path }
+
+part proofs/growth
 
 // A starting position, and the steps that lead from it to the goal.
 pub data Line<C: Cell> { start: Draft<C>, solution: List<Step> }
@@ -25,9 +31,14 @@ type Visit<C: Cell> { draft: Draft<C>, path: PathId }
 
 type Undo<C: Cell> { step: Step, earlier: Draft<C> }
 
-// What stays the same while a line grows.
-type Grower<C: Cell> { rules: read Rules<C>, goal: read Goal<C>, max_moves: Size, breadth: Size }
-  where max_moves >= 1, breadth >= 1
+// `solved` is the goal's arrangement, with the cells that have been fixed so far.
+type Grower<C: Cell> {
+  rules: read Rules<C>,
+  goal: read Goal<C>,
+  solved: Draft<C>,
+  max_moves: Size,
+  breadth: Size,
+} where max_moves >= 1, breadth >= 1
 
 // Returns the longest line that it can grow, of at most `max_moves` steps. It follows at most
 // `breadth` positions at each distance from the goal.
@@ -39,12 +50,17 @@ pub fn grow<C: Cell>(
   edit rng: Rng,
 ) -> Line<C> {
   require max_moves >= 1, breadth >= 1
+  claim always_solves(rules, goal, result.start, result.solution)
+  claim keeps_terrain(goal.arrangement, result.start) and result.solution.size <= max_moves
 
-  grower = Grower<C> { rules, goal, max_moves, breadth }
-  var solved = copy goal.arrangement
-  var longest = Line<C> { start: solved, solution: [] }
+  var grower = Grower<C> { rules, goal, solved: goal.arrangement, max_moves, breadth }
+  var longest = Line<C> { start: goal.arrangement, solution: [] }
   while longest.solution.size < max_moves {
-    round = grower.play_round(solved, edit rng)
+    invariant keeps_cells(goal.arrangement, grower.solved)
+    invariant always_solves(rules, goal, longest.start, longest.solution)
+    invariant keeps_terrain(goal.arrangement, longest.start) and longest.solution.size <= max_moves
+
+    round = grower.play_round(edit rng)
 
     // New cells can open shortcuts, so the last round isn't always the best.
     if round.line.solution.size > longest.solution.size { longest = round.line }
@@ -53,7 +69,7 @@ pub fn grow<C: Cell>(
     // walk, would crowd out the rest, and grow one long corridor.
     steps = rng.choice(round.waiting) else break
     step = rng.choice(steps) else panic("a name is only listed if it has steps")
-    fix_cells_for(rules, edit solved, step, edit rng)
+    fix_cells_for(rules, edit grower.solved, step, edit rng)
   }
 
   longest
@@ -61,10 +77,16 @@ pub fn grow<C: Cell>(
 
 // Many drafts may meet the goal, and any of them ends the game. So distance is counted from all
 // that are known, and the count starts again whenever another turns up.
-fn Grower.play_round(self, solved: Draft<C>, edit rng: Rng) -> Round<C> {
+fn Grower.play_round(self, edit rng: Rng) -> Round<C> {
+  proved require @goal.is_met_by_draft(@solved)
+  claim @is_line(result.line.start, result.line.solution)
+    and result.line.solution.size <= @max_moves
+
   var wins = Set<Draft<C>>()
-  @add_wins(edit wins, solved, edit rng)
+  @add_wins(edit wins, @solved, edit rng)
   loop {
+    invariant @are_wins(wins)
+
     match @rewind(wins, edit rng) {
       :finished(round) => return round
       :another_win(draft) => @add_wins(edit wins, draft, edit rng)
@@ -78,11 +100,20 @@ fn Grower.has_room(self, wins: Set<Draft<C>>) -> Bool { wins.size / @max_moves <
 // Adds a winning draft, and those that undos reach from it without leaving the goal, as when only
 // the player moves.
 fn Grower.add_wins(self, edit wins: Set<Draft<C>>, first: Draft<C>, edit rng: Rng) {
+  proved require @are_wins(wins), @is_line(first, [])
+  claim @are_wins(wins)
+
   var position = wins.size
   wins.add(first)
   while position < wins.size and @has_room(wins) {
+    invariant @are_wins(wins)
+
+    win = copy wins.key_at(position)
     var ignored = List<Step>()
-    for undone in undo_each(@rules, wins.key_at(position), edit ignored, edit rng) {
+    for undone in undo_each(@rules, win, edit ignored, edit rng) {
+      invariant @are_wins(wins)
+
+      proof undo_finds_win(self, undone, win, [])
       if @goal.is_met_by_draft(undone.earlier) { wins.add(undone.earlier) }
     }
 
@@ -93,14 +124,29 @@ fn Grower.add_wins(self, edit wins: Set<Draft<C>>, first: Draft<C>, edit rng: Rn
 // Searches backward from the wins, breadth first, without deciding any cell.
 fn Grower.rewind(self, wins: Set<Draft<C>>, edit rng: Rng) -> Outcome<C> {
   require not wins.is_empty()
+  proved require @are_wins(wins)
+  claim match result {
+    :finished(round) =>
+      @is_line(round.line.start, round.line.solution) and round.line.solution.size <= @max_moves
+    :another_win(draft) => @is_line(draft, [])
+  }
 
   var seen = copy wins
   var layer = wins.map(draft => Visit { draft, path: empty_path })
   var trail = Trail.new(), farthest_waiting = Map<Text, List<Step>>()
-  for _ in 0..@max_moves {
+  for moves in 0..@max_moves {
+    invariant @are_lines(layer, trail, moves)
+
     var next = List<Visit<C>>(), waiting = List<Step>()
     for visit in layer {
+      invariant @are_lines(layer, trail, moves) and @are_lines(next, trail, moves + 1)
+
       for undone in undo_each(@rules, visit.draft, edit waiting, edit rng) {
+        invariant @are_lines(layer, trail, moves) and @are_lines(next, trail, moves + 1)
+
+        spec to_goal = trail.steps_on(visit.path).reversed()
+        proof undo_extends_line(self, undone, visit.draft, to_goal)
+        proof undo_finds_win(self, undone, visit.draft, to_goal)
         if not seen.add(undone.earlier) { continue }
         if not @goal.is_met_by_draft(undone.earlier) {
           next.push(Visit { draft: undone.earlier, path: trail.extend(visit.path, undone.step) })
@@ -131,8 +177,12 @@ fn undo_each<C: Cell>(
   edit waiting: List<Step>,
   edit rng: Rng,
 ) -> List<Undo<C>> {
+  claim every undone in result { undone.undoes(rules, draft) }
+
   var undos = List<Undo<C>>()
   for step in candidate_steps(rules, draft) {
+    invariant every undone in undos { undone.undoes(rules, draft) }
+
     match readiness(rules, draft, step) {
       :impossible => {}
       :needs_cells => waiting.push(step)
@@ -162,4 +212,16 @@ fn candidate_steps<C: Cell>(rules: Rules<C>, draft: Draft<C>) -> List<Step> {
   }
 
   steps
+}
+
+// The steps reach the goal from a draft, whatever its undecided cells become.
+pub spec fn always_solves<C: Cell>(
+  rules: Rules<C>,
+  goal: Goal<C>,
+  start: Draft<C>,
+  steps: [Step],
+) -> Bool {
+  every board: Grid<C> {
+    if completes(board, start) { solves(rules, goal, board, steps) }
+  }
 }
