@@ -1,0 +1,127 @@
+// Invents odd games, with wildcards, captures and holes in their patches, and compares the package
+// with a model that lays the original pictures on the board.
+
+import backward { Cell, Goal, Grid, Options, Patch, Point, Rules }
+import random { Rng }
+
+// Piece 0 is no piece.
+data Square { ground: Int, piece: Int }
+
+Square is Cell {
+  fn terrain(self) -> Square { Square { ground: @ground, piece: 0 } }
+}
+
+const floor = Square { ground: 0, piece: 0 }
+const wall = Square { ground: 1, piece: 0 }
+const sand = Square { ground: 2, piece: 0 }
+
+data Drawing { before: Grid<List<Square>>, after: Grid<List<Square>> }
+
+fn standing(piece: Int) -> List<Square> { [Square { ..floor, piece }, Square { ..sand, piece }] }
+
+// A piece moves between two squares, and two others may have a condition or a side effect.
+fn random_drawing(edit rng: Rng) -> Drawing {
+  blank = Grid<List<Square>>.filled(3, 2, [])
+  var drawing = Drawing { before: blank, after: blank }
+  for index, at in rng.sample(blank.points_where(_ => true), 4) {
+    pair: (List<Square>, List<Square>) = match if index < 2 { index } else { rng.between(2, 11) } {
+      0 => (standing(rng.between(1, 2)), standing(0))
+      1 => (standing(0), standing(rng.between(1, 2)))
+      2 => ([wall], [wall])
+      3 => ([sand], [sand])
+      4 => (standing(2) + [wall], standing(2) + [wall])
+      5 => (standing(0) + standing(2), standing(0))
+      6 => ([wall], [Square { ..wall, piece: 2 }])
+      else => ([], [])
+    }
+
+    drawing.before.put(at, pair.0)
+    drawing.after.put(at, pair.1)
+  }
+
+  drawing
+}
+
+// The drawing's top left goes on `corner`, and its rows run along (dx, dy).
+fn stamp(drawing: Drawing, board: Grid<Square>, corner: Point, dx: Int, dy: Int) -> Grid<Square>? {
+  var next = copy board
+  for index, allowed in drawing.before.cells {
+    if allowed.is_empty() { continue }
+    (column, row) = (index % 3, index / 3)
+    at = Point { x: corner.x + column * dx - row * dy, y: corner.y + column * dy + row * dx }
+    found = board.get(at) else wall
+    if not allowed.has(found) { return none }
+    left = try drawing.after.cells[index].first_where(square => square.ground == found.ground)
+    if board.has(at) { next.put(at, left) } else if left != wall { return none }
+  }
+
+  next
+}
+
+fn successors(drawings: [Drawing], board: Grid<Square>) -> Set<Grid<Square>> {
+  var found = Set<Grid<Square>>()
+  for drawing in drawings {
+    for x in -2..board.width + 2 {
+      for y in -2..board.height + 2 {
+        for (dx, dy) in [(1, 0), (0, 1), (-1, 0), (0, -1)] {
+          if stamp(drawing, board, Point { x, y }, dx, dy) is some(next) { found.add(next) }
+        }
+      }
+    }
+  }
+
+  found
+}
+
+const home = Point { x: 1, y: 1 }
+
+fn is_won(board: Grid<Square>) -> Bool { board.get(home)?.piece == 1 }
+
+// Returns false if the game that the seed invents gives no puzzle.
+fn check_random_game(seed: Int) -> Bool {
+  var rng = random.new(seed), rules = Rules.new(floor, wall, [sand])
+  drawings = List.filled_by(3, _ => random_drawing(edit rng))
+  for index, drawing in drawings {
+    rules.add("{index}", Patch.new(drawing.before, drawing.after))
+  }
+
+  var goal = Goal<Square>.new(4, 3)
+  goal.want(home, standing(1))
+  goal.place(Point { x: 2, y: rng.below(3) }, Square { ..sand, piece: 2 })
+  options = Options {
+    min_moves: 2,
+    max_moves: 6,
+    obstacle_percent: rng.between(0, 100),
+    max_boards: rng.between(1, 40),
+    max_attempts: 3,
+    breadth: rng.between(1, 10),
+  }
+
+  puzzle = backward.generate(rules, goal, options, seed) catch _ { return false }
+  var board = copy puzzle.start
+  for step in puzzle.solution {
+    expected = successors(drawings, board)
+    expect Set.of(rules.legal_steps(board).filter_map(legal => rules.apply(board, legal)))
+      == expected
+    expect not is_won(board)
+    board = rules.apply(board, step) else panic("the step isn't allowed")
+    expect board.map(square => square.ground) == puzzle.start.map(square => square.ground)
+  }
+
+  expect is_won(board)
+
+  bound = if puzzle.search.verdict is :at_least(moves) { moves } else { puzzle.solution.size }
+  var reached = Set.of([puzzle.start])
+  for _ in 1..bound {
+    reached = Set.of(reached.keys().flat_map(near => successors(drawings, near).keys()))
+    expect not reached.any(is_won)
+  }
+
+  true
+}
+
+test "the model agrees on any invented game" (seed: Int) { _ = check_random_game(seed) }
+
+test "most invented games give a puzzle" {
+  expect List.filled_by(60, seed => check_random_game(seed)).count(gave_one => gave_one) > 30
+}
