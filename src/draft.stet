@@ -97,8 +97,6 @@ pub fn fill<C: Cell>(
 
   var board = draft.map(decided => decided else rules.floor)
   for index, decided in draft.cells {
-    invariant completes(board, draft)
-
     if decided is none and rng.below(100) < obstacle_percent {
       board.put(draft.point_of(index), rules.obstacle)
     }

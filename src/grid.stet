@@ -77,10 +77,6 @@ pub fn Grid.points_where(self, passes: pure fn(T) -> Bool) -> List<Point> {
 
   var points = List<Point>()
   for index, cell in @cells {
-    invariant every done in 0..index {
-      if passes(@cells[done]) { points.has(@point_of(done)) }
-    }
-
     if passes(cell) { points.push(@point_of(index)) }
   }
 

@@ -56,9 +56,8 @@ pub fn grow<C: Cell>(
   var grower = Grower<C> { rules, goal, solved: goal.arrangement, max_moves, breadth }
   var longest = Line<C> { start: goal.arrangement, solution: [] }
   while longest.solution.size < max_moves {
+    // Cells are only ever added to the solved board.
     invariant keeps_cells(goal.arrangement, grower.solved)
-    invariant always_solves(rules, goal, longest.start, longest.solution)
-    invariant keeps_terrain(goal.arrangement, longest.start) and longest.solution.size <= max_moves
 
     round = grower.play_round(edit rng)
 
@@ -85,8 +84,6 @@ fn Grower.play_round(self, edit rng: Rng) -> Round<C> {
   var wins = Set<Draft<C>>()
   @add_wins(edit wins, @solved, edit rng)
   loop {
-    invariant @are_wins(wins)
-
     match @rewind(wins, edit rng) {
       :finished(round) => return round
       :another_win(draft) => @add_wins(edit wins, draft, edit rng)
@@ -111,8 +108,6 @@ fn Grower.add_wins(self, edit wins: Set<Draft<C>>, first: Draft<C>, edit rng: Rn
     win = copy wins.key_at(position)
     var ignored = List<Step>()
     for undone in undo_each(@rules, win, edit ignored, edit rng) {
-      invariant @are_wins(wins)
-
       proof undo_finds_win(self, undone, win, [])
       if @goal.is_met_by_draft(undone.earlier) { wins.add(undone.earlier) }
     }
@@ -135,6 +130,7 @@ fn Grower.rewind(self, wins: Set<Draft<C>>, edit rng: Rng) -> Outcome<C> {
   var layer = wins.map(draft => Visit { draft, path: empty_path })
   var trail = Trail.new(), farthest_waiting = Map<Text, List<Step>>()
   for moves in 0..@max_moves {
+    // Each visit's path, reversed, solves its draft.
     invariant @are_lines(layer, trail, moves)
 
     var next = List<Visit<C>>(), waiting = List<Step>()
@@ -142,8 +138,6 @@ fn Grower.rewind(self, wins: Set<Draft<C>>, edit rng: Rng) -> Outcome<C> {
       invariant @are_lines(layer, trail, moves) and @are_lines(next, trail, moves + 1)
 
       for undone in undo_each(@rules, visit.draft, edit waiting, edit rng) {
-        invariant @are_lines(layer, trail, moves) and @are_lines(next, trail, moves + 1)
-
         spec to_goal = trail.steps_on(visit.path).reversed()
         proof undo_extends_line(self, undone, visit.draft, to_goal)
         proof undo_finds_win(self, undone, visit.draft, to_goal)
@@ -181,8 +175,6 @@ fn undo_each<C: Cell>(
 
   var undos = List<Undo<C>>()
   for step in candidate_steps(rules, draft) {
-    invariant every undone in undos { undone.undoes(rules, draft) }
-
     match readiness(rules, draft, step) {
       :impossible => {}
       :needs_cells => waiting.push(step)

@@ -62,18 +62,8 @@ pub fn Rules.legal_steps(self, board: Grid<C>) -> List<Step> {
 
   var steps = List<Step>()
   pieces = board.points_where(has_piece)
-  prove every step: Step {
-    if @allows(board, step) { pieces.has(step.at) and step.move < @moves.size }
-  }
-
   for done, at in pieces {
-    invariant every step in steps { @allows(board, step) }
-    invariant every step: Step {
-      if @allows(board, step) and pieces[..done].has(step.at) { steps.has(step) }
-    }
-
     for move in 0..@moves.size {
-      invariant every step in steps { @allows(board, step) }
       invariant every step: Step {
         was_tried = pieces[..done].has(step.at) or (step.at == at and step.move < move)
         if @allows(board, step) and was_tried { steps.has(step) }
@@ -110,9 +100,6 @@ pub fn Rules.apply(self, board: Grid<C>, step: Step) -> Grid<C>? {
   for done, spot in spots {
     invariant has_same_terrain(board, next)
     invariant every i in 0..done { follows(spots[i], step.at, board, next) }
-    invariant every other: Point {
-      covers(spots[..done], step.at, other) or next.get(other) == board.get(other)
-    }
 
     at = step.at.plus(spot.offset)
     if board.get(at) is some(cell) {

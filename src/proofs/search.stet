@@ -67,6 +67,7 @@ proof fn layer_adds_a_move<C: Cell>(
   prove every steps: List<Step> {
     if steps.size <= moves and rules.played(start, steps) is some(end) { seen.has(end) }
   } by {
+    // Without its last step, the path ends on a board that had been seen, and is now expanded.
     if steps.last() is some(last) and rules.played(start, steps[..steps.size - 1]) is some(board) {
       prove before.has(board)
       prove has_next(rules, seen, board, last)
