@@ -11,3 +11,12 @@
 4. If a solution is called shortest, no shorter one exists.
 5. I'm never given a puzzle that was found to be easier than I asked for.
 6. The same seed, rules, goal and options give me the same puzzle.
+
+## Other rules
+- A cell that was fixed for a move stays fixed even if the final solution takes another route, so a puzzle may have floor that its solution doesn't use.
+- If growth never reaches `max_moves`, the candidate is the longest line that it had, on the board as it was then.
+- The goal isn't met at the start, or before the solution's last step.
+- Every step counts as one move, whether it's a walk, a push or a slide of any length.
+- When cells have to be fixed, each name of a move gets the same chance. So give the variants of one move, such as a slide's lengths, one name.
+- Rotating a patch moves its squares, and doesn't change its cells. Patches are never mirrored.
+- A patch is refused if it changes nothing, or if no square of its "before" picture has to hold a piece.

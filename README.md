@@ -1,3 +1,103 @@
 # backward
 
-A Stet package that grows pushing and sliding puzzles by undoing moves from a solved board.
+A Stet package that makes pushing and sliding puzzles, such as Sokoban, ice mazes, traffic jams and sliding tiles. You draw each move as a before-and-after patch of your own cell type, and give a goal on an otherwise undecided board. The package plays backward from the goal, fixes cells as floor or obstacle when a move needs them, and fills the rest. You get a puzzle, its solution, and the result of a bounded search for shortcuts.
+
+## Start here
+Add it to your program with `stet add PATH/TO/THIS/FOLDER puzzles/backward`.
+
+```stet
+import puzzles/backward { Cell, Legend, Options, Rules }
+
+table Tile | symbol: Char {
+  floor            | '.'
+  wall             | '#'
+  target           | 'o'
+  keeper           | '@'
+  keeper_on_target | '+'
+  crate            | '$'
+  crate_on_target  | '*'
+}
+
+// Say what's left of each cell when its piece is lifted off.
+Tile is Cell {
+  fn terrain(self) -> Tile {
+    match self {
+      :floor | :keeper | :crate => :floor
+      :target | :keeper_on_target | :crate_on_target => :target
+      :wall => :wall
+    }
+  }
+}
+
+fn main() {
+  legend = Legend<Tile>.new([
+    ('.', [:floor, :target]),
+    ('@', [:keeper, :keeper_on_target]),
+    ('$', [:crate, :crate_on_target]),
+    ('*', [:crate_on_target]),
+  ])
+
+  var rules = Rules<Tile>.new(floor: :floor, obstacle: :wall)
+  rules.add("walk", legend.patch("@.", ".@"))
+  rules.add("push", legend.patch("@$.", ".@$"))
+
+  // ? is undecided. The keeper is incidental, so a win doesn't depend on where it ends up.
+  goal = legend.goal("??????\n??*@??\n???*??\n??????\n??????", incidental: "@")
+
+  puzzle = backward.generate(rules, goal, Options { min_moves: 15, max_moves: 20 }, seed: 1)
+  Console.print(puzzle.start.draw(tile => tile.symbol))
+  Console.print(puzzle.solution.map(step => rules.moves[step.move].direction.name).join(" "))
+  Console.print(match puzzle.search.verdict {
+    :shortest => "No solution is shorter."
+    :at_least(moves) => "Every solution takes at least {moves} moves."
+  })
+}
+```
+```text
+###.@#
+##o.$.
+###o..
+#...$#
+###..#
+left down down right right up left left down down down right up up right up left up left down
+No solution is shorter.
+```
+Change the seed to get more. Two seeds may give the same puzzle, so keep the starts in a `Set` if that matters. demo/crates.stet makes harder ones, and demo/ice.stet makes ice mazes. Build either with `stet build demo/ice.stet -o tmp/ice`.
+
+## Describing a game
+- **Moves.** Draw a patch facing right. `rules.add` rotates it four ways, or just those in `directions`. It may have several lines, and `?` marks a square that it ignores. A slide takes one patch for each length, with the obstacle that stops it, as in `"@..#"` to `"..@#"`. Beyond the board's edge is all obstacle.
+- **Symbols** may stand for several cells. Each cell of "before" turns into the cell of "after" that has the same terrain, and blocks the move if there's none. Moves can't change terrain, so make a door that opens, or a hole that fills, a piece.
+- **Goals.** Put every piece on the solved board, since undecided cells only become terrain. A symbol there is the first of its cells, and a win accepts any of them.
+- **More terrain.** A move can fix a cell as something like sand if you list that in `Rules.new`'s `other_terrain`.
+- **Without text,** use `Patch.new`, and `Goal.new` with `want` and `place`.
+- **To play a puzzle,** use `rules.legal_steps`, `rules.apply`, `rules.play` and `goal.is_met`. A `Step` has a move's index in `rules.moves`, and the point where the first piece of its "before" picture stands.
+
+## Options
+| Option | Default | Meaning |
+|-|-|-|
+| `min_moves` | | A puzzle that's found to take fewer moves is discarded. |
+| `max_moves` | | The most moves to undo. It can't be under `min_moves`, and does best well above it. |
+| `obstacle_percent` | 100 | The chance that a cell which no move needed becomes an obstacle, and not floor. |
+| `max_boards` | 100,000 | How many whole boards the search for shortcuts may hold. |
+| `only_shortest` | false | Whether to discard a puzzle if that search didn't finish. |
+| `max_attempts` | 100 | How many candidates to try. After that, `generate` fails with `NoPuzzle`, which counts why they were discarded. |
+| `breadth` | 100 | How many positions backward play follows at each distance from the goal. |
+
+If the search finds a shortcut, that becomes the solution, and `search.moves_saved` says what it saved. If it runs out of room, the verdict is `at_least(n)`, where n may be under `min_moves`. Set `only_shortest` to rule that out.
+
+A demo's puzzle takes under a tenth of a second. Sokoban with four crates and 60 to 100 moves takes about a second at 20 by 20, and a few seconds at 50 by 50.
+
+## What's proved
+These hold for any cell type, rules, goal, options and seed, whenever `generate` returns a puzzle:
+- Playing the solution forward reaches the goal, in `min_moves` to `max_moves` moves.
+- If the verdict is `shortest`, no shorter solution exists. If it's `at_least(n)`, none has under n moves.
+- A puzzle can only have a solution under `min_moves` if the search filled `max_boards`, and `only_shortest` is off.
+- Undoing a move, fixing more cells, filling the rest and playing forward each keep all terrain that's already fixed. The puzzle has the terrain that the goal gave it.
+- Fixing cells for a move touches only those under its patch.
+
+## What's only tested
+- That pictures become the right patches and goals, and the tests of whether a move fits and a goal is met. The proofs take those as the definition of your game. They're compared with separate models of Sokoban, sliding and randomly invented games.
+- That growth only fixes cells for a move that's waiting for them.
+- That `generate` finishes without a panic and finds puzzles where there are some, and that a seed repeats its puzzle.
+
+The ranges of the options are checked at run time, and a value outside them panics.
