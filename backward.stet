@@ -16,7 +16,9 @@ import ./src/search
 
 // Grows one puzzle. The same arguments always give the same one, so vary the seed to get more.
 pub fn generate<C: Cell>(rules: Rules<C>, goal: Goal<C>, options: Options, seed: Int) -> Puzzle<C>
-    fails NoPuzzle {
+    fails NoPuzzle uses nothing {
+  claim same as generator.generate
+
   generator.generate(rules, goal, options, seed)
 }
 

@@ -1,8 +1,9 @@
-// This file is only here for its proof. The package's users can't import it.
+// The package's promises, in terms of the calls that a user makes. This file is only here for its
+// proofs, and users can't import it.
 
-import ./backward { Cell, Goal, Grid, Options, Rules }
+import ./backward { Cell, Goal, Grid, Options, Point, Rules, Step }
 
-// The package's main promise, in terms of the calls that a user makes.
+// Playing the solution reaches the goal.
 pub fn generate_and_play<C: Cell>(
   rules: Rules<C>,
   goal: Goal<C>,
@@ -13,4 +14,56 @@ pub fn generate_and_play<C: Cell>(
 
   puzzle = backward.generate(rules, goal, options, seed)
   rules.play(puzzle.start, puzzle.solution)
+}
+
+// Whatever steps a player wins with, they're no fewer than the verdict says.
+pub proof fn verdict_is_true<C: Cell>(
+  rules: Rules<C>,
+  goal: Goal<C>,
+  options: Options,
+  seed: Int,
+  steps: List<Step>,
+) {
+  claim if backward.generate(rules, goal, options, seed) returns puzzle {
+    if rules.play(puzzle.start, steps) is some(end) and goal.is_met(end) {
+      match puzzle.search.verdict {
+        :shortest => steps.size >= puzzle.solution.size
+        :at_least(moves) => steps.size >= moves
+      }
+    }
+  }
+}
+
+// The solution has the length that was asked for, and is shortest unless the search ran out of room
+// and the caller accepts that.
+pub proof fn is_hard_enough<C: Cell>(rules: Rules<C>, goal: Goal<C>, options: Options, seed: Int) {
+  claim if backward.generate(rules, goal, options, seed) returns puzzle {
+    options.min_moves <= puzzle.solution.size <= options.max_moves
+  }
+
+  claim if backward.generate(rules, goal, options, seed) returns puzzle {
+    puzzle.search.verdict is :shortest
+      or (puzzle.search.boards_seen == options.max_boards and not options.only_shortest)
+  }
+}
+
+// Whatever steps a player takes, the board has the goal's size, and the terrain that the goal gave
+// it.
+pub proof fn terrain_is_kept<C: Cell>(
+  rules: Rules<C>,
+  goal: Goal<C>,
+  options: Options,
+  seed: Int,
+  steps: List<Step>,
+  at: Point,
+) {
+  claim if backward.generate(rules, goal, options, seed) returns puzzle {
+    if rules.play(puzzle.start, steps) is some(board) {
+      match goal.arrangement.get(at) {
+        none => not board.has(at)
+        some(none) => board.has(at)
+        some(some(given)) => board.get(at) is some(cell) and cell.terrain() == given.terrain()
+      }
+    }
+  }
 }

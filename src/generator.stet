@@ -67,7 +67,11 @@ pub fn generate<C: Cell>(rules: Rules<C>, goal: Goal<C>, options: Options, seed:
   // Playing the solution forward reaches the goal.
   claim if succeeds { solves(rules, goal, result.start, result.solution) }
 
-  // The goal's terrain is where the goal put it.
+  // The board has the goal's size, and the goal's terrain is where the goal put it.
+  claim if succeeds {
+    result.start.width == goal.arrangement.width and result.start.height == goal.arrangement.height
+  }
+
   claim if succeeds {
     every at: Point {
       if goal.arrangement.get(at) is some(some(given)) {
