@@ -16,6 +16,22 @@ pub fn generate_and_play<C: Cell>(
   rules.play(puzzle.start, puzzle.solution)
 }
 
+// The goal isn't met at the start, or before the solution's last step.
+pub proof fn only_last_step_wins<C: Cell>(
+  rules: Rules<C>,
+  goal: Goal<C>,
+  options: Options,
+  seed: Int,
+  moves: Size,
+) {
+  claim if backward.generate(rules, goal, options, seed) returns puzzle {
+    if moves < puzzle.solution.size
+        and rules.play(puzzle.start, puzzle.solution[..moves]) is some(board) {
+      not goal.is_met(board)
+    }
+  }
+}
+
 // Whatever steps a player wins with, they're no fewer than the verdict says.
 pub proof fn verdict_is_true<C: Cell>(
   rules: Rules<C>,

@@ -7,7 +7,7 @@ import ./grid { Grid, Point }
 import ./growth { grow }
 import ./patch { Cell }
 import ./rules { Rules, Step }
-import ./search { Verdict, find_shortcut, needs_at_least, solves }
+import ./search { Verdict, find_shortcut, has_no_early_win, needs_at_least, solves }
 
 pub type Count = Size where it >= 1
 
@@ -64,8 +64,9 @@ NoPuzzle is Shown {
 
 pub fn generate<C: Cell>(rules: Rules<C>, goal: Goal<C>, options: Options, seed: Int) -> Puzzle<C>
     fails NoPuzzle {
-  // Playing the solution forward reaches the goal.
+  // Playing the solution forward reaches the goal, but only with its last step.
   claim if succeeds { solves(rules, goal, result.start, result.solution) }
+  claim if succeeds { has_no_early_win(rules, goal, result.start, result.solution) }
 
   // The board has the goal's size, and the goal's terrain is where the goal put it.
   claim if succeeds {

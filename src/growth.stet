@@ -12,7 +12,7 @@ import ./goal { Goal }
 import ./grid { Grid }
 import ./patch { Cell, has_piece }
 import ./rules { Rules, Step }
-import ./search { solves }
+import ./search { has_no_early_win, solves }
 import ./trail { PathId, Trail, empty_path }
 
 part proofs/growth
@@ -206,7 +206,7 @@ fn candidate_steps<C: Cell>(rules: Rules<C>, draft: Draft<C>) -> List<Step> {
   steps
 }
 
-// The steps reach the goal from a draft, whatever its undecided cells become.
+// The last step reaches the goal and no earlier one does, whatever the undecided cells become.
 pub spec fn always_solves<C: Cell>(
   rules: Rules<C>,
   goal: Goal<C>,
@@ -214,6 +214,8 @@ pub spec fn always_solves<C: Cell>(
   steps: [Step],
 ) -> Bool {
   every board: Grid<C> {
-    if completes(board, start) { solves(rules, goal, board, steps) }
+    if completes(board, start) {
+      solves(rules, goal, board, steps) and has_no_early_win(rules, goal, board, steps)
+    }
   }
 }

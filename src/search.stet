@@ -89,6 +89,16 @@ pub spec fn solves<C: Cell>(rules: Rules<C>, goal: Goal<C>, start: Grid<C>, step
   rules.played(start, steps) is some(end) and goal.is_met(end)
 }
 
+// The goal isn't met at the start, or after any step but the last.
+pub spec fn has_no_early_win<C: Cell>(
+  rules: Rules<C>,
+  goal: Goal<C>,
+  start: Grid<C>,
+  steps: [Step],
+) -> Bool {
+  every moves in 0..steps.size { not solves(rules, goal, start, steps[..moves]) }
+}
+
 pub spec fn needs_at_least<C: Cell>(
   rules: Rules<C>,
   goal: Goal<C>,

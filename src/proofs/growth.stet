@@ -3,7 +3,8 @@ part of growth
 // The draft has just the terrain that's been fixed so far, and the steps solve it.
 spec fn Grower.is_line(self, start: Draft<C>, steps: [Step]) -> Bool {
   opaque
-  keeps_terrain(@solved, start)
+  @goal.is_met_by_draft(@solved)
+    and keeps_terrain(@solved, start)
     and keeps_terrain(start, @solved)
     and always_solves(@rules, @goal, start, steps)
 }
@@ -35,6 +36,25 @@ proof fn play_first_step<C: Cell>(rules: Rules<C>, board: Grid<C>, first: Step, 
   if rest.size > 0 { play_first_step(rules, board, first, rest[..rest.size - 1]) }
 }
 
+proof fn step_adds_no_early_win<C: Cell>(
+  rules: Rules<C>,
+  goal: Goal<C>,
+  board: Grid<C>,
+  first: Step,
+  rest: [Step],
+) {
+  require not goal.is_met(board)
+  require rules.apply(board, first) is some(next) and has_no_early_win(rules, goal, next, rest)
+  claim has_no_early_win(rules, goal, board, [first] + rest)
+
+  prove every moves in 1..rest.size + 1 {
+    not solves(rules, goal, board, ([first] + rest)[..moves])
+  } by {
+    prove ([first] + rest)[..moves] == [first] + rest[..moves - 1]
+    play_first_step(rules, board, first, rest[..moves - 1])
+  }
+}
+
 proof fn undo_extends_line<C: Cell>(
   grower: Grower<C>,
   undone: Undo<C>,
@@ -42,14 +62,21 @@ proof fn undo_extends_line<C: Cell>(
   steps: [Step],
 ) {
   require grower.is_line(draft, steps), undone.undoes(grower.rules, draft)
-  claim grower.is_line(undone.earlier, [undone.step] + steps)
+  claim grower.goal.is_met_by_draft(undone.earlier)
+    or grower.is_line(undone.earlier, [undone.step] + steps)
 
+  if grower.goal.is_met_by_draft(undone.earlier) { return }
+  prove keeps_terrain(grower.solved, undone.earlier)
   prove every board: Grid<C> {
     if completes(board, undone.earlier) {
       solves(grower.rules, grower.goal, board, [undone.step] + steps)
+        and has_no_early_win(grower.rules, grower.goal, board, [undone.step] + steps)
     }
   } by {
+    // Every cell that the goal looks at is decided, so the board is no more a win than the draft.
+    prove not grower.goal.is_met(board)
     play_first_step(grower.rules, board, undone.step, steps)
+    step_adds_no_early_win(grower.rules, grower.goal, board, undone.step, steps)
   }
 }
 
