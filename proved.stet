@@ -63,6 +63,18 @@ pub proof fn is_hard_enough<C: Cell>(rules: Rules<C>, goal: Goal<C>, options: Op
   }
 }
 
+// A failure gives a reason for each of the attempts.
+pub proof fn failure_counts_add_up<C: Cell>(
+  rules: Rules<C>,
+  goal: Goal<C>,
+  options: Options,
+  seed: Int,
+) {
+  claim if backward.generate(rules, goal, options, seed) fails counts {
+    counts.stuck + counts.too_easy + counts.unproved == options.max_attempts
+  }
+}
+
 // Whatever steps a player takes, the board has the goal's size, and the terrain that the goal gave
 // it.
 pub proof fn terrain_is_kept<C: Cell>(

@@ -102,6 +102,11 @@ pub fn generate<C: Cell>(rules: Rules<C>, goal: Goal<C>, options: Options, seed:
     needs_at_least(rules, goal, result.start, options.min_moves)
   }
 
+  // A failure gives a reason for each of the attempts.
+  claim if fails NoPuzzle(counts) {
+    counts.stuck + counts.too_easy + counts.unproved == options.max_attempts
+  }
+
   var discarded = NoPuzzle {}, rng = random.new(seed)
   for _ in 0..options.max_attempts {
     line = grow(rules, goal, options.max_moves, options.breadth, edit rng)

@@ -1,4 +1,4 @@
-import ./model { Game, fewest_moves }
+import ./model { Game, fewest_moves, positions_within }
 import ./samples { Tile, pushing, sliding, tiles }
 
 fn sample(game: Game) -> (Rules<Tile>, Goal<Tile>) {
@@ -54,6 +54,55 @@ test "a shortcut becomes the solution, unless it makes the puzzle too easy" {
   }
 
   expect shortcuts >= 3
+}
+
+test "moves_saved is what the search took off the solution" {
+  (rules, goal) = sample(each(Game.all))
+  options = Options { min_moves: 1, max_moves: 12, obstacle_percent: 30, max_attempts: 1 }
+  var savings = Set<Int>()
+  for seed in 0..30 {
+    puzzle = generate(rules, goal, options, seed)
+
+    // A search that only holds the start can't find a shortcut, unless that's a single move.
+    if puzzle.solution.size == 1 { continue }
+    grown = generate(rules, goal, Options { ..options, max_boards: 1 }, seed)
+    expect grown.start == puzzle.start and grown.search.moves_saved == 0
+    expect puzzle.search.moves_saved == grown.solution.size - puzzle.solution.size
+    savings.add(puzzle.search.moves_saved)
+  }
+
+  expect savings.size >= 3
+}
+
+test "boards_seen agrees with a model, and is just the room that the search needed" {
+  game = each(Game.all)
+  (rules, goal) = sample(game)
+  options = Options { min_moves: 3, max_moves: 8, obstacle_percent: 60 }
+  seed = each(0..10)
+  puzzle = generate(rules, goal, options, seed)
+  seen = puzzle.search.boards_seen
+
+  // A search that finds a shortcut stops partway through the positions at that distance.
+  picture = puzzle.start.draw(tile => tile.symbol)
+  nearer = positions_within(game, picture, puzzle.solution.size - 1)
+  if puzzle.search.moves_saved == 0 {
+    expect seen == nearer
+  } else {
+    expect nearer <= seen < positions_within(game, picture, puzzle.solution.size)
+  }
+
+  expect generate(rules, goal, Options { ..options, max_boards: seen }, seed) == puzzle
+  cramped = generate(rules, goal, Options { ..options, max_boards: seen - 1 }, seed).search
+  expect cramped.verdict is :at_least(_) and cramped.boards_seen == seen - 1
+}
+
+// Four dead ends, of 1 to 4 cells, lead from the goal. Growth keeps the longest that it follows.
+test "breadth is how many ways growth follows at once" {
+  goal = tiles().goal("#.###\n#.###\n.+...\n#.###\n#.###\n#.###\n#.###", incidental: ".")
+  breadth = each(1..=4)
+  options = Options { min_moves: 1, max_moves: 9, breadth }
+  lengths = List.filled_by(60, seed => Int(generate(pushing(), goal, options, seed).solution.size))
+  expect lengths.min() == breadth and lengths.max() == 4
 }
 
 test "an unfinished search keeps the puzzle, unless only_shortest is set" {

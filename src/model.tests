@@ -48,13 +48,14 @@ fn is_won(game: Game, rows: Rows) -> Bool {
   }
 }
 
-pub fn fewest_moves(game: Game, picture: Str) -> Int? {
+// Returns how many moves it takes to reach each position, nearest first. It stops at a win.
+fn distances_from(game: Game, picture: Str) -> Map<Rows, Int> {
   var distances = Map<Rows, Int>(), next = 0
   distances[picture.lines().map(line => line.char_list())] = 0
   while next < distances.size {
     rows = copy distances.key_at(next)
     distance = distances[rows]
-    if is_won(game, rows) { return distance }
+    if is_won(game, rows) { break }
     for (dx, dy) in [(1, 0), (0, 1), (-1, 0), (0, -1)] {
       _ = distances.get_or_insert(moved(game, rows, dx, dy), distance + 1)
     }
@@ -62,5 +63,14 @@ pub fn fewest_moves(game: Game, picture: Str) -> Int? {
     next += 1
   }
 
-  none
+  distances
+}
+
+pub fn fewest_moves(game: Game, picture: Str) -> Int? {
+  distances_from(game, picture).entry_list().first_where(entry => is_won(game, entry.key))?.value
+}
+
+// `moves` mustn't be more than it takes to win.
+pub fn positions_within(game: Game, picture: Str, moves: Int) -> Int {
+  distances_from(game, picture).count((_, distance) => distance <= moves)
 }
