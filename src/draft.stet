@@ -94,15 +94,37 @@ pub fn fill<C: Cell>(
   edit rng: Rng,
 ) -> Grid<C> {
   claim completes(result, draft)
+  claim every at: Point {
+    if draft.get(at) is some(none) {
+      result.get(at) is some(cell) and is_filler(rules, obstacle_percent, cell)
+    }
+  }
 
   var board = draft.map(decided => decided else rules.floor)
   for index, decided in draft.cells {
+    invariant every at: Point {
+      if draft.get(at) is some(none) and draft.index_of(at) is some(position) {
+        board.get(at) is some(cell)
+          and if position < index {
+            is_filler(rules, obstacle_percent, cell)
+          } else {
+            cell == rules.floor
+          }
+      }
+    }
+
     if decided is none and rng.below(100) < obstacle_percent {
       board.put(draft.point_of(index), rules.obstacle)
     }
   }
 
   board
+}
+
+// The fill could choose this cell.
+pub spec fn is_filler<C: Cell>(rules: Rules<C>, obstacle_percent: Percent, cell: C) -> Bool {
+  (cell == rules.obstacle and obstacle_percent > 0)
+    or (cell == rules.floor and obstacle_percent < 100)
 }
 
 // The board has every cell that the draft has decided.

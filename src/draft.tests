@@ -48,3 +48,10 @@ test "the fill only decides what's undecided" {
   expect fill(pushing(), drafted("?.#@?"), 100, edit rng) == board("#.#@#")
   expect fill(pushing(), drafted("?.#@?"), 0, edit rng) == board("..#@.")
 }
+
+test "the fill chooses each cell separately" {
+  var rng = random.new(0), counts = Map<Grid<Tile>, Int>()
+  (rules, draft) = (pushing(), drafted("?@\n??"))
+  for _ in 0..800 { counts.increment(fill(rules, draft, 50, edit rng)) }
+  expect counts.size == 8 and counts.all((_, count) => 60 <= count <= 140)
+}

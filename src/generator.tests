@@ -130,3 +130,13 @@ test "asking for more moves than the board has room for still gives a puzzle" {
   (rules, goal) = sample(each(Game.all))
   expect generate(rules, goal, Options { min_moves: 8, max_moves: 1 << 56 }, 0).solution.size >= 8
 }
+
+// The margin is four standard deviations at 50%, and is less than one percent of the cells.
+test "obstacle_percent is the share of spare cells that become obstacles" {
+  percent = each(0, 1, 25, 50, 90, 99, 100)
+  var goal = Goal<Tile>.new(400, 400)
+  goal.want(Point { x: 0, y: 0 }, [:keeper_on_target])
+  options = Options { min_moves: 1, max_moves: 1, obstacle_percent: percent }
+  walls = generate(pushing(), goal, options, 0).start.cells.count(tile => tile is :wall)
+  expect (walls - 1600 * percent).abs() <= 800
+}
