@@ -3,7 +3,7 @@
 import random { Rng }
 import ./grid { Grid, Point }
 import ./patch { Cell, Spot, has_piece }
-import ./rules { Rules, Step, covers, lies_on }
+import ./rules { Rules, Step, covers, lies_on, point_under }
 
 part proofs/draft
 
@@ -16,6 +16,9 @@ pub type Percent = Int where 0 <= it <= 100
 pub type Readiness = ready | needs_cells | impossible
 
 pub fn readiness<C: Cell>(rules: Rules<C>, draft: Draft<C>, step: Step) -> Readiness {
+  claim (result is not :impossible) == could_leave(rules, draft, step)
+  claim (result is :needs_cells) == is_held_up(rules, draft, step)
+
   var needs_cells = false
   for spot in rules.moves[step.move].patch.spots {
     is_possible = match draft.get(step.at.plus(spot.offset)) {
@@ -71,12 +74,19 @@ pub fn undo<C: Cell>(rules: Rules<C>, draft: Draft<C>, step: Step, edit rng: Rng
 
 // Fixes the undecided cells under a step's patch as terrain that the step could leave behind.
 pub fn fix_cells_for<C: Cell>(rules: Rules<C>, edit draft: Draft<C>, step: Step, edit rng: Rng) {
-  claim keeps_cells(old draft, draft)
+  claim keeps_cells(old draft, draft) and has_cells_for(rules, old draft, step, draft)
   claim every at: Point {
     covers(rules.moves[step.move].patch.spots, step.at, at) or draft.get(at) == (old draft).get(at)
   }
 
-  for spot in rules.moves[step.move].patch.spots {
+  spots = rules.moves[step.move].patch.spots
+  for done, spot in spots {
+    invariant keeps_cells(old draft, draft)
+    invariant every i in 0..done { has_cell_for(rules, spots[i], step.at, old draft, draft) }
+    invariant every other: Point {
+      covers(spots[..done], step.at, other) or draft.get(other) == (old draft).get(other)
+    }
+
     at = step.at.plus(spot.offset)
     if draft.get(at) is some(none) {
       terrain = rng.choice(rules.terrain.filter(each => spot.can_leave(each)))
@@ -119,6 +129,60 @@ pub fn fill<C: Cell>(
   }
 
   board
+}
+
+// The step could have left the draft as it is, if its undecided cells had the right terrain.
+pub spec fn could_leave<C: Cell>(rules: Rules<C>, draft: Draft<C>, step: Step) -> Bool {
+  step.move < rules.moves.size and every spot in rules.moves[step.move].patch.spots {
+    spot_could_leave(rules, spot, step.at, draft)
+  }
+}
+
+spec fn spot_could_leave<C: Cell>(
+  rules: Rules<C>,
+  spot: Spot<C>,
+  anchor: Point,
+  draft: Draft<C>,
+) -> Bool {
+  at = point_under(spot, anchor, draft) else return rules.may_overhang(spot)
+  if draft.get(at) is some(some(cell)) {
+    spot.can_leave(cell)
+  } else {
+    any terrain in rules.terrain { spot.can_leave(terrain) }
+  }
+}
+
+// Only undecided cells keep the step from being undone.
+pub spec fn is_held_up<C: Cell>(rules: Rules<C>, draft: Draft<C>, step: Step) -> Bool {
+  could_leave(rules, draft, step) and any spot in rules.moves[step.move].patch.spots {
+    point_under(spot, step.at, draft) is some(at) and draft.get(at) is some(none)
+  }
+}
+
+// Each undecided cell under the step's patch has, in the later draft, terrain that suits the step.
+pub spec fn has_cells_for<C: Cell>(
+  rules: Rules<C>,
+  draft: Draft<C>,
+  step: Step,
+  later: Draft<C>,
+) -> Bool {
+  step.move < rules.moves.size and every spot in rules.moves[step.move].patch.spots {
+    has_cell_for(rules, spot, step.at, draft, later)
+  }
+}
+
+spec fn has_cell_for<C: Cell>(
+  rules: Rules<C>,
+  spot: Spot<C>,
+  anchor: Point,
+  draft: Draft<C>,
+  later: Draft<C>,
+) -> Bool {
+  at = point_under(spot, anchor, draft) else return true
+  draft.get(at) is not some(none)
+    or (later.get(at) is some(some(cell))
+      and rules.terrain.has(cell.terrain())
+      and spot.can_leave(cell.terrain()))
 }
 
 // The fill could choose this cell.

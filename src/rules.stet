@@ -16,6 +16,7 @@ pub type Rules<C: Cell> {
   pub readonly terrain: List<C>,
   pub readonly moves: List<Move<C>>,
 } where not has_piece(obstacle)
+  claim every cell in @terrain { not has_piece(cell) }
 
 // A cell that was given as terrain has a piece on it.
 pub data NotTerrain {}
@@ -139,6 +140,16 @@ pub spec fn has_same_terrain<C: Cell>(a: Grid<C>, b: Grid<C>) -> Bool {
 
 internal spec fn lies_on<C: Cell>(spot: Spot<C>, anchor: Point, at: Point) -> Bool {
   at.x == anchor.x + spot.offset.x and at.y == anchor.y + spot.offset.y
+}
+
+// Returns the point that a spot lies on, or none if that's off the grid.
+internal spec fn point_under<C: Cell, T: Copy + Owned>(
+  spot: Spot<C>,
+  anchor: Point,
+  grid: Grid<T>,
+) -> Point? {
+  (x, y) = (anchor.x + spot.offset.x, anchor.y + spot.offset.y)
+  if 0 <= x < grid.width and 0 <= y < grid.height { Point { x, y } } else { none }
 }
 
 internal spec fn covers<C: Cell>(spots: [Spot<C>], anchor: Point, at: Point) -> Bool {
