@@ -2,6 +2,8 @@
 // proofs, and users can't import it.
 
 import ./backward { Cell, Goal, Grid, Options, Point, Rules, Step }
+import ./src/draft { Draft, is_fill_of }
+import ./src/growth { has_only_needed_cells }
 
 // Playing the solution reaches the goal.
 pub fn generate_and_play<C: Cell>(
@@ -92,6 +94,21 @@ pub proof fn terrain_is_kept<C: Cell>(
         some(none) => board.has(at)
         some(some(given)) => board.get(at) is some(cell) and cell.terrain() == given.terrain()
       }
+    }
+  }
+}
+
+// Each cell of a puzzle was given by the goal, needed by a move, or left for the fill.
+pub proof fn cells_are_only_fixed_for_moves<C: Cell>(
+  rules: Rules<C>,
+  goal: Goal<C>,
+  options: Options,
+  seed: Int,
+) {
+  claim if backward.generate(rules, goal, options, seed) returns puzzle {
+    any draft: Draft<C> {
+      has_only_needed_cells(rules, goal, draft)
+        and is_fill_of(rules, options.obstacle_percent, puzzle.start, draft)
     }
   }
 }

@@ -103,12 +103,7 @@ pub fn fill<C: Cell>(
   obstacle_percent: Percent,
   edit rng: Rng,
 ) -> Grid<C> {
-  claim completes(result, draft)
-  claim every at: Point {
-    if draft.get(at) is some(none) {
-      result.get(at) is some(cell) and is_filler(rules, obstacle_percent, cell)
-    }
-  }
+  claim is_fill_of(rules, obstacle_percent, result, draft)
 
   var board = draft.map(decided => decided else rules.floor)
   for index, decided in draft.cells {
@@ -185,8 +180,21 @@ spec fn has_cell_for<C: Cell>(
       and spot.can_leave(cell.terrain()))
 }
 
-// The fill could choose this cell.
-pub spec fn is_filler<C: Cell>(rules: Rules<C>, obstacle_percent: Percent, cell: C) -> Bool {
+// The board is the draft, with floor or an obstacle in each undecided cell.
+pub spec fn is_fill_of<C: Cell>(
+  rules: Rules<C>,
+  obstacle_percent: Percent,
+  board: Grid<C>,
+  draft: Draft<C>,
+) -> Bool {
+  completes(board, draft) and every at: Point {
+    if draft.get(at) is some(none) {
+      board.get(at) is some(cell) and is_filler(rules, obstacle_percent, cell)
+    }
+  }
+}
+
+spec fn is_filler<C: Cell>(rules: Rules<C>, obstacle_percent: Percent, cell: C) -> Bool {
   (cell == rules.obstacle and obstacle_percent > 0)
     or (cell == rules.floor and obstacle_percent < 100)
 }

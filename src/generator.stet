@@ -1,10 +1,10 @@
 // Grows candidates, and keeps the first that the search doesn't find too easy.
 
 import random
-import ./draft { Percent, fill }
+import ./draft { Draft, Percent, fill, is_fill_of }
 import ./goal { Goal }
 import ./grid { Grid, Point }
-import ./growth { grow }
+import ./growth { grow, has_only_needed_cells }
 import ./patch { Cell }
 import ./rules { Rules, Step }
 import ./search { Verdict, find_shortcut, has_no_early_win, needs_at_least, solves }
@@ -78,6 +78,14 @@ pub fn generate<C: Cell>(rules: Rules<C>, goal: Goal<C>, options: Options, seed:
       if goal.arrangement.get(at) is some(some(given)) {
         result.start.get(at) is some(cell) and cell.terrain() == given.terrain()
       }
+    }
+  }
+
+  // The fill got every cell that no move needed.
+  claim if succeeds {
+    any draft: Draft<C> {
+      has_only_needed_cells(rules, goal, draft)
+        and is_fill_of(rules, options.obstacle_percent, result.start, draft)
     }
   }
 

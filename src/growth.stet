@@ -6,12 +6,13 @@
 
 import random { Rng }
 import ./draft {
-  Draft, completes, fix_cells_for, keeps_cells, keeps_terrain, leads_to, readiness, undo,
+  Draft, completes, fix_cells_for, has_cells_for, is_held_up, keeps_cells, keeps_terrain, leads_to,
+  readiness, undo,
 }
 import ./goal { Goal }
-import ./grid { Grid }
+import ./grid { Grid, Point }
 import ./patch { Cell, has_piece }
-import ./rules { Rules, Step }
+import ./rules { Rules, Step, covers }
 import ./search { has_no_early_win, solves }
 import ./trail { PathId, Trail, empty_path }
 
@@ -52,14 +53,18 @@ pub fn grow<C: Cell>(
   require max_moves >= 1, breadth >= 1
   claim always_solves(rules, goal, result.start, result.solution)
   claim keeps_terrain(goal.arrangement, result.start) and result.solution.size <= max_moves
+  claim has_only_needed_cells(rules, goal, result.start)
 
   var grower = Grower<C> { rules, goal, solved: goal.arrangement, max_moves, breadth }
   var longest = Line<C> { start: goal.arrangement, solution: [] }
   while longest.solution.size < max_moves {
     // Cells are only ever added to the solved board.
     invariant keeps_cells(goal.arrangement, grower.solved)
+    invariant has_only_needed_cells(rules, goal, grower.solved)
+    invariant has_only_needed_cells(rules, goal, longest.start)
 
     round = grower.play_round(edit rng)
+    proof line_has_needed_cells(grower, round.line.start, round.line.solution)
 
     // New cells can open shortcuts, so the last round isn't always the best.
     if round.line.solution.size > longest.solution.size { longest = round.line }
@@ -68,7 +73,10 @@ pub fn grow<C: Cell>(
     // walk, would crowd out the rest, and grow one long corridor.
     steps = rng.choice(round.waiting) else break
     step = rng.choice(steps) else panic("a name is only listed if it has steps")
+    prove grower.is_waiting(step)
+    spec before = grower
     fix_cells_for(rules, edit grower.solved, step, edit rng)
+    proof fixed_cells_are_needed(before, step, grower.solved)
   }
 
   longest
@@ -80,6 +88,7 @@ fn Grower.play_round(self, edit rng: Rng) -> Round<C> {
   proved require @goal.is_met_by_draft(@solved)
   claim @is_line(result.line.start, result.line.solution)
     and result.line.solution.size <= @max_moves
+  claim every steps in result.waiting { @are_waiting(steps) }
 
   var wins = Set<Draft<C>>()
   @add_wins(edit wins, @solved, edit rng)
@@ -126,19 +135,26 @@ fn Grower.rewind(self, wins: Set<Draft<C>>, edit rng: Rng) -> Outcome<C> {
     :another_win(draft) => @is_line(draft, [])
   }
 
+  claim if result is :finished(round) {
+    every steps in round.waiting { @are_waiting(steps) }
+  }
+
   var seen = copy wins
   var layer = wins.map(draft => Visit { draft, path: empty_path })
   var trail = Trail.new(), farthest_waiting = Map<Text, List<Step>>()
   for moves in 0..@max_moves {
     // Each visit's path, reversed, solves its draft.
     invariant @are_lines(layer, trail, moves)
+    invariant every _, steps in farthest_waiting { @are_waiting(steps) }
 
     var next = List<Visit<C>>(), waiting = List<Step>()
     for visit in layer {
       invariant @are_lines(layer, trail, moves) and @are_lines(next, trail, moves + 1)
+      invariant @are_waiting(waiting)
 
+      spec to_goal = trail.steps_on(visit.path).reversed()
+      proof held_up_steps_wait(self, visit.draft, to_goal)
       for undone in undo_each(@rules, visit.draft, edit waiting, edit rng) {
-        spec to_goal = trail.steps_on(visit.path).reversed()
         proof undo_extends_line(self, undone, visit.draft, to_goal)
         proof undo_finds_win(self, undone, visit.draft, to_goal)
         if not seen.add(undone.earlier) { continue }
@@ -172,6 +188,7 @@ fn undo_each<C: Cell>(
   edit rng: Rng,
 ) -> List<Undo<C>> {
   claim every undone in result { undone.undoes(rules, draft) }
+  claim every step in waiting { (old waiting).has(step) or is_held_up(rules, draft, step) }
 
   var undos = List<Undo<C>>()
   for step in candidate_steps(rules, draft) {
@@ -218,4 +235,32 @@ pub spec fn always_solves<C: Cell>(
       solves(rules, goal, board, steps) and has_no_early_win(rules, goal, board, steps)
     }
   }
+}
+
+// Each cell that the goal left undecided still is, unless a move needed it.
+pub spec fn has_only_needed_cells<C: Cell>(
+  rules: Rules<C>,
+  goal: Goal<C>,
+  draft: Draft<C>,
+) -> Bool {
+  opaque
+  every at: Point {
+    if goal.arrangement.get(at) is some(none) and draft.get(at) is some(some(_)) {
+      any need: Need<C> { need.explains(rules, goal, draft, at) }
+    }
+  }
+}
+
+// A position, how to win from it, and a step that couldn't be undone there yet.
+spec data Need<C: Cell> { position: Draft<C>, to_goal: List<Step>, step: Step }
+
+// The point is one of those that held the step up, and the draft has all that the step waited for.
+spec fn Need.explains(self, rules: Rules<C>, goal: Goal<C>, draft: Draft<C>, at: Point) -> Bool {
+  always_solves(rules, goal, @position, @to_goal)
+    and is_held_up(rules, @position, @step)
+    and covers(rules.moves[@step.move].patch.spots, @step.at, at)
+    and @position.get(at) is some(none)
+    and keeps_terrain(goal.arrangement, @position)
+    and keeps_terrain(@position, draft)
+    and has_cells_for(rules, @position, @step, draft)
 }

@@ -21,6 +21,20 @@ spec fn Grower.are_lines(self, visits: [Visit<C>], trail: Trail, moves: Int) -> 
   }
 }
 
+// The step is held up at the start of a line.
+spec fn Grower.is_waiting(self, step: Step) -> Bool {
+  opaque
+  any need: Need<C> { need.step == step and @has_need(need) }
+}
+
+spec fn Grower.has_need(self, need: Need<C>) -> Bool {
+  @is_line(need.position, need.to_goal) and is_held_up(@rules, need.position, need.step)
+}
+
+spec fn Grower.are_waiting(self, steps: [Step]) -> Bool {
+  every step in steps { @is_waiting(step) }
+}
+
 spec fn Undo.undoes(self, rules: Rules<C>, draft: Draft<C>) -> Bool {
   opaque
   keeps_terrain(draft, @earlier)
@@ -88,4 +102,74 @@ proof fn undo_finds_win<C: Cell>(
 ) {
   require grower.is_line(draft, steps), undone.undoes(grower.rules, draft)
   claim if grower.goal.is_met_by_draft(undone.earlier) { grower.is_line(undone.earlier, []) }
+}
+
+proof fn held_up_steps_wait<C: Cell>(grower: Grower<C>, position: Draft<C>, to_goal: [Step]) {
+  require grower.is_line(position, to_goal)
+  claim every step: Step {
+    if is_held_up(grower.rules, position, step) { grower.is_waiting(step) }
+  } by {
+    prove grower.has_need(Need<C> { position, to_goal, step })
+  }
+}
+
+// A cell's reason still holds after pieces have moved, or more cells have been fixed.
+proof fn need_lasts<C: Cell>(
+  rules: Rules<C>,
+  goal: Goal<C>,
+  draft: Draft<C>,
+  later: Draft<C>,
+  at: Point,
+) {
+  require keeps_terrain(draft, later), any need: Need<C> { need.explains(rules, goal, draft, at) }
+  claim any need: Need<C> { need.explains(rules, goal, later, at) }
+
+  prove every need: Need<C> {
+    if need.explains(rules, goal, draft, at) { need.explains(rules, goal, later, at) }
+  }
+}
+
+proof fn line_has_needed_cells<C: Cell>(grower: Grower<C>, start: Draft<C>, steps: [Step]) {
+  require grower.is_line(start, steps),
+    has_only_needed_cells(grower.rules, grower.goal, grower.solved)
+  claim has_only_needed_cells(grower.rules, grower.goal, start)
+
+  prove every at: Point {
+    if grower.goal.arrangement.get(at) is some(none) and start.get(at) is some(some(_)) {
+      any need: Need<C> { need.explains(grower.rules, grower.goal, start, at) }
+    }
+  } by {
+    prove grower.solved.get(at) is some(some(_))
+    need_lasts(grower.rules, grower.goal, grower.solved, start, at)
+  }
+}
+
+proof fn fixed_cells_are_needed<C: Cell>(grower: Grower<C>, step: Step, later: Draft<C>) {
+  spec rules = grower.rules
+  spec goal = grower.goal
+  spec solved = grower.solved
+
+  require keeps_cells(goal.arrangement, solved), has_only_needed_cells(rules, goal, solved)
+  require grower.is_waiting(step),
+    keeps_cells(solved, later),
+    has_cells_for(rules, solved, step, later)
+  require every at: Point {
+    covers(rules.moves[step.move].patch.spots, step.at, at) or later.get(at) == solved.get(at)
+  }
+
+  claim has_only_needed_cells(rules, goal, later)
+
+  prove every at: Point {
+    if goal.arrangement.get(at) is some(none) and later.get(at) is some(some(_)) {
+      any need: Need<C> { need.explains(rules, goal, later, at) }
+    }
+  } by {
+    if solved.get(at) is some(none) {
+      prove every need: Need<C> {
+        if need.step == step and grower.has_need(need) { need.explains(rules, goal, later, at) }
+      }
+    } else {
+      need_lasts(rules, goal, solved, later, at)
+    }
+  }
 }
