@@ -13,6 +13,19 @@ test "cells that no move needs stay undecided" {
   expect grown(pushing(), "????@*??", 1) == ("???@$o??", 1)
 }
 
+test "a long line takes one more cell of a corridor for each move" {
+  moves = each(2..=8)
+  (picture, length) = grown(pushing(), "?????????@*??", moves)
+  expect length == moves and picture.starts_with("{"?".repeat(9 - moves)}@")
+  expect picture.ends_with("o??")
+}
+
+test "cells that no move can reach stay undecided, even when the rest is used up" {
+  (rules, room) = each((pushing(), "?*@?"), (sliding(), "?+??"))
+  (picture, moves) = grown(rules, "??#????\n??#{room}\n??#????\n??#????", 50)
+  expect moves >= 3 and picture.lines().all(row => row.starts_with("??#"))
+}
+
 test "growth stops when the board is used up" {
   expect grown(pushing(), "??@*", 50).1 == 2
   expect grown(pushing(), "#@*?", 50) == ("#@*?", 0)

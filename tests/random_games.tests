@@ -42,13 +42,32 @@ fn random_drawing(edit rng: Rng) -> Drawing {
   drawing
 }
 
-// The drawing's top left goes on `corner`, and its rows run along (dx, dy).
-fn stamp(drawing: Drawing, board: Grid<Square>, corner: Point, dx: Int, dy: Int) -> Grid<Square>? {
+// A drawing's top left goes on `corner`, and its rows run along (dx, dy).
+data Placement { corner: Point, dx: Int, dy: Int }
+
+fn Placement.point_of(self, index: Int) -> Point {
+  (column, row) = (index % 3, index / 3)
+  Point { x: @corner.x + column * @dx - row * @dy, y: @corner.y + column * @dy + row * @dx }
+}
+
+fn placements(width: Int, height: Int) -> List<Placement> {
+  var found = List<Placement>()
+  for x in -2..width + 2 {
+    for y in -2..height + 2 {
+      for (dx, dy) in [(1, 0), (0, 1), (-1, 0), (0, -1)] {
+        found.push(Placement { corner: Point { x, y }, dx, dy })
+      }
+    }
+  }
+
+  found
+}
+
+fn stamp(drawing: Drawing, board: Grid<Square>, placement: Placement) -> Grid<Square>? {
   var next = copy board
   for index, allowed in drawing.before.cells {
     if allowed.is_empty() { continue }
-    (column, row) = (index % 3, index / 3)
-    at = Point { x: corner.x + column * dx - row * dy, y: corner.y + column * dy + row * dx }
+    at = placement.point_of(index)
     found = board.get(at) else wall
     if not allowed.has(found) { return none }
     left = try drawing.after.cells[index].first_where(square => square.ground == found.ground)
@@ -61,12 +80,8 @@ fn stamp(drawing: Drawing, board: Grid<Square>, corner: Point, dx: Int, dy: Int)
 fn successors(drawings: [Drawing], board: Grid<Square>) -> Set<Grid<Square>> {
   var found = Set<Grid<Square>>()
   for drawing in drawings {
-    for x in -2..board.width + 2 {
-      for y in -2..board.height + 2 {
-        for (dx, dy) in [(1, 0), (0, 1), (-1, 0), (0, -1)] {
-          if stamp(drawing, board, Point { x, y }, dx, dy) is some(next) { found.add(next) }
-        }
-      }
+    for placement in placements(board.width, board.height) {
+      if stamp(drawing, board, placement) is some(next) { found.add(next) }
     }
   }
 
@@ -77,9 +92,10 @@ const home = Point { x: 1, y: 1 }
 
 fn is_won(board: Grid<Square>) -> Bool { board.get(home)?.piece == 1 }
 
-// Returns false if the game that the seed invents gives no puzzle.
-fn check_random_game(seed: Int) -> Bool {
-  var rng = random.new(seed), rules = Rules.new(floor, wall, [sand])
+data Game { drawings: List<Drawing>, rules: Rules<Square>, goal: Goal<Square> }
+
+fn random_game(edit rng: Rng) -> Game {
+  var rules = Rules.new(floor, wall, [sand])
   drawings = List.filled_by(3, _ => random_drawing(edit rng))
   for index, drawing in drawings {
     rules.add("{index}", Patch.new(drawing.before, drawing.after))
@@ -88,6 +104,13 @@ fn check_random_game(seed: Int) -> Bool {
   var goal = Goal<Square>.new(4, 3)
   goal.want(home, standing(1))
   goal.place(Point { x: 2, y: rng.below(3) }, Square { ..sand, piece: 2 })
+  Game { drawings, rules, goal }
+}
+
+// Returns false if the game that the seed invents gives no puzzle.
+fn check_random_game(seed: Int) -> Bool {
+  var rng = random.new(seed)
+  Game { drawings, rules, goal } = random_game(edit rng)
   options = Options {
     min_moves: 2,
     max_moves: 6,
@@ -124,4 +147,78 @@ test "the model agrees on any invented game" (seed: Int) { _ = check_random_game
 
 test "most invented games give a puzzle" {
   expect List.filled_by(60, seed => check_random_game(seed)).count(gave_one => gave_one) > 30
+}
+
+// Returns every board that `stamp` would turn into this one.
+fn unstamp(drawing: Drawing, board: Grid<Square>, placement: Placement) -> List<Grid<Square>> {
+  var guesses: List<Grid<Square>> = [board]
+  for index, allowed in drawing.before.cells {
+    at = placement.point_of(index)
+    left = board.get(at) else continue
+    if allowed.is_empty() { continue }
+    if not drawing.after.cells[index].has(left) { return [] }
+    guesses = guesses.flat_map(
+      guess => allowed.filter(square => square.ground == left.ground).map(square => {
+        var earlier = copy guess
+        earlier.put(at, square)
+        earlier
+      })
+    )
+  }
+
+  guesses.filter(guess => stamp(drawing, guess, placement) == board)
+}
+
+// Plays backward in every way that avoids the spare cells, until each fixed cell has been under a
+// move.
+fn are_all_used(drawings: [Drawing], solved: Grid<Square>, spare: [Point], fixed: [Point]) -> Bool {
+  var boards = Set.of([solved]), next = 0, unused = Set.of(fixed)
+  while next < boards.size and not unused.is_empty() {
+    board = copy boards.key_at(next)
+    for drawing in drawings {
+      squares = drawing.before.points_where(allowed => not allowed.is_empty())
+      for placement in placements(board.width, board.height) {
+        covered = squares.map(at => placement.point_of(3 * at.y + at.x))
+        if covered.any(at => spare.has(at)) { continue }
+        for earlier in unstamp(drawing, board, placement) {
+          boards.add(earlier)
+          unused.retain(at => not covered.has(at))
+        }
+      }
+    }
+
+    next += 1
+  }
+
+  unused.is_empty()
+}
+
+// Returns how many cells were fixed in the game that the seed invents.
+fn check_fixed_cells(seed: Int) -> Int {
+  var rng = random.new(seed)
+  Game { drawings, rules, goal } = random_game(edit rng)
+
+  // The cells that were left for the fill are those that depend on obstacle_percent.
+  options = Options { min_moves: 1, max_moves: 5, max_boards: 1, max_attempts: 1, breadth: 2 }
+  walled = backward.generate(rules, goal, options, seed) catch _ { return 0 }
+  open = backward.generate(rules, goal, Options { ..options, obstacle_percent: 0 }, seed)
+  undecided = goal.arrangement.points_where(given => given is none)
+  spare = undecided.filter(at => walled.start.get(at) != open.start.get(at))
+  fixed = undecided.filter(at => not spare.has(at))
+
+  var solved = walled.start.map(square => square.terrain())
+  for index, given in goal.arrangement.cells {
+    if given is some(square) { solved.put(solved.point_of(index), square) }
+  }
+
+  expect are_all_used(drawings, solved, spare, fixed)
+  fixed.size
+}
+
+test "each cell that's fixed is used by a move on some way to the goal" (seed: Int) {
+  _ = check_fixed_cells(seed)
+}
+
+test "invented games fix several cells each" {
+  expect List.filled_by(30, seed => check_fixed_cells(seed)).sum() > 90
 }
