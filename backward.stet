@@ -18,6 +18,7 @@ import ./src/search
 pub fn generate<C: Cell>(rules: Rules<C>, goal: Goal<C>, options: Options, seed: Int) -> Puzzle<C>
     fails NoPuzzle uses nothing {
   claim same as generator.generate
+  claim terminates
 
   generator.generate(rules, goal, options, seed)
 }

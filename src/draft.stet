@@ -75,6 +75,7 @@ pub fn undo<C: Cell>(rules: Rules<C>, draft: Draft<C>, step: Step, edit rng: Rng
 // Fixes the undecided cells under a step's patch as terrain that the step could leave behind.
 pub fn fix_cells_for<C: Cell>(rules: Rules<C>, edit draft: Draft<C>, step: Step, edit rng: Rng) {
   claim keeps_cells(old draft, draft) and has_cells_for(rules, old draft, step, draft)
+  claim draft == old draft or undecided_count(draft) < undecided_count(old draft)
   claim every at: Point {
     covers(rules.moves[step.move].patch.spots, step.at, at) or draft.get(at) == (old draft).get(at)
   }
@@ -82,6 +83,7 @@ pub fn fix_cells_for<C: Cell>(rules: Rules<C>, edit draft: Draft<C>, step: Step,
   spots = rules.moves[step.move].patch.spots
   for done, spot in spots {
     invariant keeps_cells(old draft, draft)
+    invariant draft == old draft or undecided_count(draft) < undecided_count(old draft)
     invariant every i in 0..done { has_cell_for(rules, spots[i], step.at, old draft, draft) }
     invariant every other: Point {
       covers(spots[..done], step.at, other) or draft.get(other) == (old draft).get(other)
@@ -124,6 +126,10 @@ pub fn fill<C: Cell>(
   }
 
   board
+}
+
+pub spec fn undecided_count<C: Cell>(draft: Draft<C>) -> Int {
+  draft.cells.count(decided => decided is none)
 }
 
 // The step could have left the draft as it is, if its undecided cells had the right terrain.

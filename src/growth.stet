@@ -7,7 +7,7 @@
 import random { Rng }
 import ./draft {
   Draft, completes, fix_cells_for, has_cells_for, is_held_up, keeps_cells, keeps_terrain, leads_to,
-  readiness, undo,
+  readiness, undecided_count, undo,
 }
 import ./goal { Goal }
 import ./grid { Grid, Point }
@@ -62,6 +62,7 @@ pub fn grow<C: Cell>(
     invariant keeps_cells(goal.arrangement, grower.solved)
     invariant has_only_needed_cells(rules, goal, grower.solved)
     invariant has_only_needed_cells(rules, goal, longest.start)
+    decreases undecided_count(grower.solved)
 
     round = grower.play_round(edit rng)
     proof line_has_needed_cells(grower, round.line.start, round.line.solution)
@@ -77,6 +78,7 @@ pub fn grow<C: Cell>(
     spec before = grower
     fix_cells_for(rules, edit grower.solved, step, edit rng)
     proof fixed_cells_are_needed(before, step, grower.solved)
+    proof waiting_step_fixes_a_cell(before, step, grower.solved)
   }
 
   longest
@@ -93,6 +95,8 @@ fn Grower.play_round(self, edit rng: Rng) -> Round<C> {
   var wins = Set<Draft<C>>()
   @add_wins(edit wins, @solved, edit rng)
   loop {
+    decreases max(@max_moves * @breadth - wins.size, 0)
+
     match @rewind(wins, edit rng) {
       :finished(round) => return round
       :another_win(draft) => @add_wins(edit wins, draft, edit rng)
@@ -107,12 +111,14 @@ fn Grower.has_room(self, wins: Set<Draft<C>>) -> Bool { wins.size / @max_moves <
 // the player moves.
 fn Grower.add_wins(self, edit wins: Set<Draft<C>>, first: Draft<C>, edit rng: Rng) {
   proved require @are_wins(wins), @is_line(first, [])
-  claim @are_wins(wins)
+  claim @are_wins(wins) and not wins.is_empty()
+  claim (old wins).has(first) or wins.size > old wins.size
 
   var position = wins.size
   wins.add(first)
   while position < wins.size and @has_room(wins) {
     invariant @are_wins(wins)
+    decreases max(@max_moves * @breadth - position, 0)
 
     win = copy wins.key_at(position)
     var ignored = List<Step>()
@@ -132,7 +138,7 @@ fn Grower.rewind(self, wins: Set<Draft<C>>, edit rng: Rng) -> Outcome<C> {
   claim match result {
     :finished(round) =>
       @is_line(round.line.start, round.line.solution) and round.line.solution.size <= @max_moves
-    :another_win(draft) => @is_line(draft, [])
+    :another_win(draft) => @is_line(draft, []) and @has_room(wins) and not wins.has(draft)
   }
 
   claim if result is :finished(round) {
@@ -145,16 +151,20 @@ fn Grower.rewind(self, wins: Set<Draft<C>>, edit rng: Rng) -> Outcome<C> {
   for moves in 0..@max_moves {
     // Each visit's path, reversed, solves its draft.
     invariant @are_lines(layer, trail, moves)
+    invariant seen.has_all(wins)
     invariant every _, steps in farthest_waiting { @are_waiting(steps) }
 
     var next = List<Visit<C>>(), waiting = List<Step>()
     for visit in layer {
       invariant @are_lines(layer, trail, moves) and @are_lines(next, trail, moves + 1)
+      invariant seen.has_all(wins)
       invariant @are_waiting(waiting)
 
       spec to_goal = trail.steps_on(visit.path).reversed()
       proof held_up_steps_wait(self, visit.draft, to_goal)
       for undone in undo_each(@rules, visit.draft, edit waiting, edit rng) {
+        invariant seen.has_all(wins)
+
         proof undo_extends_line(self, undone, visit.draft, to_goal)
         proof undo_finds_win(self, undone, visit.draft, to_goal)
         if not seen.add(undone.earlier) { continue }

@@ -173,3 +173,8 @@ proof fn fixed_cells_are_needed<C: Cell>(grower: Grower<C>, step: Step, later: D
     }
   }
 }
+
+proof fn waiting_step_fixes_a_cell<C: Cell>(grower: Grower<C>, step: Step, later: Draft<C>) {
+  require grower.is_waiting(step), has_cells_for(grower.rules, grower.solved, step, later)
+  claim later != grower.solved
+}
