@@ -19,6 +19,7 @@ pub fn generate<C: Cell>(rules: Rules<C>, goal: Goal<C>, options: Options, seed:
     fails NoPuzzle uses nothing {
   claim same as generator.generate
   claim terminates
+  claim never panics
 
   generator.generate(rules, goal, options, seed)
 }

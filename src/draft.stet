@@ -16,6 +16,8 @@ pub type Percent = Int where 0 <= it <= 100
 pub type Readiness = ready | needs_cells | impossible
 
 pub fn readiness<C: Cell>(rules: Rules<C>, draft: Draft<C>, step: Step) -> Readiness {
+  proved require is_in_range(rules, step)
+  claim never panics
   claim (result is not :impossible) == could_leave(rules, draft, step)
   claim (result is :needs_cells) == is_held_up(rules, draft, step)
 
@@ -39,6 +41,12 @@ pub fn readiness<C: Cell>(rules: Rules<C>, draft: Draft<C>, step: Step) -> Readi
 // Returns a draft from which the step leads to this one, or none if the step isn't ready. Where
 // several cells could have been there before, it picks one.
 pub fn undo<C: Cell>(rules: Rules<C>, draft: Draft<C>, step: Step, edit rng: Rng) -> Draft<C>? {
+  proved require is_in_range(rules, step)
+  claim never panics
+  claim if could_leave(rules, draft, step) and not is_held_up(rules, draft, step) {
+    result is not none
+  }
+
   claim if result is some(before) {
     keeps_terrain(draft, before) and keeps_terrain(before, draft)
   }
@@ -74,6 +82,8 @@ pub fn undo<C: Cell>(rules: Rules<C>, draft: Draft<C>, step: Step, edit rng: Rng
 
 // Fixes the undecided cells under a step's patch as terrain that the step could leave behind.
 pub fn fix_cells_for<C: Cell>(rules: Rules<C>, edit draft: Draft<C>, step: Step, edit rng: Rng) {
+  proved require is_in_range(rules, step), has_terrain_for(rules, draft, step)
+  claim never panics
   claim keeps_cells(old draft, draft) and has_cells_for(rules, old draft, step, draft)
   claim draft == old draft or undecided_count(draft) < undecided_count(old draft)
   claim every at: Point {
@@ -132,6 +142,11 @@ pub spec fn undecided_count<C: Cell>(draft: Draft<C>) -> Int {
   draft.cells.count(decided => decided is none)
 }
 
+// The step names a move, and is near enough to the board that adding an offset can't overflow.
+pub spec fn is_in_range<C: Cell>(rules: Rules<C>, step: Step) -> Bool {
+  step.move < rules.moves.size and step.at.x.abs() <= 1 << 57 and step.at.y.abs() <= 1 << 57
+}
+
 // The step could have left the draft as it is, if its undecided cells had the right terrain.
 pub spec fn could_leave<C: Cell>(rules: Rules<C>, draft: Draft<C>, step: Step) -> Bool {
   step.move < rules.moves.size and every spot in rules.moves[step.move].patch.spots {
@@ -157,6 +172,15 @@ spec fn spot_could_leave<C: Cell>(
 pub spec fn is_held_up<C: Cell>(rules: Rules<C>, draft: Draft<C>, step: Step) -> Bool {
   could_leave(rules, draft, step) and any spot in rules.moves[step.move].patch.spots {
     point_under(spot, step.at, draft) is some(at) and draft.get(at) is some(none)
+  }
+}
+
+// Some terrain would suit the step in each undecided cell under its patch.
+pub spec fn has_terrain_for<C: Cell>(rules: Rules<C>, draft: Draft<C>, step: Step) -> Bool {
+  step.move < rules.moves.size and every spot in rules.moves[step.move].patch.spots {
+    if point_under(spot, step.at, draft) is some(at) and draft.get(at) is some(none) {
+      spot_could_leave(rules, spot, step.at, draft)
+    }
   }
 }
 

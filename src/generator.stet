@@ -64,6 +64,8 @@ NoPuzzle is Shown {
 
 pub fn generate<C: Cell>(rules: Rules<C>, goal: Goal<C>, options: Options, seed: Int) -> Puzzle<C>
     fails NoPuzzle {
+  claim never panics
+
   // Playing the solution forward reaches the goal, but only with its last step.
   claim if succeeds { solves(rules, goal, result.start, result.solution) }
   claim if succeeds { has_no_early_win(rules, goal, result.start, result.solution) }

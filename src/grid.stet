@@ -71,6 +71,7 @@ pub fn Grid.put(edit self, at: Point, take cell: T) {
 
 // Returns the points whose cells pass a test, in reading order.
 pub fn Grid.points_where(self, passes: pure fn(T) -> Bool) -> List<Point> {
+  claim every at in result { @has(at) }
   claim every index, cell in @cells {
     if passes(cell) { result.has(@point_of(index)) }
   }

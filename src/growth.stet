@@ -6,8 +6,8 @@
 
 import random { Rng }
 import ./draft {
-  Draft, completes, fix_cells_for, has_cells_for, is_held_up, keeps_cells, keeps_terrain, leads_to,
-  readiness, undecided_count, undo,
+  Draft, completes, fix_cells_for, has_cells_for, has_terrain_for, is_held_up, is_in_range,
+  keeps_cells, keeps_terrain, leads_to, readiness, undecided_count, undo,
 }
 import ./goal { Goal }
 import ./grid { Grid, Point }
@@ -51,6 +51,7 @@ pub fn grow<C: Cell>(
   edit rng: Rng,
 ) -> Line<C> {
   require max_moves >= 1, breadth >= 1
+  claim never panics
   claim always_solves(rules, goal, result.start, result.solution)
   claim keeps_terrain(goal.arrangement, result.start) and result.solution.size <= max_moves
   claim has_only_needed_cells(rules, goal, result.start)
@@ -74,7 +75,7 @@ pub fn grow<C: Cell>(
     // walk, would crowd out the rest, and grow one long corridor.
     steps = rng.choice(round.waiting) else break
     step = rng.choice(steps) else panic("a name is only listed if it has steps")
-    prove grower.is_waiting(step)
+    proof waiting_step_can_be_fixed(grower, step)
     spec before = grower
     fix_cells_for(rules, edit grower.solved, step, edit rng)
     proof fixed_cells_are_needed(before, step, grower.solved)
@@ -88,9 +89,10 @@ pub fn grow<C: Cell>(
 // that are known, and the count starts again whenever another turns up.
 fn Grower.play_round(self, edit rng: Rng) -> Round<C> {
   proved require @goal.is_met_by_draft(@solved)
+  claim never panics
   claim @is_line(result.line.start, result.line.solution)
     and result.line.solution.size <= @max_moves
-  claim every steps in result.waiting { @are_waiting(steps) }
+  claim every steps in result.waiting { not steps.is_empty() and @are_waiting(steps) }
 
   var wins = Set<Draft<C>>()
   @add_wins(edit wins, @solved, edit rng)
@@ -111,6 +113,7 @@ fn Grower.has_room(self, wins: Set<Draft<C>>) -> Bool { wins.size / @max_moves <
 // the player moves.
 fn Grower.add_wins(self, edit wins: Set<Draft<C>>, first: Draft<C>, edit rng: Rng) {
   proved require @are_wins(wins), @is_line(first, [])
+  claim never panics
   claim @are_wins(wins) and not wins.is_empty()
   claim (old wins).has(first) or wins.size > old wins.size
 
@@ -135,6 +138,7 @@ fn Grower.add_wins(self, edit wins: Set<Draft<C>>, first: Draft<C>, edit rng: Rn
 fn Grower.rewind(self, wins: Set<Draft<C>>, edit rng: Rng) -> Outcome<C> {
   require not wins.is_empty()
   proved require @are_wins(wins)
+  claim never panics
   claim match result {
     :finished(round) =>
       @is_line(round.line.start, round.line.solution) and round.line.solution.size <= @max_moves
@@ -142,7 +146,7 @@ fn Grower.rewind(self, wins: Set<Draft<C>>, edit rng: Rng) -> Outcome<C> {
   }
 
   claim if result is :finished(round) {
-    every steps in round.waiting { @are_waiting(steps) }
+    every steps in round.waiting { not steps.is_empty() and @are_waiting(steps) }
   }
 
   var seen = copy wins
@@ -152,7 +156,7 @@ fn Grower.rewind(self, wins: Set<Draft<C>>, edit rng: Rng) -> Outcome<C> {
     // Each visit's path, reversed, solves its draft.
     invariant @are_lines(layer, trail, moves)
     invariant seen.has_all(wins)
-    invariant every _, steps in farthest_waiting { @are_waiting(steps) }
+    invariant every _, steps in farthest_waiting { not steps.is_empty() and @are_waiting(steps) }
 
     var next = List<Visit<C>>(), waiting = List<Step>()
     for visit in layer {
@@ -197,6 +201,7 @@ fn undo_each<C: Cell>(
   edit waiting: List<Step>,
   edit rng: Rng,
 ) -> List<Undo<C>> {
+  claim never panics
   claim every undone in result { undone.undoes(rules, draft) }
   claim every step in waiting { (old waiting).has(step) or is_held_up(rules, draft, step) }
 
@@ -218,6 +223,9 @@ fn undo_each<C: Cell>(
 // Returns a list that has every step that could have led to a draft. A move that always leaves a
 // piece behind only has to be tried beside the pieces.
 fn candidate_steps<C: Cell>(rules: Rules<C>, draft: Draft<C>) -> List<Step> {
+  claim never panics
+  claim every step in result { is_in_range(rules, step) }
+
   pieces = draft.points_where(decided => decided is some(cell) and has_piece(cell))
   var steps = List<Step>()
   for index, move in rules.moves {

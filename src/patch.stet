@@ -19,7 +19,11 @@ const max_side = 1 << 56
 
 // One square of a patch, with a change for each cell that may be found there.
 internal data Spot<C: Cell> { offset: Point, changes: List<Change<C>> }
-  where -max_side <= offset.x <= max_side, -max_side <= offset.y <= max_side
+  where -max_side <= offset.x <= max_side,
+    -max_side <= offset.y <= max_side,
+    every a in changes {
+      every b in changes { a.before != b.before or a.after == b.after }
+    }
 
 // Returns what this spot turns a cell into, or none if that cell prevents the move.
 internal fn Spot.outcome(self, cell: C) -> C? {
@@ -32,6 +36,7 @@ internal fn Spot.can_leave(self, cell: C) -> Bool { @changes.any(change => chang
 // Returns the cells that this spot turns into the given one.
 internal fn Spot.origins(self, cell: C) -> List<C> {
   claim every origin in result { @outcome(origin) == cell }
+  claim result.is_empty() == not @can_leave(cell)
 
   @changes.filter_map(change => if @outcome(change.before) == cell { change.before } else { none })
 }

@@ -178,3 +178,8 @@ proof fn waiting_step_fixes_a_cell<C: Cell>(grower: Grower<C>, step: Step, later
   require grower.is_waiting(step), has_cells_for(grower.rules, grower.solved, step, later)
   claim later != grower.solved
 }
+
+proof fn waiting_step_can_be_fixed<C: Cell>(grower: Grower<C>, step: Step) {
+  require grower.is_waiting(step)
+  claim is_in_range(grower.rules, step) and has_terrain_for(grower.rules, grower.solved, step)
+}
