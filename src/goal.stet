@@ -26,11 +26,21 @@ GoalError is Shown {
 
 // Returns a board on which every cell is undecided.
 pub fn Goal.new(width: Size, height: Size) -> Goal<C> {
+  claim every board: Grid<C> { result.is_met(board) }
+
   Goal { arrangement: Grid<C?>.filled(width, height, none), wants: [] }
 }
 
 // Says that a win needs one of these cells at a point. The solved board has the first of them.
 pub fn Goal.want(edit self, at: Point, any_of: [C]) fails GoalError {
+  claim succeeds == (not any_of.is_empty() and (old @arrangement).get(at) is some(none))
+  claim if fails { identical(self, old self) }
+  claim if succeeds {
+    every board: Grid<C> {
+      @is_met(board) == ((old self).is_met(board) and any cell in any_of { board.get(at) == cell })
+    }
+  }
+
   first = any_of.first() else fail :no_cells(at)
   @place(at, first)
   @wants.push(Want { at, any_of })
@@ -39,6 +49,10 @@ pub fn Goal.want(edit self, at: Point, any_of: [C]) fails GoalError {
 // Puts a cell on the solved board without making a win depend on it. That suits fixed scenery, and
 // a piece such as the player, which may end up anywhere.
 pub fn Goal.place(edit self, at: Point, cell: C) fails GoalError {
+  claim succeeds == ((old @arrangement).get(at) is some(none))
+  claim if fails { identical(self, old self) }
+  claim every board: Grid<C> { @is_met(board) == (old self).is_met(board) }
+
   decided = @arrangement.get(at) else fail :off_board(at)
   if decided is not none { fail :already_decided(at) }
   @arrangement.put(at, cell)

@@ -42,6 +42,10 @@ pub fn Rules.add(edit self, name: Str, patch: Patch<C>, directions: [Direction] 
 }
 
 pub fn Rules.allows(self, board: Grid<C>, step: Step) -> Bool {
+  claim result
+    == (@moves.get(step.move) is some(played)
+      and every spot in played.patch.spots { @is_matched(spot, step.at, board) })
+
   move = @moves.get(step.move) else return false
   anchor = board.get(step.at) else return false
   has_piece(anchor) and move.patch.spots.all(spot => @fits(spot, board, step.at))
@@ -154,6 +158,16 @@ internal spec fn point_under<C: Cell, T: Copy + Owned>(
 
 internal spec fn covers<C: Cell>(spots: [Spot<C>], anchor: Point, at: Point) -> Bool {
   any spot in spots { lies_on(spot, anchor, at) }
+}
+
+// The spot lists the cell that's under it. Beyond the edge, that's an obstacle which can't change.
+spec fn Rules.is_matched(self, spot: Spot<C>, anchor: Point, board: Grid<C>) -> Bool {
+  any change in spot.changes {
+    match point_under(spot, anchor, board) {
+      some(at) => board.get(at) == change.before
+      none => change.before == @obstacle and change.after == @obstacle
+    }
+  }
 }
 
 spec fn follows<C: Cell>(spot: Spot<C>, anchor: Point, before: Grid<C>, after: Grid<C>) -> Bool {
