@@ -43,6 +43,20 @@ test "other terrain is only used if the rules list it" {
   expect draft == drafted("o@")
 }
 
+test "a move may get any terrain that suits it, and may have taken any piece that it can" {
+  var rules = Rules<Tile>.new(:floor, :wall, other_terrain: [:wall, :target])
+  rules.add("capture", tiles().patch("@P", ".@"))
+  var rng = random.new(0), pictures = Set<Text>()
+  for _ in 0..40 {
+    var draft = drafted("?@")
+    fix_cells_for(rules, edit draft, rightward(0, x: 0), edit rng)
+    earlier = undo(rules, draft, rightward(0, x: 0), edit rng) else panic("the step isn't ready")
+    pictures.add(earlier.draw(tile => tile?.symbol else '?'))
+  }
+
+  expect pictures.keys().sorted() == ["+$", "+@", "@$", "@@"]
+}
+
 test "the fill only decides what's undecided" {
   var rng = random.new(0)
   expect fill(pushing(), drafted("?.#@?"), 100, edit rng) == board("#.#@#")

@@ -6,13 +6,13 @@
 
 import random { Rng }
 import ./draft {
-  Draft, completes, fix_cells_for, has_cells_for, has_terrain_for, is_held_up, is_in_range,
-  keeps_cells, keeps_terrain, leads_to, readiness, undecided_count, undo,
+  Draft, completes, could_leave, fix_cells_for, has_cells_for, has_terrain_for, is_held_up,
+  is_in_range, keeps_cells, keeps_terrain, leads_to, readiness, undecided_count, undo,
 }
 import ./goal { Goal }
 import ./grid { Grid, Point }
-import ./patch { Cell, has_piece }
-import ./rules { Rules, Step, covers }
+import ./patch { Cell, Spot, has_piece }
+import ./rules { Rules, Step, covers, lies_on, point_under }
 import ./search { has_no_early_win, solves }
 import ./trail { PathId, Trail, empty_path }
 
@@ -225,16 +225,34 @@ fn undo_each<C: Cell>(
 fn candidate_steps<C: Cell>(rules: Rules<C>, draft: Draft<C>) -> List<Step> {
   claim never panics
   claim every step in result { is_in_range(rules, step) }
+  claim every step: Step {
+    if could_leave(rules, draft, step) { result.has(step) }
+  }
 
   pieces = draft.points_where(decided => decided is some(cell) and has_piece(cell))
   var steps = List<Step>()
   for index, move in rules.moves {
+    invariant lists_steps_of(rules, draft, index, steps)
+
     if move.patch.spots.first_where(spot => spot.leaves_piece()) is some(landing) {
-      for piece in pieces {
+      for done, piece in pieces {
+        invariant lists_steps_of(rules, draft, index, steps)
+        invariant lists_steps_onto(pieces[..done], landing, index, steps)
+
         steps.push(Step { move: index, at: piece.minus(landing.offset) })
       }
+
+      proof steps_land_on_pieces(rules, draft, index, landing, pieces, steps)
     } else {
-      for at in draft.points_where(_ => true) { steps.push(Step { move: index, at }) }
+      points = draft.points_where(_ => true)
+      for done, at in points {
+        invariant lists_steps_of(rules, draft, index, steps)
+        invariant every i in 0..done { steps.has(Step { move: index, at: points[i] }) }
+
+        steps.push(Step { move: index, at })
+      }
+
+      proof steps_start_on_board(rules, draft, index, points, steps)
     }
   }
 

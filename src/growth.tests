@@ -74,3 +74,17 @@ test "on a roomy board, walking doesn't crowd out pushing" {
 
   expect pushes >= 40
 }
+
+// The one undecided cell closes a ring, on which nothing is over 4 moves from the goal.
+test "if a new cell opens a shortcut, the longer line is kept, on the board as it was" {
+  expect grown(pushing(), "+?.\n.#.\n...", 50) == ("o?@\n.#.\n...", 6)
+}
+
+test "each name gets the same chance, however many moves share it" {
+  var rules = Rules<Tile>.new(:floor, :wall), rng = random.new(0)
+  rules.add("rare", tiles().patch("@.", ".@"), [:right])
+  rules.add("common", tiles().patch("@.", ".@"), [:down, :left, :up])
+  goal = tiles().goal("???\n?+?\n???")
+  moves = List.filled_by(400, _ => grow(rules, goal, 1, 10, edit rng).solution[0].move)
+  expect 160 <= moves.count(move => move == 0) <= 240
+}
