@@ -33,7 +33,8 @@ test "a seed repeats its puzzle, and other seeds give others" {
   (rules, goal) = sample(each(Game.all))
   options = Options { min_moves: 8, max_moves: 12 }
   expect generate(rules, goal, options, -7) == generate(rules, goal, options, -7)
-  expect Set.of(List.filled_by(20, seed => generate(rules, goal, options, seed).start)).size >= 15
+  gap = each(1, -1, 1_000_000, 1 << 58)
+  expect Set.of(List.filled_by(20, n => generate(rules, goal, options, n * gap).start)).size >= 15
 }
 
 test "a shortcut becomes the solution, unless it makes the puzzle too easy" {
@@ -46,6 +47,7 @@ test "a shortcut becomes the solution, unless it makes the puzzle too easy" {
     shortcuts += 1
     moves = puzzle.solution.size
     expect generate(rules, goal, Options { ..lenient, min_moves: moves }, seed) == puzzle
+    expect generate(rules, goal, Options { ..lenient, only_shortest: true }, seed) == puzzle
     expect generate(rules, goal, Options { ..lenient, min_moves: moves + 1 }, seed) fails NoPuzzle {
       stuck: 0,
       too_easy: 1,
@@ -96,6 +98,17 @@ test "boards_seen agrees with a model, and is just the room that the search need
   expect cramped.verdict is :at_least(_) and cramped.boards_seen == seen - 1
 }
 
+test "an unfinished search gives the best bound that its room allows" {
+  game = each(Game.all)
+  (rules, goal) = sample(game)
+  options = Options { min_moves: 8, max_moves: 12, obstacle_percent: 60, max_boards: each(2, 5, 7) }
+  puzzle = generate(rules, goal, options, each(0..5))
+  :at_least(bound) = puzzle.search.verdict else panic("8 moves take at least 8 boards to prove")
+  picture = puzzle.start.draw(tile => tile.symbol)
+  expect positions_within(game, picture, bound - 1) <= options.max_boards
+  expect positions_within(game, picture, bound) > options.max_boards
+}
+
 // Four dead ends, of 1 to 4 cells, lead from the goal. Growth keeps the longest that it follows.
 test "breadth is how many ways growth follows at once" {
   goal = tiles().goal("#.###\n#.###\n.+...\n#.###\n#.###\n#.###\n#.###", incidental: ".")
@@ -126,6 +139,12 @@ test "a goal that no move leads to, or that every board meets, gives no puzzle" 
   }
 }
 
+test "a puzzle grows to max_moves if it has the room" {
+  max_moves = each(1..=8)
+  puzzle = generate(pushing(), tiles().goal("????????+"), Options { min_moves: 1, max_moves }, 0)
+  expect puzzle.solution.size == max_moves
+}
+
 test "asking for more moves than the board has room for still gives a puzzle" {
   (rules, goal) = sample(each(Game.all))
   expect generate(rules, goal, Options { min_moves: 8, max_moves: 1 << 56 }, 0).solution.size >= 8
@@ -140,3 +159,30 @@ test "obstacle_percent is the share of spare cells that become obstacles" {
   walls = generate(pushing(), goal, options, 0).start.cells.count(tile => tile is :wall)
   expect (walls - 1600 * percent).abs() <= 800
 }
+
+test "the defaults are those in the README" {
+  expect Options { min_moves: 1, max_moves: 1 } == Options {
+    min_moves: 1,
+    max_moves: 1,
+    obstacle_percent: 100,
+    max_boards: 100_000,
+    only_shortest: false,
+    max_attempts: 100,
+    breadth: 100,
+  }
+}
+
+// If this changes on purpose, update the README. Makers' saved seeds will give other puzzles too.
+test "the README's example gives the puzzle that it shows" {
+  rules = pushing()
+  goal = tiles().goal("??????\n??*@??\n???*??\n??????\n??????", incidental: "@")
+  puzzle = generate(rules, goal, Options { min_moves: 15, max_moves: 20 }, 1)
+  expect puzzle.start.draw(tile => tile.symbol) == "###.@#\n##o.$.\n###o..\n#...$#\n###..#"
+  expect puzzle.solution.map(step => rules.moves[step.move].direction.name).join(" ")
+    == "left down down right right up left left down down down right up up right up left up left down"
+  expect puzzle.search.verdict is :shortest
+}
+
+expect "{NoPuzzle { stuck: 1, too_easy: 2, unproved: 3 }}"
+  == "no puzzle within max_attempts: 1 didn't grow to min_moves, 2 had a shortcut below min_moves, "
+    + "and 3 weren't proved shortest within max_boards"
