@@ -15,5 +15,6 @@ test "a cell is found where it was put" {
 }
 
 expect Grid<Int>.of_rows([[1, 2], [3, 4], [5]]) fails UnevenRow { y: 2 }
+expect Grid<Int>.of_rows([[1, 2], [3, 4, 5], [6]]) fails UnevenRow { y: 1 }
 expect Grid<Char>.of_rows([]).draw(letter => letter) == ""
 expect Grid.filled(2, 1, 3).map(n => n + 1) == Grid.filled(2, 1, 4)

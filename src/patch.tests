@@ -29,8 +29,11 @@ test "offsets start at the first piece, skip blanks and turn clockwise" {
 }
 
 expect tiles().patch("@.", ".\n@") fails PatchError.different_sizes
+expect tiles().patch("@.", ".@.") fails PatchError.different_sizes
+expect tiles().patch("@.", ".@\n..") fails PatchError.different_sizes
 expect tiles().patch("@#", ".@") fails PatchError.changes_terrain(Point { x: 1, y: 0 })
 expect tiles().patch("@?", ".@") fails PatchError.changes_terrain(Point { x: 1, y: 0 })
+expect tiles().patch("@$.", ".@?") fails PatchError.changes_terrain(Point { x: 2, y: 0 })
 expect tiles().patch("@.", ".P") fails PatchError.ambiguous(Point { x: 1, y: 0 })
 expect tiles().patch("X.", "X@") fails PatchError.no_piece
 expect tiles().patch("", "") fails PatchError.no_piece

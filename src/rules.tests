@@ -22,6 +22,12 @@ test "a move only faces the directions that it was given" {
   expect outcomes(rules, "..\n$.\n..") == ["..\n..\n$."]
 }
 
+test "a step's move has the name and the direction of what it does" {
+  rules = pushing()
+  moves = rules.legal_steps(board("#.##\n#@$.\n####")).map(step => rules.moves[step.move])
+  expect moves.map(move => "{move.name} {move.direction}") == ["walk up", "push right"]
+}
+
 test "play refuses a list with one bad step" {
   rules = pushing()
   walk = Step { move: 0, at: Point { x: 0, y: 0 } }
