@@ -85,7 +85,14 @@ Change the seed to get more. Two seeds may give the same puzzle, so keep the sta
 
 If the search finds a shortcut, that becomes the solution, and `search.moves_saved` says what it saved. If it runs out of room, the verdict is `at_least(n)`, where n may be under `min_moves`. Set `only_shortest` to rule that out.
 
-A demo's puzzle takes under a tenth of a second. Sokoban with four crates and 60 to 100 moves takes about a second at 20 by 20, and a few seconds at 50 by 50.
+A demo's puzzle takes under a tenth of a second. Large ones take seconds, and vary a lot with the seed and the machine. For Sokoban with four crates and 60 to 100 moves, seeds 0 to 19 averaged about 3 seconds each at 20 by 20 on one machine. These times are from a faster one:
+
+| Board | Mean | Fastest seed | Slowest seed | Peak memory |
+|-|-|-|-|-|
+| 20 by 20 | 1.1 s | 0.1 s | 3.1 s | 60 MB |
+| 50 by 50 | 4.5 s | 1.1 s | 13 s | 170 MB |
+
+To time yours, run `stet build demo/timing.stet -o tmp/timing`, and then `tmp/timing SIDE SEEDS`.
 
 ## What's proved
 These hold for any cell type, rules, goal, options and seed, whenever `generate` returns a puzzle:

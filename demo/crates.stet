@@ -2,7 +2,7 @@
 
 import backward { Cell, Legend, Options, Rules }
 
-table Tile         | symbol: Char {
+pub table Tile     | symbol: Char {
   floor            | '.'
   wall             | '#'
   target           | 'o'
@@ -12,7 +12,7 @@ table Tile         | symbol: Char {
   crate_on_target  | '*'
 }
 
-Tile is Cell {
+pub Tile is Cell {
   fn terrain(self) -> Tile {
     match self {
       :floor | :keeper | :crate => :floor

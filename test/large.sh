@@ -1,0 +1,10 @@
+#!/bin/sh
+# Grows and plays puzzles at the README's largest sizes. Times vary by machine, so none is checked.
+set -eu
+
+folder=$(mktemp -d)
+trap 'rm -r "$folder"' EXIT
+
+stet build demo/timing.stet -o "$folder/timing"
+"$folder/timing" 20 2
+"$folder/timing" 50 1
