@@ -126,6 +126,9 @@ pub fn generate<C: Cell>(rules: Rules<C>, goal: Goal<C>, options: Options, seed:
     }
 
     start = fill(rules, line.start, options.obstacle_percent, edit rng)
+
+    // The search needs a start that isn't a win, and no line wins before its first step.
+    prove not solves(rules, goal, start, line.solution[..0])
     found = find_shortcut(rules, goal, start, line.solution.size, options.max_boards)
     solution = found.shortcut else line.solution
     if solution.size < options.min_moves {
