@@ -59,10 +59,9 @@ pub fn grow<C: Cell>(
   var grower = Grower<C> { rules, goal, solved: goal.arrangement, max_moves, breadth }
   var longest = Line<C> { start: goal.arrangement, solution: [] }
   while longest.solution.size < max_moves {
-    // Cells are only ever added to the solved board.
+    // The solved board has the goal's cells, and otherwise only those that a move needed.
     invariant keeps_cells(goal.arrangement, grower.solved)
-    invariant has_only_needed_cells(rules, goal, grower.solved)
-    invariant has_only_needed_cells(rules, goal, longest.start)
+      and has_only_needed_cells(rules, goal, grower.solved)
     decreases undecided_count(grower.solved)
 
     round = grower.play_round(edit rng)
@@ -232,11 +231,11 @@ fn candidate_steps<C: Cell>(rules: Rules<C>, draft: Draft<C>) -> List<Step> {
   pieces = draft.points_where(decided => decided is some(cell) and has_piece(cell))
   var steps = List<Step>()
   for index, move in rules.moves {
+    // No step of an earlier move was left out.
     invariant lists_steps_of(rules, draft, index, steps)
 
     if move.patch.spots.first_where(spot => spot.leaves_piece()) is some(landing) {
       for done, piece in pieces {
-        invariant lists_steps_of(rules, draft, index, steps)
         invariant lists_steps_onto(pieces[..done], landing, index, steps)
 
         steps.push(Step { move: index, at: piece.minus(landing.offset) })
@@ -246,7 +245,6 @@ fn candidate_steps<C: Cell>(rules: Rules<C>, draft: Draft<C>) -> List<Step> {
     } else {
       points = draft.points_where(_ => true)
       for done, at in points {
-        invariant lists_steps_of(rules, draft, index, steps)
         invariant every i in 0..done { steps.has(Step { move: index, at: points[i] }) }
 
         steps.push(Step { move: index, at })

@@ -37,6 +37,5 @@ proof fn undone_step_replays<C: Cell>(
   claim rules.apply(board, step) is some(next) and completes(next, after)
 
   prove board.get(step.at) is some(anchor) and has_piece(anchor)
-  prove rules.allows(board, step)
   prove rules.apply(board, step) is not none
 }

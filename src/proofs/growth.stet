@@ -64,7 +64,6 @@ proof fn step_adds_no_early_win<C: Cell>(
   prove every moves in 1..rest.size + 1 {
     not solves(rules, goal, board, ([first] + rest)[..moves])
   } by {
-    prove ([first] + rest)[..moves] == [first] + rest[..moves - 1]
     play_first_step(rules, board, first, rest[..moves - 1])
   }
 }
@@ -80,7 +79,6 @@ proof fn undo_extends_line<C: Cell>(
     or grower.is_line(undone.earlier, [undone.step] + steps)
 
   if grower.goal.is_met_by_draft(undone.earlier) { return }
-  prove keeps_terrain(grower.solved, undone.earlier)
   prove every board: Grid<C> {
     if completes(board, undone.earlier) {
       solves(grower.rules, grower.goal, board, [undone.step] + steps)
@@ -123,10 +121,6 @@ proof fn need_lasts<C: Cell>(
 ) {
   require keeps_terrain(draft, later), any need: Need<C> { need.explains(rules, goal, draft, at) }
   claim any need: Need<C> { need.explains(rules, goal, later, at) }
-
-  prove every need: Need<C> {
-    if need.explains(rules, goal, draft, at) { need.explains(rules, goal, later, at) }
-  }
 }
 
 proof fn line_has_needed_cells<C: Cell>(grower: Grower<C>, start: Draft<C>, steps: [Step]) {
@@ -139,7 +133,6 @@ proof fn line_has_needed_cells<C: Cell>(grower: Grower<C>, start: Draft<C>, step
       any need: Need<C> { need.explains(grower.rules, grower.goal, start, at) }
     }
   } by {
-    prove grower.solved.get(at) is some(some(_))
     need_lasts(grower.rules, grower.goal, grower.solved, start, at)
   }
 }
@@ -227,17 +220,6 @@ proof fn steps_land_on_pieces<C: Cell>(
 
   require lists_steps_of(rules, draft, move, steps), lists_steps_onto(pieces, landing, move, steps)
   claim lists_steps_of(rules, draft, move + 1, steps)
-
-  prove every step: Step {
-    if step.move == move and could_leave(rules, draft, step) { steps.has(step) }
-  } by {
-    prove point_under(landing, step.at, draft) is some(at)
-      and draft.get(at) is some(some(cell))
-      and has_piece(cell)
-    prove point_under(landing, step.at, draft) is some(at)
-      and pieces.has(at)
-      and lies_on(landing, step.at, at)
-  }
 }
 
 proof fn steps_start_on_board<C: Cell>(
@@ -255,8 +237,6 @@ proof fn steps_start_on_board<C: Cell>(
   prove every step: Step {
     if step.move == move and could_leave(rules, draft, step) { steps.has(step) }
   } by {
-    prove draft.has(step.at)
     prove draft.index_of(step.at) is some(index) and draft.point_of(index) == step.at
-    prove points.has(step.at)
   }
 }
