@@ -27,6 +27,10 @@ internal data Spot<C: Cell> { offset: Point, changes: List<Change<C>> }
 
 // Returns what this spot turns a cell into, or none if that cell prevents the move.
 internal fn Spot.outcome(self, cell: C) -> C? {
+  claim every change in @changes {
+    if change.before == cell { result == change.after }
+  }
+
   change = try @changes.first_where(each => each.before == cell)
   change.after
 }
