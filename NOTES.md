@@ -3,6 +3,7 @@
 ## Open questions
 - If the search runs out of room before it knows whether a puzzle is too easy, should the puzzle be kept? The spec only discards those *found* to be too easy, so it's kept, and its verdict gives the bound that was proved. `only_shortest` discards it instead.
 - Does a shortcut spoil a puzzle? Here it only does if it's shorter than `min_moves`. Otherwise it becomes the solution.
+- Does a move need a cell if its patch would accept any terrain there? Here it does: a move needs every square of its patch that isn't `?`, so that cell is fixed, as any of the terrains that suit it.
 
 ## Rules that must always hold
 1. Playing the solution that I'm given always reaches my goal.
@@ -11,11 +12,11 @@
 4. If a solution is called shortest, no shorter one exists.
 5. I'm never given a puzzle that was found to be easier than I asked for.
 6. The same seed, rules, goal and options give me the same puzzle.
+7. My goal isn't met at the start, or before the solution's last step.
 
 ## Other rules
 - A cell that was fixed for a move stays fixed even if the final solution takes another route, so a puzzle may have floor that its solution doesn't use.
 - If growth never reaches `max_moves`, the candidate is the longest line that it had, on the board as it was then.
-- The goal isn't met at the start, or before the solution's last step.
 - Every step counts as one move, whether it's a walk, a push or a slide of any length.
 - When cells have to be fixed, each name of a move gets the same chance. So give the variants of one move, such as a slide's lengths, one name.
 - Rotating a patch moves its squares, and doesn't change its cells. Patches are never mirrored.

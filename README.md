@@ -95,16 +95,28 @@ A demo's puzzle takes under a tenth of a second. Large ones take seconds, and va
 To time yours, run `stet build demo/timing.stet -o tmp/timing`, and then `tmp/timing SIDE SEEDS`.
 
 ## What's proved
-These hold for any cell type, rules, goal, options and seed, whenever `generate` returns a puzzle:
-- Playing the solution forward reaches the goal, in `min_moves` to `max_moves` moves.
+These hold for any cell type, rules, goal, options and seed. They assume that your cell's own methods, such as `terrain`, return, and that memory doesn't run out.
+
+Of `backward.generate`, in backward.stet and proved.stet:
+- It finishes without a panic, and its result depends only on its arguments. If it fails, `NoPuzzle`'s counts add up to `max_attempts`.
+- Playing the solution forward reaches the goal, in `min_moves` to `max_moves` moves. The goal isn't met at the start, or before the last step.
 - If the verdict is `shortest`, no shorter solution exists. If it's `at_least(n)`, none has under n moves.
-- A puzzle can only have a solution under `min_moves` if the search filled `max_boards`, and `only_shortest` is off.
-- Undoing a move, fixing more cells, filling the rest and playing forward each keep all terrain that's already fixed. The puzzle has the terrain that the goal gave it.
+- The verdict is `shortest` unless `boards_seen` is `max_boards` and `only_shortest` is off. So only then can a puzzle have a solution under `min_moves`.
+- However the puzzle is played, it has the size of `goal.arrangement`, and the terrain of the cells that are decided there.
+- Every other cell was either filled or needed by a move. A filled cell is floor or an obstacle: always floor if `obstacle_percent` is 0, and always an obstacle if it's 100. A needed cell is under the patch of a move that lacked only undecided cells to be undone, at a position that leads to the goal, and it has terrain that suits that move.
+
+Of the parts:
+- Undoing a move, fixing more cells, filling the rest and playing forward each keep all terrain that's already fixed.
 - Fixing cells for a move touches only those under its patch.
+- A step is allowed just when each square of its patch lists the cell that's under it. It changes those cells as the patch says, and no others.
+- A goal is met just when each point that was given to `want` has one of its cells.
 
 ## What's only tested
-- That pictures become the right patches and goals, and the tests of whether a move fits and a goal is met. The proofs take those as the definition of your game. They're compared with separate models of Sokoban, sliding and randomly invented games.
-- That growth only fixes cells for a move that's waiting for them.
-- That `generate` finishes without a panic and finds puzzles where there are some, and that a seed repeats its puzzle.
+- That pictures become the right patches, rotations and goals. The proofs take those as the definition of your game. They're compared with separate models of Sokoban, sliding and randomly invented games.
+- That `generate` finds puzzles where there are some. The proofs would let it discard every candidate.
+- That the position at which a move needed a cell can be reached backward from your own solved board. The proof only says that it leads to some win.
+- That `moves_saved` and `boards_seen` are right, that `at_least` gives the best bound that `max_boards` allows, and that `NoPuzzle` gives the right reasons.
+- The fill's chances between 0 and 100 percent.
+- That growth heeds `breadth`, gives each name of a move the same chance, and keeps its longest line.
 
-The ranges of the options are checked at run time, and a value outside them panics.
+The ranges of the options are checked at run time, and a value outside them panics as the `Options` is built. Nothing proves a limit on time or memory, and the figures above were measured by hand.
