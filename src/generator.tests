@@ -150,6 +150,14 @@ test "asking for more moves than the board has room for still gives a puzzle" {
   expect generate(rules, goal, Options { min_moves: 8, max_moves: 1 << 56 }, 0).solution.size >= 8
 }
 
+// Every arrangement of the crates wins, and no one move leads from one of those wins to another.
+test "a room whose crates may end up anywhere gives a puzzle promptly" {
+  room = "........\n.$..$...\n..+.....\n...$....\n........\n.....$..\n........\n........"
+  (rules, goal) = (pushing(), tiles().goal(room, incidental: "$."))
+  puzzle = generate(rules, goal, Options { min_moves: 1, max_moves: 40 }, 0)
+  expect rules.play(puzzle.start, puzzle.solution) is some(end) and goal.is_met(end)
+}
+
 // The margin is four standard deviations at 50%, and is less than one percent of the cells.
 test "obstacle_percent is the share of spare cells that become obstacles" {
   percent = each(0, 1, 25, 50, 90, 99, 100)
