@@ -93,6 +93,10 @@ fn Grower.play_round(self, edit rng: Rng) -> Round<C> {
     and result.line.solution.size <= @max_moves
   claim every steps in result.waiting { not steps.is_empty() and @are_waiting(steps) }
 
+  // However many wins a game has, a round's work is a fixed number of searches. The prover can't
+  // count calls in code that's generic over a trait.
+  tested claim Grower.rewind.calls.size <= 101
+
   var wins = Set<Draft<C>>()
   @add_wins(edit wins, @solved, edit rng)
   loop {

@@ -88,3 +88,21 @@ test "each name gets the same chance, however many moves share it" {
   moves = List.filled_by(400, _ => grow(rules, goal, 1, 10, edit rng).solution[0].move)
   expect 160 <= moves.count(move => move == 0) <= 240
 }
+
+// Returns a picture with these symbols in random places, and `rest` in all the others.
+fn scattered(symbols: Str, rest: Char, side: Size, edit rng: Rng) -> Text {
+  var squares = symbols.char_list()
+  squares.grow_to(side * side, rest)
+  rng.shuffle(edit squares)
+  Grid.of_rows(squares.chunks(side).map(row => copy row)).draw(symbol => symbol)
+}
+
+// This tries the claim on `play_round`.
+test "a round's work is limited, whichever pieces a win leaves free" {
+  var rng = random.new(each(0..4))
+  goal = tiles().goal(scattered("+$$$*?#", '.', 7, edit rng), incidental: each("$.", "+$.", "$*."))
+  rules = each(pushing(), sliding())
+  line = grow(rules, goal, 20, 30, edit rng)
+  start = fill(rules, line.start, 50, edit rng)
+  expect rules.play(start, line.solution) is some(end) and goal.is_met(end)
+}
