@@ -17,6 +17,7 @@
 ## Other rules
 - A cell that was fixed for a move stays fixed even if the final solution takes another route, so a puzzle may have floor that its solution doesn't use.
 - If growth never reaches `max_moves`, the candidate is the longest line that it had, on the board as it was then.
+- Growth measures distance from the winning positions that it knows of. When it comes to another, it measures again, but at most 100 times for each move that it fixes cells for.
 - Every step counts as one move, whether it's a walk, a push or a slide of any length.
 - When cells have to be fixed, each name of a move gets the same chance. So give the variants of one move, such as a slide's lengths, one name.
 - Rotating a patch moves its squares, and doesn't change its cells. Patches are never mirrored.

@@ -18,6 +18,10 @@ import ./trail { PathId, Trail, empty_path }
 
 part proofs/growth
 
+// Each recount searches from every win again. A game may have thousands of wins that only turn up
+// one at a time, and recounting for them all would take time in proportion to their square.
+const max_recounts = 100
+
 // A starting position, and the steps that lead from it to the goal.
 pub data Line<C: Cell> { start: Draft<C>, solution: List<Step> }
 
@@ -25,7 +29,7 @@ pub data Line<C: Cell> { start: Draft<C>, solution: List<Step> }
 // undecided cells held up.
 type Round<C: Cell> { line: Line<C>, waiting: List<List<Step>> }
 
-// A backward search ends early if it comes to a winning draft that it didn't start from.
+// A backward search may end early, if it comes to a winning draft that it didn't start from.
 type Outcome<C: Cell> = finished(Round<C>) | another_win(Draft<C>)
 
 type Visit<C: Cell> { draft: Draft<C>, path: PathId }
@@ -85,7 +89,8 @@ pub fn grow<C: Cell>(
 }
 
 // Many drafts may meet the goal, and any of them ends the game. So distance is counted from all
-// that are known, and the count starts again whenever another turns up.
+// that are known, and the count starts again when another turns up, within limits. A line that ends
+// near a win which it doesn't know of is left for the search for shortcuts to find.
 fn Grower.play_round(self, edit rng: Rng) -> Round<C> {
   proved require @goal.is_met_by_draft(@solved)
   claim never panics
@@ -97,15 +102,18 @@ fn Grower.play_round(self, edit rng: Rng) -> Round<C> {
   // count calls in code that's generic over a trait.
   tested claim Grower.rewind.calls.size <= 101
 
-  var wins = Set<Draft<C>>()
+  var wins = Set<Draft<C>>(), recounts = 0
   @add_wins(edit wins, @solved, edit rng)
   loop {
-    decreases max(@max_moves * @breadth - wins.size, 0)
+    decreases max_recounts - recounts
 
-    match @rewind(wins, edit rng) {
+    may_recount = recounts < max_recounts and @has_room(wins)
+    match @rewind(wins, may_recount, edit rng) {
       :finished(round) => return round
       :another_win(draft) => @add_wins(edit wins, draft, edit rng)
     }
+
+    recounts += 1
   }
 }
 
@@ -118,7 +126,6 @@ fn Grower.add_wins(self, edit wins: Set<Draft<C>>, first: Draft<C>, edit rng: Rn
   proved require @are_wins(wins), @is_line(first, [])
   claim never panics
   claim @are_wins(wins) and not wins.is_empty()
-  claim (old wins).has(first) or wins.size > old wins.size
 
   var position = wins.size
   wins.add(first)
@@ -138,14 +145,14 @@ fn Grower.add_wins(self, edit wins: Set<Draft<C>>, first: Draft<C>, edit rng: Rn
 }
 
 // Searches backward from the wins, breadth first, without deciding any cell.
-fn Grower.rewind(self, wins: Set<Draft<C>>, edit rng: Rng) -> Outcome<C> {
+fn Grower.rewind(self, wins: Set<Draft<C>>, may_recount: Bool, edit rng: Rng) -> Outcome<C> {
   require not wins.is_empty()
   proved require @are_wins(wins)
   claim never panics
   claim match result {
     :finished(round) =>
       @is_line(round.line.start, round.line.solution) and round.line.solution.size <= @max_moves
-    :another_win(draft) => @is_line(draft, []) and @has_room(wins) and not wins.has(draft)
+    :another_win(draft) => @is_line(draft, []) and may_recount
   }
 
   claim if result is :finished(round) {
@@ -158,26 +165,22 @@ fn Grower.rewind(self, wins: Set<Draft<C>>, edit rng: Rng) -> Outcome<C> {
   for moves in 0..@max_moves {
     // Each visit's path, reversed, solves its draft.
     invariant @are_lines(layer, trail, moves)
-    invariant seen.has_all(wins)
     invariant every _, steps in farthest_waiting { not steps.is_empty() and @are_waiting(steps) }
 
     var next = List<Visit<C>>(), waiting = List<Step>()
     for visit in layer {
       invariant @are_lines(layer, trail, moves) and @are_lines(next, trail, moves + 1)
-      invariant seen.has_all(wins)
       invariant @are_waiting(waiting)
 
       spec to_goal = trail.steps_on(visit.path).reversed()
       proof held_up_steps_wait(self, visit.draft, to_goal)
       for undone in undo_each(@rules, visit.draft, edit waiting, edit rng) {
-        invariant seen.has_all(wins)
-
         proof undo_extends_line(self, undone, visit.draft, to_goal)
         proof undo_finds_win(self, undone, visit.draft, to_goal)
         if not seen.add(undone.earlier) { continue }
         if not @goal.is_met_by_draft(undone.earlier) {
           next.push(Visit { draft: undone.earlier, path: trail.extend(visit.path, undone.step) })
-        } else if @has_room(wins) {
+        } else if may_recount {
           return :another_win(undone.earlier)
         }
       }
