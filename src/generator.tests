@@ -150,6 +150,15 @@ test "asking for more moves than the board has room for still gives a puzzle" {
   expect generate(rules, goal, Options { min_moves: 8, max_moves: 1 << 56 }, 0).solution.size >= 8
 }
 
+test "a short puzzle is found though the goal's keeper is far from the crate" {
+  var goal = Goal<Tile>.new(20, 20)
+  goal.want(Point { x: 17, y: 17 }, [:crate_on_target])
+  goal.place(Point { x: 0, y: 0 }, :keeper)
+  for at in goal.arrangement.points_where(given => given is none) { goal.place(at, :floor) }
+
+  expect generate(pushing(), goal, Options { min_moves: 2, max_moves: 3 }, 0).solution.size >= 2
+}
+
 // Every arrangement of the crates wins, and no one move leads from one of those wins to another.
 test "a room whose crates may end up anywhere gives a puzzle promptly" {
   room = "........\n.$..$...\n..+.....\n...$....\n........\n.....$..\n........\n........"
