@@ -1,5 +1,5 @@
-import ./model { Game, fewest_moves, positions_within }
-import ./samples { Tile, pushing, sliding, tiles }
+import ./model { Game, could_follow_a_push, fewest_moves, positions_within }
+import ./samples { Tile, pushing, scattered, sliding, tiles }
 
 fn sample(game: Game) -> (Rules<Tile>, Goal<Tile>) {
   match game {
@@ -157,6 +157,25 @@ test "a short puzzle is found though the goal's keeper is far from the crate" {
   for at in goal.arrangement.points_where(given => given is none) { goal.place(at, :floor) }
 
   expect generate(pushing(), goal, Options { min_moves: 2, max_moves: 3 }, 0).solution.size >= 2
+}
+
+test "if a room has a puzzle, the first attempt finds one, however little is asked" (seed: Int) {
+  var rng = random.new(seed)
+  scenery = "#".repeat(rng.below(16)) + "?".repeat(rng.below(16))
+  picture = scattered("@*{scenery}", '.', 6, edit rng)
+  options = Options {
+    min_moves: 1,
+    max_moves: rng.between(1, 3),
+    breadth: rng.between(1, 3),
+    max_attempts: 1,
+  }
+
+  goal = tiles().goal(picture, incidental: "@.")
+  if could_follow_a_push(picture.replace("?", ".")) {
+    expect generate(pushing(), goal, options, seed) succeeds
+  } else {
+    expect generate(pushing(), goal, options, seed) fails NoPuzzle { stuck: 1, .. }
+  }
 }
 
 // Every arrangement of the crates wins, and no one move leads from one of those wins to another.

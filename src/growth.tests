@@ -1,6 +1,6 @@
 import random
 import ./draft { fill }
-import ./samples { Tile, pushing, sliding, tiles }
+import ./samples { Tile, pushing, scattered, sliding, tiles }
 import ./grid { Point }
 
 fn grown(rules: Rules<Tile>, picture: Str, max_moves: Size) -> (Text, Int) {
@@ -87,14 +87,6 @@ test "each name gets the same chance, however many moves share it" {
   goal = tiles().goal("???\n?+?\n???")
   moves = List.filled_by(400, _ => grow(rules, goal, 1, 10, edit rng).solution[0].move)
   expect 160 <= moves.count(move => move == 0) <= 240
-}
-
-// Returns a picture with these symbols in random places, and `rest` in all the others.
-fn scattered(symbols: Str, rest: Char, side: Size, edit rng: Rng) -> Text {
-  var squares = symbols.char_list()
-  squares.grow_to(side * side, rest)
-  rng.shuffle(edit squares)
-  Grid.of_rows(squares.chunks(side).map(row => copy row)).draw(symbol => symbol)
 }
 
 // This tries the claim on `play_round`.

@@ -74,3 +74,22 @@ pub fn fewest_moves(game: Game, picture: Str) -> Int? {
 pub fn positions_within(game: Game, picture: Str, moves: Int) -> Int {
   distances_from(game, picture).count((_, distance) => distance <= moves)
 }
+
+// Whether a push could have been the last move, from anywhere that the keeper can walk to.
+pub fn could_follow_a_push(picture: Str) -> Bool {
+  rows = picture.replace("@", ".").lines().map(line => line.char_list())
+  keeper = picture.replace("\n", "").find('@') else panic("there's a keeper")
+  var reached = Set.of([(keeper % rows[0].size, keeper / rows[0].size)]), next = 0
+  while next < reached.size {
+    (x, y) = reached.key_at(next)
+    for (dx, dy) in [(1, 0), (0, 1), (-1, 0), (0, -1)] {
+      if not is_open(rows, x + dx, y + dy) { continue }
+      if symbol_at(rows, x - dx, y - dy) == '*' { return true }
+      reached.add((x + dx, y + dy))
+    }
+
+    next += 1
+  }
+
+  false
+}

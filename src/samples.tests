@@ -1,5 +1,6 @@
 // The cells and games that the tests share.
 
+import random { Rng }
 import ./grid { Grid }
 import ./legend { Legend }
 import ./patch { Cell }
@@ -45,6 +46,14 @@ pub fn board(picture: Str) -> Grid<Tile> {
 
 fn tile_of(symbol: Char) -> Tile {
   Tile.all.first_where(tile => tile.symbol == symbol) else panic("'{symbol}' isn't a tile")
+}
+
+// Returns a picture with these symbols in random places, and `rest` in all the others.
+pub fn scattered(symbols: Str, rest: Char, side: Size, edit rng: Rng) -> Text {
+  var squares = symbols.char_list()
+  squares.grow_to(side * side, rest)
+  rng.shuffle(edit squares)
+  Grid.of_rows(squares.chunks(side).map(row => copy row)).draw(symbol => symbol)
 }
 
 pub fn pushing() -> Rules<Tile> {
