@@ -83,6 +83,8 @@ Change the seed to get more. Two seeds may give the same puzzle, so keep the sta
 | `max_attempts` | 100 | How many candidates to try. After that, `generate` fails with `NoPuzzle`, which counts why they were discarded. |
 | `breadth` | 100 | How many positions backward play follows at each distance from the goal. |
 
+Backward play also keeps up to `max_moves` times `breadth` winning positions, or one for each cell if that's more. That's enough for one incidental piece. If you have several, and `NoPuzzle` says that the candidates were stuck, raise `breadth`, or put those pieces near the ones that a win depends on.
+
 If the search finds a shortcut, that becomes the solution, and `search.moves_saved` says what it saved. If it runs out of room, the verdict is `at_least(n)`, where n may be under `min_moves`. Set `only_shortest` to rule that out.
 
 A demo's puzzle takes under a tenth of a second. Large ones take seconds, and vary a lot with the seed and the machine. For Sokoban with four crates and 60 to 100 moves, seeds 0 to 19 averaged about 3 seconds each at 20 by 20 on one machine. These times are from a faster one:

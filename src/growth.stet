@@ -117,8 +117,12 @@ fn Grower.play_round(self, edit rng: Rng) -> Round<C> {
   }
 }
 
-// There may be millions of wins, so they get as much room as the rest of a round, and no more.
-fn Grower.has_room(self, wins: Set<Draft<C>>) -> Bool { wins.size / @max_moves < @breadth }
+// There may be millions of wins, so they only get as much room as the rest of a round. But there's
+// always enough for one incidental piece to visit every cell, since it may have to cross the board
+// before an undo can leave the goal.
+fn Grower.has_room(self, wins: Set<Draft<C>>) -> Bool {
+  wins.size / @max_moves < @breadth or wins.size < @solved.cells.size
+}
 
 // Adds a winning draft, and those that undos reach from it without leaving the goal, as when only
 // the player moves.
@@ -131,7 +135,7 @@ fn Grower.add_wins(self, edit wins: Set<Draft<C>>, first: Draft<C>, edit rng: Rn
   wins.add(first)
   while position < wins.size and @has_room(wins) {
     invariant @are_wins(wins)
-    decreases max(@max_moves * @breadth - position, 0)
+    decreases max(@max_moves * @breadth + @solved.cells.size - position, 0)
 
     win = copy wins.key_at(position)
     var ignored = List<Step>()
