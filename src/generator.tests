@@ -196,6 +196,15 @@ test "obstacle_percent is the share of spare cells that become obstacles" {
   expect (walls - 1600 * percent).abs() <= 800
 }
 
+test "a cell that a move hops over, whatever it is, is left for the fill" {
+  var rules = Rules<Tile>.new(:floor, :wall)
+  rules.add("hop", tiles().patch("@_.", "._@"))
+  (obstacle_percent, picture) = each((0, "@.......o"), (100, "@#.#.#.#o"))
+  options = Options { min_moves: 4, max_moves: 4, obstacle_percent }
+  puzzle = generate(rules, tiles().goal("????????+"), options, each(0..3))
+  expect puzzle.start.draw(tile => tile.symbol) == picture
+}
+
 test "the defaults are those in the README" {
   expect Options { min_moves: 1, max_moves: 1 } == Options {
     min_moves: 1,

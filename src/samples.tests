@@ -37,6 +37,7 @@ pub fn tiles() -> Legend<Tile> {
     ('*', [:crate_on_target]),
     ('X', [:wall, :crate, :crate_on_target]),
     ('P', [:keeper, :crate]),
+    ('_', [:floor, :wall]),
   ])
 }
 
