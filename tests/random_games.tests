@@ -32,6 +32,8 @@ fn random_drawing(edit rng: Rng) -> Drawing {
       4 => (standing(2) + [wall], standing(2) + [wall])
       5 => (standing(0) + standing(2), standing(0))
       6 => ([wall], [Square { ..wall, piece: 2 }])
+      7 => ([floor, wall], [floor, wall])
+      8 => (standing(0) + standing(2) + [wall], standing(0) + standing(2) + [wall])
       else => ([], [])
     }
 
@@ -70,6 +72,7 @@ fn stamp(drawing: Drawing, board: Grid<Square>, placement: Placement) -> Grid<Sq
     at = placement.point_of(index)
     found = board.get(at) else wall
     if not allowed.has(found) { return none }
+    if drawing.after.cells[index].has(found) { continue }
     left = try drawing.after.cells[index].first_where(square => square.ground == found.ground)
     if board.has(at) { next.put(at, left) } else if left != wall { return none }
   }
@@ -169,8 +172,17 @@ fn unstamp(drawing: Drawing, board: Grid<Square>, placement: Placement) -> List<
   guesses.filter(guess => stamp(drawing, guess, placement) == board)
 }
 
-// Plays backward in every way that avoids the spare cells, until each fixed cell has been under a
-// move.
+// Whether a move that's allowed on this board would be blocked if the fill had chosen this cell.
+fn relies_on(drawing: Drawing, board: Grid<Square>, placement: Placement, at: Point) -> Bool {
+  [floor, wall].any(filler => {
+    var filled = copy board
+    filled.put(at, filler)
+    stamp(drawing, filled, placement) is none
+  })
+}
+
+// Plays backward in every way that relies on no spare cell, until a move has relied on each fixed
+// one.
 fn are_all_used(drawings: [Drawing], solved: Grid<Square>, spare: [Point], fixed: [Point]) -> Bool {
   var boards = Set.of([solved]), next = 0, unused = Set.of(fixed)
   while next < boards.size and not unused.is_empty() {
@@ -179,10 +191,12 @@ fn are_all_used(drawings: [Drawing], solved: Grid<Square>, spare: [Point], fixed
       squares = drawing.before.points_where(allowed => not allowed.is_empty())
       for placement in placements(board.width, board.height) {
         covered = squares.map(at => placement.point_of(3 * at.y + at.x))
-        if covered.any(at => spare.has(at)) { continue }
         for earlier in unstamp(drawing, board, placement) {
+          needed =
+            covered.filter(at => board.has(at) and relies_on(drawing, earlier, placement, at))
+          if needed.any(at => spare.has(at)) { continue }
           boards.add(earlier)
-          unused.retain(at => not covered.has(at))
+          unused.retain(at => not needed.has(at))
         }
       }
     }
@@ -215,7 +229,7 @@ fn check_fixed_cells(seed: Int) -> Int {
   fixed.size
 }
 
-test "each cell that's fixed is used by a move on some way to the goal" (seed: Int) {
+test "each cell that's fixed could have blocked a move on some way to the goal" (seed: Int) {
   _ = check_fixed_cells(seed)
 }
 
