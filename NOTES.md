@@ -3,7 +3,7 @@
 ## Open questions
 - If the search runs out of room before it knows whether a puzzle is too easy, should the puzzle be kept? The spec only discards those *found* to be too easy, so it's kept, and its verdict gives the bound that was proved. `only_shortest` discards it instead.
 - Does a shortcut spoil a puzzle? Here it only does if it's shorter than `min_moves`. Otherwise it becomes the solution.
-- Does a move need a cell if its patch would accept any terrain there? Here it does: a move needs every square of its patch that isn't `?`, so that cell is fixed, as any of the terrains that suit it.
+- Does a move need a cell if it would accept any terrain there, but takes a piece if it finds one, as a hop that may capture does? Here it does, so that backward play can put a piece there. The cell is fixed as any terrain that suits the move, even one that can't hold the piece.
 
 ## Rules that must always hold
 1. Playing the solution that I'm given always reaches my goal.
@@ -16,6 +16,7 @@
 
 ## Other rules
 - A cell that was fixed for a move stays fixed even if the final solution takes another route, so a puzzle may have floor that its solution doesn't use.
+- A move doesn't need a cell that it never changes, and that may be any of the rules' terrain, including `other_terrain`.
 - If growth never reaches `max_moves`, the candidate is the longest line that it had, on the board as it was then.
 - Growth measures distance from the winning positions that it knows of. When it comes to another, it measures again, but at most 100 times for each move that it fixes cells for.
 - Every step counts as one move, whether it's a walk, a push or a slide of any length.

@@ -109,7 +109,7 @@ Of `backward.generate`, in backward.stet and proved.stet:
 
 Of the parts:
 - Undoing a move, fixing more cells, filling the rest and playing forward each keep all terrain that's already fixed.
-- Fixing cells for a move touches only those under its patch.
+- Fixing cells for a move touches only those that it needs: it could change them, or some terrain there would block it.
 - A step is allowed just when each square of its patch lists the cell that's under it. It changes those cells as the patch says, and no others.
 - A goal is met just when each point that was given to `want` has one of its cells.
 

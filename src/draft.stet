@@ -26,6 +26,7 @@ pub fn readiness<C: Cell>(rules: Rules<C>, draft: Draft<C>, step: Step) -> Readi
     is_possible = match draft.get(step.at.plus(spot.offset)) {
       none => rules.may_overhang(spot)
       some(some(cell)) => spot.can_leave(cell)
+      some(none) if rules.may_stay_undecided(spot) => true
       some(none) => {
         needs_cells = true
         rules.terrain.any(terrain => spot.can_leave(terrain))
@@ -65,13 +66,14 @@ pub fn undo<C: Cell>(rules: Rules<C>, draft: Draft<C>, step: Step, edit rng: Rng
     at = step.at.plus(spot.offset)
     match draft.get(at) {
       none => if not rules.may_overhang(spot) { return none }
-      some(decided) => earlier.put(at, try rng.choice(spot.origins(try decided)))
+      some(none) => if not rules.may_stay_undecided(spot) { return none }
+      some(some(cell)) => earlier.put(at, try rng.choice(spot.origins(cell)))
     }
   }
 
   prove every board: Grid<C> {
-    if completes(board, earlier) {
-      rules.apply(board, step) is some(next) and completes(next, draft)
+    if completes(rules, board, earlier) {
+      rules.apply(board, step) is some(next) and completes(rules, next, draft)
     }
   } by {
     undone_step_replays(rules, earlier, step, draft, board)
@@ -80,14 +82,14 @@ pub fn undo<C: Cell>(rules: Rules<C>, draft: Draft<C>, step: Step, edit rng: Rng
   earlier
 }
 
-// Fixes the undecided cells under a step's patch as terrain that the step could leave behind.
+// Fixes the undecided cells that a step needs, as terrain that it could leave behind.
 pub fn fix_cells_for<C: Cell>(rules: Rules<C>, edit draft: Draft<C>, step: Step, edit rng: Rng) {
   proved require is_in_range(rules, step), has_terrain_for(rules, draft, step)
   claim never panics
   claim keeps_cells(old draft, draft) and has_cells_for(rules, old draft, step, draft)
   claim draft == old draft or undecided_count(draft) < undecided_count(old draft)
   claim every at: Point {
-    covers(rules.moves[step.move].patch.spots, step.at, at) or draft.get(at) == (old draft).get(at)
+    needs_cell(rules, step, at) or draft.get(at) == (old draft).get(at)
   }
 
   spots = rules.moves[step.move].patch.spots
@@ -96,11 +98,12 @@ pub fn fix_cells_for<C: Cell>(rules: Rules<C>, edit draft: Draft<C>, step: Step,
     invariant draft == old draft or undecided_count(draft) < undecided_count(old draft)
     invariant every i in 0..done { has_cell_for(rules, spots[i], step.at, old draft, draft) }
     invariant every other: Point {
-      covers(spots[..done], step.at, other) or draft.get(other) == (old draft).get(other)
+      (covers(spots[..done], step.at, other) and needs_cell(rules, step, other))
+        or draft.get(other) == (old draft).get(other)
     }
 
     at = step.at.plus(spot.offset)
-    if draft.get(at) is some(none) {
+    if draft.get(at) is some(none) and not rules.may_stay_undecided(spot) {
       terrain = rng.choice(rules.terrain.filter(each => spot.can_leave(each)))
         else panic("cells are only fixed for a step that's possible")
       draft.put(at, terrain)
@@ -171,7 +174,18 @@ spec fn spot_could_leave<C: Cell>(
 // Only undecided cells keep the step from being undone.
 pub spec fn is_held_up<C: Cell>(rules: Rules<C>, draft: Draft<C>, step: Step) -> Bool {
   could_leave(rules, draft, step) and any spot in rules.moves[step.move].patch.spots {
-    point_under(spot, step.at, draft) is some(at) and draft.get(at) is some(none)
+    point_under(spot, step.at, draft) is some(at)
+      and draft.get(at) is some(none)
+      and not rules.may_stay_undecided(spot)
+  }
+}
+
+// The step could change the cell at this point, or be blocked by some terrain there.
+pub spec fn needs_cell<C: Cell>(rules: Rules<C>, step: Step, at: Point) -> Bool {
+  step.move < rules.moves.size and any spot in rules.moves[step.move].patch.spots {
+    lies_on(spot, step.at, at)
+      and ((any terrain in rules.terrain { spot.outcome(terrain) is none })
+        or any change in spot.changes { change.before != change.after })
   }
 }
 
@@ -184,7 +198,7 @@ pub spec fn has_terrain_for<C: Cell>(rules: Rules<C>, draft: Draft<C>, step: Ste
   }
 }
 
-// Each undecided cell under the step's patch has, in the later draft, terrain that suits the step.
+// Each undecided cell that the step needs has, in the later draft, terrain that suits the step.
 pub spec fn has_cells_for<C: Cell>(
   rules: Rules<C>,
   draft: Draft<C>,
@@ -205,6 +219,7 @@ spec fn has_cell_for<C: Cell>(
 ) -> Bool {
   at = point_under(spot, anchor, draft) else return true
   draft.get(at) is not some(none)
+    or rules.may_stay_undecided(spot)
     or (later.get(at) is some(some(cell))
       and rules.terrain.has(cell.terrain())
       and spot.can_leave(cell.terrain()))
@@ -217,7 +232,7 @@ pub spec fn is_fill_of<C: Cell>(
   board: Grid<C>,
   draft: Draft<C>,
 ) -> Bool {
-  completes(board, draft) and every at: Point {
+  completes(rules, board, draft) and every at: Point {
     if draft.get(at) is some(none) {
       board.get(at) is some(cell) and is_filler(rules, obstacle_percent, cell)
     }
@@ -229,10 +244,14 @@ spec fn is_filler<C: Cell>(rules: Rules<C>, obstacle_percent: Percent, cell: C) 
     or (cell == rules.floor and obstacle_percent < 100)
 }
 
-// The board has every cell that the draft has decided.
-pub spec fn completes<C: Cell>(board: Grid<C>, draft: Draft<C>) -> Bool {
+// The board has every cell that the draft has decided, and any of the rules' terrain in the others.
+pub spec fn completes<C: Cell>(rules: Rules<C>, board: Grid<C>, draft: Draft<C>) -> Bool {
   board.width == draft.width and board.height == draft.height and every at: Point {
-    if draft.get(at) is some(some(cell)) { board.get(at) == cell }
+    match draft.get(at) {
+      none => true
+      some(none) => board.get(at) is some(cell) and rules.terrain.has(cell)
+      some(some(cell)) => board.get(at) == cell
+    }
   }
 }
 
@@ -258,8 +277,8 @@ pub spec fn leads_to<C: Cell>(
   after: Draft<C>,
 ) -> Bool {
   every board: Grid<C> {
-    if completes(board, before) {
-      rules.apply(board, step) is some(next) and completes(next, after)
+    if completes(rules, board, before) {
+      rules.apply(board, step) is some(next) and completes(rules, next, after)
     }
   }
 }

@@ -24,6 +24,25 @@ test "a slide fixes its path as floor, and what stopped it as an obstacle" {
   expect draft == drafted("?..+#?")
 }
 
+test "a hop leaves the cell that it crosses undecided, unless it could take a piece there" {
+  var rules = Rules<Tile>.new(:floor, :wall), rng = random.new(0)
+  rules.add("hop", tiles().patch("@%.", ".%@"))
+  rules.add("capture", tiles().patch("@%.", "._@"))
+  (hop, capture) = (rightward(0, x: 0), rightward(1, x: 0))
+
+  var draft = drafted("??+")
+  fix_cells_for(rules, edit draft, hop, edit rng)
+  expect draft == drafted(".?+") and readiness(rules, draft, hop) == :ready
+  expect undo(rules, draft, hop, edit rng) == drafted("@?o")
+  expect readiness(rules, draft, capture) == :needs_cells
+}
+
+test "a hop fixes the cell that it crosses, if another move could put terrain there that blocks it" {
+  var rules = Rules<Tile>.new(:floor, :wall, other_terrain: [:target])
+  rules.add("hop", tiles().patch("@_.", "._@"))
+  expect readiness(rules, drafted(".?+"), rightward(0, x: 0)) == :needs_cells
+}
+
 test "a slide can end at the edge, but can't start beyond it" {
   expect readiness(sliding(), drafted(".+"), rightward(0, x: 0)) == :ready
   expect readiness(sliding(), drafted(".+"), rightward(1, x: -1)) == :impossible

@@ -7,12 +7,12 @@
 import random { Rng }
 import ./draft {
   Draft, completes, could_leave, fix_cells_for, has_cells_for, has_terrain_for, is_held_up,
-  is_in_range, keeps_cells, keeps_terrain, leads_to, readiness, undecided_count, undo,
+  is_in_range, keeps_cells, keeps_terrain, leads_to, needs_cell, readiness, undecided_count, undo,
 }
 import ./goal { Goal }
 import ./grid { Grid, Point }
 import ./patch { Cell, Spot, has_piece }
-import ./rules { Rules, Step, covers, lies_on, point_under }
+import ./rules { Rules, Step, lies_on, point_under }
 import ./search { has_no_early_win, solves }
 import ./trail { PathId, Trail, empty_path }
 
@@ -276,7 +276,7 @@ pub spec fn always_solves<C: Cell>(
   steps: [Step],
 ) -> Bool {
   every board: Grid<C> {
-    if completes(board, start) {
+    if completes(rules, board, start) {
       solves(rules, goal, board, steps) and has_no_early_win(rules, goal, board, steps)
     }
   }
@@ -303,7 +303,7 @@ spec data Need<C: Cell> { position: Draft<C>, to_goal: List<Step>, step: Step }
 spec fn Need.explains(self, rules: Rules<C>, goal: Goal<C>, draft: Draft<C>, at: Point) -> Bool {
   always_solves(rules, goal, @position, @to_goal)
     and is_held_up(rules, @position, @step)
-    and covers(rules.moves[@step.move].patch.spots, @step.at, at)
+    and needs_cell(rules, @step, at)
     and @position.get(at) is some(none)
     and keeps_terrain(goal.arrangement, @position)
     and keeps_terrain(@position, draft)

@@ -17,6 +17,7 @@ pub type Rules<C: Cell> {
   pub readonly moves: List<Move<C>>,
 } where not has_piece(obstacle)
   claim every cell in @terrain { not has_piece(cell) }
+  claim @terrain.has(@floor) and @terrain.has(@obstacle)
 
 // A cell that was given as terrain has a piece on it.
 pub data NotTerrain {}
@@ -58,6 +59,13 @@ fn Rules.fits(self, spot: Spot<C>, board: Grid<C>, anchor: Point) -> Bool {
 
 // A spot may lie beyond the edge if it would accept an obstacle there, and leave it alone.
 internal fn Rules.may_overhang(self, spot: Spot<C>) -> Bool { spot.outcome(@obstacle) == @obstacle }
+
+// A spot may lie on an undecided cell if it never changes anything, and would accept any terrain
+// that the fill, or another move, could put there.
+internal fn Rules.may_stay_undecided(self, spot: Spot<C>) -> Bool {
+  spot.changes.all(change => change.before == change.after)
+    and @terrain.all(terrain => spot.can_leave(terrain))
+}
 
 pub fn Rules.legal_steps(self, board: Grid<C>) -> List<Step> {
   claim every step in result { @allows(board, step) }

@@ -38,6 +38,7 @@ pub fn tiles() -> Legend<Tile> {
     ('X', [:wall, :crate, :crate_on_target]),
     ('P', [:keeper, :crate]),
     ('_', [:floor, :wall]),
+    ('%', [:floor, :wall, :crate]),
   ])
 }
 

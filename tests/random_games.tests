@@ -172,12 +172,12 @@ fn unstamp(drawing: Drawing, board: Grid<Square>, placement: Placement) -> List<
   guesses.filter(guess => stamp(drawing, guess, placement) == board)
 }
 
-// Whether a move that's allowed on this board would be blocked if the fill had chosen this cell.
+// Whether a move that's allowed on this board would be blocked by some terrain at this point.
 fn relies_on(drawing: Drawing, board: Grid<Square>, placement: Placement, at: Point) -> Bool {
-  [floor, wall].any(filler => {
-    var filled = copy board
-    filled.put(at, filler)
-    stamp(drawing, filled, placement) is none
+  [floor, wall, sand].any(terrain => {
+    var other = copy board
+    other.put(at, terrain)
+    stamp(drawing, other, placement) is none
   })
 }
 

@@ -8,12 +8,11 @@ spec fn is_undone<C: Cell>(
   after: Draft<C>,
 ) -> Bool {
   any at: Point {
-    lies_on(spot, anchor, at)
-      and if after.get(at) is some(left) {
-        before.get(at) is some(some(found)) and left is not none and spot.outcome(found) == left
-      } else {
-        rules.may_overhang(spot)
-      }
+    lies_on(spot, anchor, at) and match after.get(at) {
+      none => rules.may_overhang(spot)
+      some(none) => before.get(at) is some(none) and rules.may_stay_undecided(spot)
+      some(some(left)) => before.get(at) is some(some(found)) and spot.outcome(found) == left
+    }
   }
 }
 
@@ -24,7 +23,7 @@ proof fn undone_step_replays<C: Cell>(
   after: Draft<C>,
   board: Grid<C>,
 ) {
-  require step.move < rules.moves.size, completes(board, before)
+  require step.move < rules.moves.size, completes(rules, board, before)
   require before.width == after.width, before.height == after.height
   require every spot in rules.moves[step.move].patch.spots {
     is_undone(rules, spot, step.at, before, after)
@@ -34,7 +33,7 @@ proof fn undone_step_replays<C: Cell>(
     covers(rules.moves[step.move].patch.spots, step.at, at) or before.get(at) == after.get(at)
   }
 
-  claim rules.apply(board, step) is some(next) and completes(next, after)
+  claim rules.apply(board, step) is some(next) and completes(rules, next, after)
 
   prove board.get(step.at) is some(anchor) and has_piece(anchor)
   prove rules.apply(board, step) is not none

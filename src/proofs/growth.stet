@@ -80,7 +80,7 @@ proof fn undo_extends_line<C: Cell>(
 
   if grower.goal.is_met_by_draft(undone.earlier) { return }
   prove every board: Grid<C> {
-    if completes(board, undone.earlier) {
+    if completes(grower.rules, board, undone.earlier) {
       solves(grower.rules, grower.goal, board, [undone.step] + steps)
         and has_no_early_win(grower.rules, grower.goal, board, [undone.step] + steps)
     }
@@ -147,7 +147,7 @@ proof fn fixed_cells_are_needed<C: Cell>(grower: Grower<C>, step: Step, later: D
     keeps_cells(solved, later),
     has_cells_for(rules, solved, step, later)
   require every at: Point {
-    covers(rules.moves[step.move].patch.spots, step.at, at) or later.get(at) == solved.get(at)
+    needs_cell(rules, step, at) or later.get(at) == solved.get(at)
   }
 
   claim has_only_needed_cells(rules, goal, later)
