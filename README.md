@@ -105,7 +105,7 @@ Of `backward.generate`, in backward.stet and proved.stet:
 - If the verdict is `shortest`, no shorter solution exists. If it's `at_least(n)`, none has under n moves.
 - The verdict is `shortest` unless `boards_seen` is `max_boards` and `only_shortest` is off. So only then can a puzzle have a solution under `min_moves`.
 - However the puzzle is played, it has the size of `goal.arrangement`, and the terrain of the cells that are decided there.
-- Every other cell was either filled or needed by a move. A filled cell is floor or an obstacle: always floor if `obstacle_percent` is 0, and always an obstacle if it's 100. A needed cell is under the patch of a move that lacked only undecided cells to be undone, at a position that leads to the goal, and it has terrain that suits that move.
+- Every other cell was either filled or needed by a move. A filled cell is floor or an obstacle: always floor if `obstacle_percent` is 0, and always an obstacle if it's 100. A needed cell held up a move, which lacked only undecided cells to be undone, at a position from which play can reach `goal.arrangement` itself. The move could change that cell, or be blocked by some terrain there, and the cell has terrain that suits it.
 
 Of the parts:
 - Undoing a move, fixing more cells, filling the rest and playing forward each keep all terrain that's already fixed.
@@ -116,7 +116,6 @@ Of the parts:
 ## What's only tested
 - That pictures become the right patches, rotations and goals. The proofs take those as the definition of your game. They're compared with separate models of Sokoban, sliding and randomly invented games.
 - That `generate` finds puzzles where there are some. The proofs would let it discard every candidate.
-- That the position at which a move needed a cell can be reached backward from your own solved board. The proof only says that it leads to some win.
 - That `moves_saved` and `boards_seen` are right, that `at_least` gives the best bound that `max_boards` allows, and that `NoPuzzle` gives the right reasons.
 - The fill's chances between 0 and 100 percent.
 - That growth heeds `breadth`, gives each name of a move the same chance, and keeps its longest line.

@@ -86,7 +86,7 @@ pub fn undo<C: Cell>(rules: Rules<C>, draft: Draft<C>, step: Step, edit rng: Rng
 pub fn fix_cells_for<C: Cell>(rules: Rules<C>, edit draft: Draft<C>, step: Step, edit rng: Rng) {
   proved require is_in_range(rules, step), has_terrain_for(rules, draft, step)
   claim never panics
-  claim keeps_cells(old draft, draft) and has_cells_for(rules, old draft, step, draft)
+  claim only_adds_terrain(rules, old draft, draft) and has_cells_for(rules, old draft, step, draft)
   claim draft == old draft or undecided_count(draft) < undecided_count(old draft)
   claim every at: Point {
     needs_cell(rules, step, at) or draft.get(at) == (old draft).get(at)
@@ -94,7 +94,7 @@ pub fn fix_cells_for<C: Cell>(rules: Rules<C>, edit draft: Draft<C>, step: Step,
 
   spots = rules.moves[step.move].patch.spots
   for done, spot in spots {
-    invariant keeps_cells(old draft, draft)
+    invariant only_adds_terrain(rules, old draft, draft)
     invariant draft == old draft or undecided_count(draft) < undecided_count(old draft)
     invariant every i in 0..done { has_cell_for(rules, spots[i], step.at, old draft, draft) }
     invariant every other: Point {
@@ -258,6 +258,12 @@ pub spec fn completes<C: Cell>(rules: Rules<C>, board: Grid<C>, draft: Draft<C>)
 pub spec fn keeps_cells<C: Cell>(draft: Draft<C>, later: Draft<C>) -> Bool {
   later.width == draft.width and later.height == draft.height and every at: Point {
     if draft.get(at) is some(some(_)) { later.get(at) == draft.get(at) }
+  }
+}
+
+pub spec fn only_adds_terrain<C: Cell>(rules: Rules<C>, draft: Draft<C>, later: Draft<C>) -> Bool {
+  keeps_cells(draft, later) and every at: Point {
+    if draft.get(at) is some(none) and later.get(at) is some(some(cell)) { rules.terrain.has(cell) }
   }
 }
 

@@ -7,7 +7,8 @@
 import random { Rng }
 import ./draft {
   Draft, completes, could_leave, fix_cells_for, has_cells_for, has_terrain_for, is_held_up,
-  is_in_range, keeps_cells, keeps_terrain, leads_to, needs_cell, readiness, undecided_count, undo,
+  is_in_range, keeps_cells, keeps_terrain, leads_to, needs_cell, only_adds_terrain, readiness,
+  undecided_count, undo,
 }
 import ./goal { Goal }
 import ./grid { Grid, Point }
@@ -64,7 +65,7 @@ pub fn grow<C: Cell>(
   var longest = Line<C> { start: goal.arrangement, solution: [] }
   while longest.solution.size < max_moves {
     // The solved board has the goal's cells, and otherwise only those that a move needed.
-    invariant keeps_cells(goal.arrangement, grower.solved)
+    invariant only_adds_terrain(rules, goal.arrangement, grower.solved)
       and has_only_needed_cells(rules, goal, grower.solved)
     decreases undecided_count(grower.solved)
 
@@ -92,7 +93,7 @@ pub fn grow<C: Cell>(
 // that are known, and the count starts again when another turns up, within limits. A line that ends
 // near a win which it doesn't know of is left for the search for shortcuts to find.
 fn Grower.play_round(self, edit rng: Rng) -> Round<C> {
-  proved require @goal.is_met_by_draft(@solved)
+  proved require only_adds_terrain(@rules, @goal.arrangement, @solved)
   claim never panics
   claim @is_line(result.line.start, result.line.solution)
     and result.line.solution.size <= @max_moves
@@ -103,6 +104,7 @@ fn Grower.play_round(self, edit rng: Rng) -> Round<C> {
   tested claim Grower.rewind.calls.size <= 101
 
   var wins = Set<Draft<C>>(), recounts = 0
+  proof solved_board_is_line(self)
   @add_wins(edit wins, @solved, edit rng)
   loop {
     decreases max_recounts - recounts
@@ -282,6 +284,25 @@ pub spec fn always_solves<C: Cell>(
   }
 }
 
+// Some steps lead from the draft to the very board that the goal shows, with terrain in its
+// undecided cells.
+spec fn is_reached_backward<C: Cell>(rules: Rules<C>, goal: Goal<C>, draft: Draft<C>) -> Bool {
+  opaque
+  any route: Route { route.joins(rules, draft, goal.arrangement) }
+}
+
+// Unlike a plain list, this has no limit on its size, so another step always fits.
+spec data Route { steps: List<Step> }
+
+spec fn Route.joins<C: Cell>(self, rules: Rules<C>, first: Draft<C>, last: Draft<C>) -> Bool {
+  opaque
+  every board: Grid<C> {
+    if completes(rules, board, first) {
+      rules.played(board, @steps) is some(end) and completes(rules, end, last)
+    }
+  }
+}
+
 // Each cell that the goal left undecided still is, unless a move needed it.
 pub spec fn has_only_needed_cells<C: Cell>(
   rules: Rules<C>,
@@ -301,7 +322,8 @@ spec data Need<C: Cell> { position: Draft<C>, to_goal: List<Step>, step: Step }
 
 // The point is one of those that held the step up, and the draft has all that the step waited for.
 spec fn Need.explains(self, rules: Rules<C>, goal: Goal<C>, draft: Draft<C>, at: Point) -> Bool {
-  always_solves(rules, goal, @position, @to_goal)
+  is_reached_backward(rules, goal, @position)
+    and always_solves(rules, goal, @position, @to_goal)
     and is_held_up(rules, @position, @step)
     and needs_cell(rules, @step, at)
     and @position.get(at) is some(none)

@@ -1,11 +1,13 @@
 part of growth
 
-// The draft has just the terrain that's been fixed so far, and the steps solve it.
+// The draft has just the terrain that's been fixed so far, backward play can reach it, and the
+// steps solve it.
 spec fn Grower.is_line(self, start: Draft<C>, steps: [Step]) -> Bool {
   opaque
   @goal.is_met_by_draft(@solved)
     and keeps_terrain(@solved, start)
     and keeps_terrain(start, @solved)
+    and is_reached_backward(@rules, @goal, start)
     and always_solves(@rules, @goal, start, steps)
 }
 
@@ -68,6 +70,50 @@ proof fn step_adds_no_early_win<C: Cell>(
   }
 }
 
+proof fn solved_board_is_line<C: Cell>(grower: Grower<C>) {
+  require only_adds_terrain(grower.rules, grower.goal.arrangement, grower.solved)
+  claim grower.is_line(grower.solved, [])
+
+  prove Route { steps: [] }.joins(grower.rules, grower.solved, grower.goal.arrangement)
+}
+
+proof fn undo_extends_route<C: Cell>(
+  rules: Rules<C>,
+  undone: Undo<C>,
+  draft: Draft<C>,
+  route: Route,
+  last: Draft<C>,
+) {
+  require route.joins(rules, draft, last), undone.undoes(rules, draft)
+  claim Route { steps: [undone.step] + route.steps }.joins(rules, undone.earlier, last)
+
+  prove every board: Grid<C> {
+    if completes(rules, board, undone.earlier) {
+      rules.played(board, [undone.step] + route.steps) is some(end) and completes(rules, end, last)
+    }
+  } by {
+    play_first_step(rules, board, undone.step, route.steps)
+  }
+}
+
+proof fn undo_is_reached<C: Cell>(
+  rules: Rules<C>,
+  goal: Goal<C>,
+  undone: Undo<C>,
+  draft: Draft<C>,
+) {
+  require is_reached_backward(rules, goal, draft), undone.undoes(rules, draft)
+  claim is_reached_backward(rules, goal, undone.earlier)
+
+  prove every route: Route {
+    if route.joins(rules, draft, goal.arrangement) {
+      is_reached_backward(rules, goal, undone.earlier)
+    }
+  } by {
+    undo_extends_route(rules, undone, draft, route, goal.arrangement)
+  }
+}
+
 proof fn undo_extends_line<C: Cell>(
   grower: Grower<C>,
   undone: Undo<C>,
@@ -79,6 +125,7 @@ proof fn undo_extends_line<C: Cell>(
     or grower.is_line(undone.earlier, [undone.step] + steps)
 
   if grower.goal.is_met_by_draft(undone.earlier) { return }
+  undo_is_reached(grower.rules, grower.goal, undone, draft)
   prove every board: Grid<C> {
     if completes(grower.rules, board, undone.earlier) {
       solves(grower.rules, grower.goal, board, [undone.step] + steps)
@@ -100,6 +147,8 @@ proof fn undo_finds_win<C: Cell>(
 ) {
   require grower.is_line(draft, steps), undone.undoes(grower.rules, draft)
   claim if grower.goal.is_met_by_draft(undone.earlier) { grower.is_line(undone.earlier, []) }
+
+  undo_is_reached(grower.rules, grower.goal, undone, draft)
 }
 
 proof fn held_up_steps_wait<C: Cell>(grower: Grower<C>, position: Draft<C>, to_goal: [Step]) {
