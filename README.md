@@ -99,11 +99,12 @@ To time yours, run `stet build demo/timing.stet -o tmp/timing`, and then `tmp/ti
 ## What's proved
 These hold for any cell type, rules, goal, options and seed. They assume that your cell's own methods, such as `terrain`, return, and that memory doesn't run out.
 
-Of `backward.generate`, in backward.stet and proved.stet:
+Of `backward.generate`, in backward.stet, proved.stet and src/generator.stet:
 - It finishes without a panic, and its result depends only on its arguments. If it fails, `NoPuzzle`'s counts add up to `max_attempts`.
 - Playing the solution forward reaches the goal, in `min_moves` to `max_moves` moves. The goal isn't met at the start, or before the last step.
 - If the verdict is `shortest`, no shorter solution exists. If it's `at_least(n)`, none has under n moves.
 - The verdict is `shortest` unless `boards_seen` is `max_boards` and `only_shortest` is off. So only then can a puzzle have a solution under `min_moves`.
+- The verdict, `boards_seen` and `moves_saved` are what a search of the start gives, and any shortcut that it finds is the solution. So a puzzle that it finds too easy is never returned.
 - However the puzzle is played, it has the size of `goal.arrangement`, and the terrain of the cells that are decided there.
 - Every other cell was either filled or needed by a move. A filled cell is floor or an obstacle: always floor if `obstacle_percent` is 0, and always an obstacle if it's 100. A needed cell held up a move, which lacked only undecided cells to be undone, at a position from which play can reach `goal.arrangement` itself. The move could change that cell, or be blocked by some terrain there, and the cell has terrain that suits it.
 
@@ -116,7 +117,8 @@ Of the parts:
 ## What's only tested
 - That pictures become the right patches, rotations and goals. The proofs take those as the definition of your game. They're compared with separate models of Sokoban, sliding and randomly invented games.
 - That `generate` finds puzzles where there are some. The proofs would let it discard every candidate.
-- That `moves_saved` and `boards_seen` are right, that `at_least` gives the best bound that `max_boards` allows, and that `NoPuzzle` gives the right reasons.
+- That the search only gives up once it really holds `max_boards` boards, so that `boards_seen` is right, and `at_least(n)` means that those within n moves didn't fit. The proofs would let it give up at once.
+- That `moves_saved` is measured from the line that was grown, and that `NoPuzzle` gives the right reasons.
 - The fill's chances between 0 and 100 percent.
 - That growth heeds `breadth`, gives each name of a move the same chance, and keeps its longest line.
 

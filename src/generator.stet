@@ -112,6 +112,11 @@ pub fn generate<C: Cell>(rules: Rules<C>, goal: Goal<C>, options: Options, seed:
     needs_at_least(rules, goal, result.start, options.min_moves)
   }
 
+  // Nothing that the search found is hidden. So a shortcut is the solution, and has `min_moves`.
+  claim if succeeds {
+    not goal.is_met(result.start) and reports_search(rules, goal, options, result)
+  }
+
   // A failure gives a reason for each of the attempts.
   claim if fails NoPuzzle(counts) {
     counts.stuck + counts.too_easy + counts.unproved == options.max_attempts
@@ -147,4 +152,18 @@ pub fn generate<C: Cell>(rules: Rules<C>, goal: Goal<C>, options: Options, seed:
   }
 
   fail discarded
+}
+
+// The puzzle says just what a search of its start finds, when given the length that was grown.
+spec fn reports_search<C: Cell>(
+  rules: Rules<C>,
+  goal: Goal<C>,
+  options: Options,
+  puzzle: Puzzle<C>,
+) -> Bool {
+  grown_moves = puzzle.solution.size + puzzle.search.moves_saved
+  found = find_shortcut(rules, goal, puzzle.start, grown_moves, options.max_boards)
+  found.verdict == puzzle.search.verdict
+    and found.boards_seen == puzzle.search.boards_seen
+    and found.shortcut == if puzzle.search.moves_saved > 0 { puzzle.solution } else { none }
 }
