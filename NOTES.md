@@ -1,7 +1,8 @@
 # Notes
 
 ## Open questions
-- If the search runs out of room before it knows whether a puzzle is too easy, should the puzzle be kept? The spec only discards those *found* to be too easy, so it's kept, and its verdict gives the bound that was proved. `only_shortest` discards it instead.
+- If the search runs out of room before it knows whether a puzzle is too easy, should the puzzle be kept? The spec only discards those *found* to be too easy, so it's kept, and its verdict gives the bound that was proved. `only_shortest` discards it instead. Keeping it can mislead: on a 4 by 4 board of sliding tiles with one tile to bring home, asking for 30 to 40 moves gives 40-move solutions to puzzles that take 16 to 20. Should a bound under `min_moves` discard it by default? That would also discard large puzzles that are hard, but too large to prove so.
+- Does a steady supply have to cover games in which most pieces are incidental? Here it doesn't. A keeper that has to reach an exit past three loose crates, on a 6 by 6 board, gave no puzzle of 15 moves in 100 attempts, which took about a minute. Growth would have to search forward as it goes, which would change every seed's puzzle.
 - Does a shortcut spoil a puzzle? Here it only does if it's shorter than `min_moves`. Otherwise it becomes the solution.
 - Does a move need a cell if it would accept any terrain there, but takes a piece if it finds one, as a hop that may capture does? Here it does, so that backward play can put a piece there. The cell is fixed as any terrain that suits the move, even one that can't hold the piece.
 

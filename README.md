@@ -66,7 +66,7 @@ Change the seed to get more. Two seeds may give the same puzzle, so keep the sta
 
 ## Describing a game
 - **Moves.** Draw a patch facing right. `rules.add` rotates it four ways, or just those in `directions`. It may have several lines, and `?` marks a square that it ignores. A slide takes one patch for each length, with the obstacle that stops it, as in `"@..#"` to `"..@#"`. Beyond the board's edge is all obstacle.
-- **Symbols** may stand for several cells. Each cell of "before" turns into the cell of "after" that has the same terrain, and blocks the move if there's none. Moves can't change terrain, so make a door that opens, or a hole that fills, a piece.
+- **Symbols** may stand for several cells. A cell that both pictures allow on a square stays as it is. Any other cell of "before" turns into the cell of "after" that has the same terrain, and blocks the move if there's none. Moves can't change terrain, so make a door that opens, or a hole that fills, a piece.
 - **Goals.** Put every piece on the solved board, since undecided cells only become terrain. A symbol there is the first of its cells, and a win accepts any of them.
 - **More terrain.** A move can fix a cell as something like sand if you list that in `Rules.new`'s `other_terrain`.
 - **Without text,** use `Patch.new`, and `Goal.new` with `want` and `place`.
@@ -84,6 +84,8 @@ Change the seed to get more. Two seeds may give the same puzzle, so keep the sta
 | `breadth` | 100 | How many positions backward play follows at each distance from the goal. |
 
 Backward play also keeps up to `max_moves` times `breadth` winning positions, or one for each cell if that's more. That's enough for one incidental piece. If you have several, and `NoPuzzle` says that the candidates were stuck, raise `breadth`, or put those pieces near the ones that a win depends on.
+
+Games in which most pieces are incidental, such as a keeper that has to reach an exit past loose crates, grow poorly. Their lines pass close to wins that backward play never saw, so most candidates turn out to be too easy.
 
 If the search finds a shortcut, that becomes the solution, and `search.moves_saved` says what it saved. If it runs out of room, the verdict is `at_least(n)`, where n may be under `min_moves`. Set `only_shortest` to rule that out.
 
@@ -117,9 +119,10 @@ Of the parts:
 ## What's only tested
 - That pictures become the right patches, rotations and goals. The proofs take those as the definition of your game. They're compared with separate models of Sokoban, sliding and randomly invented games.
 - That `generate` finds puzzles where there are some. The proofs would let it discard every candidate.
+- That growth stops fixing cells once its line is long enough. The proofs would let it go on, and fix cells for every move that backward play can reach.
 - That the search only gives up once it really holds `max_boards` boards, so that `boards_seen` is right, and `at_least(n)` means that those within n moves didn't fit. The proofs would let it give up at once.
 - That `moves_saved` is measured from the line that was grown, and that `NoPuzzle` gives the right reasons.
 - The fill's chances between 0 and 100 percent.
-- That growth heeds `breadth`, gives each name of a move the same chance, and keeps its longest line.
+- That growth heeds `breadth`, gives each name of a move the same chance, keeps its longest line, and makes at most 101 backward searches for each move that it fixes cells for.
 
 The ranges of the options are checked at run time, and a value outside them panics as the `Options` is built. Nothing proves a limit on time or memory, and the figures above were measured by hand.
