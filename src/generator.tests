@@ -109,6 +109,22 @@ test "an unfinished search gives the best bound that its room allows" {
   expect positions_within(game, picture, bound) > options.max_boards
 }
 
+test "a search that runs out of the default room can finish when it's given more" {
+  var goal = Goal<Tile>.new(9, 9)
+  goal.place(Point { x: 5, y: 4 }, :keeper)
+  for (x, y) in [(3, 3), (4, 3), (3, 4), (4, 4)] { goal.want(Point { x, y }, [:crate_on_target]) }
+
+  options = Options { min_moves: 40, max_moves: 80 }
+  cramped = generate(pushing(), goal, options, 4)
+  expect cramped.solution.size == 80
+  expect cramped.search
+    == SearchReport { verdict: :at_least(52), moves_saved: 0, boards_seen: 100_000 }
+
+  roomy = generate(pushing(), goal, Options { ..options, max_boards: 200_000 }, 4)
+  expect roomy.start == cramped.start and roomy.solution.size == 62
+  expect roomy.search == SearchReport { verdict: :shortest, moves_saved: 18, boards_seen: 141_099 }
+}
+
 // Four dead ends, of 1 to 4 cells, lead from the goal. Growth keeps the longest that it follows.
 test "breadth is how many ways growth follows at once" {
   goal = tiles().goal("#.###\n#.###\n.+...\n#.###\n#.###\n#.###\n#.###", incidental: ".")
