@@ -1,4 +1,4 @@
-// Grows candidates, and keeps the first that the search doesn't find too easy.
+// Grows candidates, and keeps the first that the search shows to be hard enough.
 
 import random
 import ./draft { Draft, Percent, fill, is_fill_of }
@@ -12,7 +12,7 @@ import ./search { Verdict, find_shortcut, has_no_early_win, needs_at_least, solv
 pub type Count = Size where it >= 1
 
 pub data Options {
-  // A puzzle is discarded if it's found to have a solution with fewer moves than this.
+  // No puzzle can be solved in fewer moves than this, unless `keep_unproved` is set.
   min_moves: Count,
   // How many moves to undo. Leave room above `min_moves`, since the search may find a shortcut.
   max_moves: Count,
@@ -22,12 +22,23 @@ pub data Options {
   max_boards: Count = 100_000,
   // Whether to discard a puzzle whose solution wasn't proved shortest.
   only_shortest: Bool = false,
+  // Whether to keep a puzzle that may take under `min_moves`, because the search ran out of room
+  // before it could tell. `only_shortest` overrides this.
+  keep_unproved: Bool = false,
   // How many candidates to grow before giving up.
   max_attempts: Count = 100,
   // How many positions backward play follows at each distance from the goal. More takes longer, but
   // leaves fewer shortcuts.
   breadth: Count = 100,
 } where min_moves <= max_moves
+
+// Whether the search proved enough to keep a candidate that it didn't find too easy.
+fn Options.accepts(self, verdict: Verdict) -> Bool {
+  match verdict {
+    :shortest => true
+    :at_least(moves) => not @only_shortest and (moves >= @min_moves or @keep_unproved)
+  }
+}
 
 pub type Puzzle<C: Cell> {
   pub readonly start: Grid<C>,
@@ -51,14 +62,17 @@ pub data NoPuzzle {
   stuck: Int = 0,
   // The search found a solution with fewer than `min_moves`.
   too_easy: Int = 0,
-  // `only_shortest` was set, and the search reached `max_boards`.
+  // The search reached `max_boards` before it proved that the puzzle takes `min_moves`, or, with
+  // `only_shortest`, that its solution is shortest.
   unproved: Int = 0,
 }
 
 NoPuzzle is Shown {
   fn text(self) -> Text {
+    advice = if @unproved == 0 { "" } else { "; raising max_boards may help" }
     "no puzzle within max_attempts: {@stuck} didn't grow to min_moves, {@too_easy} had a "
-      + "shortcut below min_moves, and {@unproved} weren't proved shortest within max_boards"
+      + "shortcut below min_moves, and {@unproved} reached max_boards before the search could "
+      + "rule out a shortcut{advice}"
   }
 }
 
@@ -138,7 +152,7 @@ pub fn generate<C: Cell>(rules: Rules<C>, goal: Goal<C>, options: Options, seed:
     solution = found.shortcut else line.solution
     if solution.size < options.min_moves {
       discarded.too_easy += 1
-    } else if options.only_shortest and found.verdict is not :shortest {
+    } else if not options.accepts(found.verdict) {
       discarded.unproved += 1
     } else {
       search = SearchReport {

@@ -16,6 +16,7 @@ test "puzzles are solved by their solutions, and their verdicts agree with a mod
     max_moves: 10,
     obstacle_percent: each(30, 100),
     max_boards: each(6, 9999),
+    keep_unproved: true,
   }
 
   puzzle = generate(rules, goal, options, each(0..10))
@@ -94,14 +95,22 @@ test "boards_seen agrees with a model, and is just the room that the search need
   }
 
   expect generate(rules, goal, Options { ..options, max_boards: seen }, seed) == puzzle
-  cramped = generate(rules, goal, Options { ..options, max_boards: seen - 1 }, seed).search
+  one_short = Options { ..options, max_boards: seen - 1, keep_unproved: true }
+  cramped = generate(rules, goal, one_short, seed).search
   expect cramped.verdict is :at_least(_) and cramped.boards_seen == seen - 1
 }
 
 test "an unfinished search gives the best bound that its room allows" {
   game = each(Game.all)
   (rules, goal) = sample(game)
-  options = Options { min_moves: 8, max_moves: 12, obstacle_percent: 60, max_boards: each(2, 5, 7) }
+  options = Options {
+    min_moves: 8,
+    max_moves: 12,
+    obstacle_percent: 60,
+    max_boards: each(2, 5, 7),
+    keep_unproved: true,
+  }
+
   puzzle = generate(rules, goal, options, each(0..5))
   :at_least(bound) = puzzle.search.verdict else panic("8 moves take at least 8 boards to prove")
   picture = puzzle.start.draw(tile => tile.symbol)
@@ -134,15 +143,63 @@ test "breadth is how many ways growth follows at once" {
   expect lengths.min() == breadth and lengths.max() == 4
 }
 
-test "an unfinished search keeps the puzzle, unless only_shortest is set" {
+test "keep_unproved keeps the puzzle of an unfinished search, unless only_shortest is set" {
   (rules, goal) = sample(:pushing)
-  options = Options { min_moves: 3, max_moves: 6, max_boards: 1, max_attempts: 4 }
+  options = Options {
+    min_moves: 3,
+    max_moves: 6,
+    max_boards: 1,
+    keep_unproved: true,
+    max_attempts: 4,
+  }
+
   expect generate(rules, goal, options, 0).search.verdict == :at_least(1)
   expect generate(rules, goal, Options { ..options, only_shortest: true }, 0) fails NoPuzzle {
     stuck: 0,
     too_easy: 0,
     unproved: 4,
   }
+}
+
+// The keeper starts 5 moves from the target, and each move reaches one new board.
+fn corridor(options: Options, seed: Int) -> Puzzle<Tile> {
+  generate(pushing(), tiles().goal("+.....", incidental: "."), options, seed)
+}
+
+const three_boards = Options { min_moves: 4, max_moves: 5, max_boards: 3, max_attempts: 4 }
+
+test "a bound under min_moves discards the candidate, unless keep_unproved is set" (seed: Int) {
+  expect corridor(three_boards, seed) fails NoPuzzle { stuck: 0, too_easy: 0, unproved: 4 }
+
+  kept = corridor(Options { ..three_boards, keep_unproved: true }, seed)
+  expect kept.solution.size == 5
+  expect kept.search == SearchReport { verdict: :at_least(3), moves_saved: 0, boards_seen: 3 }
+}
+
+test "a puzzle that's proved to take just min_moves is kept" (seed: Int) {
+  bounded = corridor(Options { ..three_boards, min_moves: 3 }, seed)
+  expect bounded.solution.size == 5 and bounded.search.verdict == :at_least(3)
+
+  finished = corridor(Options { ..three_boards, min_moves: 5, max_boards: 5 }, seed)
+  expect finished.solution.size == 5 and finished.search.verdict is :shortest
+}
+
+test "only_shortest discards any bound, whatever keep_unproved says" (seed: Int) {
+  for (min_moves, keep_unproved) in [(3, false), (3, true), (4, false), (4, true)] {
+    options = Options { ..three_boards, min_moves, keep_unproved, only_shortest: true }
+    expect corridor(options, seed) fails NoPuzzle { stuck: 0, too_easy: 0, unproved: 4 }
+  }
+}
+
+test "a later attempt replaces a puzzle that may be too easy, and keep_unproved gets it back" {
+  goal = tiles().goal("???????\n????*??\n??*@???\n???????\n???*???\n???????", incidental: "@")
+  options = Options { min_moves: 30, max_moves: 50, obstacle_percent: 30 }
+  proved = generate(pushing(), goal, options, 2)
+  expect proved.solution.size == 38 and proved.search.verdict is :shortest
+
+  kept = generate(pushing(), goal, Options { ..options, keep_unproved: true }, 2)
+  expect kept.solution.size == 50 and kept.search.verdict == :at_least(22)
+  expect fewest_moves(:pushing, kept.start.draw(tile => tile.symbol)) == 23
 }
 
 test "a goal that no move leads to, or that every board meets, gives no puzzle" {
@@ -228,6 +285,7 @@ test "the defaults are those in the README" {
     obstacle_percent: 100,
     max_boards: 100_000,
     only_shortest: false,
+    keep_unproved: false,
     max_attempts: 100,
     breadth: 100,
   }
@@ -246,4 +304,9 @@ test "the README's example gives the puzzle that it shows" {
 
 expect "{NoPuzzle { stuck: 1, too_easy: 2, unproved: 3 }}"
   == "no puzzle within max_attempts: 1 didn't grow to min_moves, 2 had a shortcut below min_moves, "
-    + "and 3 weren't proved shortest within max_boards"
+    + "and 3 reached max_boards before the search could rule out a shortcut; "
+    + "raising max_boards may help"
+
+expect "{NoPuzzle { stuck: 1, too_easy: 2, unproved: 0 }}"
+  == "no puzzle within max_attempts: 1 didn't grow to min_moves, 2 had a shortcut below min_moves, "
+    + "and 0 reached max_boards before the search could rule out a shortcut"

@@ -119,6 +119,7 @@ fn check_random_game(seed: Int) -> Bool {
     max_moves: 6,
     obstacle_percent: rng.between(0, 100),
     max_boards: rng.between(1, 40),
+    keep_unproved: true,
     max_attempts: 3,
     breadth: rng.between(1, 10),
   }
