@@ -202,6 +202,42 @@ test "a later attempt replaces a puzzle that may be too easy, and keep_unproved 
   expect fewest_moves(:pushing, kept.start.draw(tile => tile.symbol)) == 23
 }
 
+// With one attempt, each call has the same candidate, and keep_unproved shows what it is.
+test "a candidate is kept just when a model says that the search had room to prove min_moves" {
+  game = each(Game.all)
+  (rules, goal) = sample(game)
+  var kept = 0, discarded = 0
+  for seed in 0..200 {
+    options = Options {
+      min_moves: 3 + seed % 3,
+      max_moves: 10,
+      obstacle_percent: 40,
+      max_boards: 1 + seed % 14,
+      max_attempts: 1,
+    }
+
+    lenient = Options { ..options, keep_unproved: true }
+    candidate = generate(rules, goal, lenient, seed) catch _ { continue }
+    picture = candidate.start.draw(tile => tile.symbol)
+    fewest = fewest_moves(game, picture) else panic("it's unsolvable")
+    if fewest >= options.min_moves
+        and positions_within(game, picture, options.min_moves - 1) <= options.max_boards {
+      expect generate(rules, goal, options, seed) == candidate
+      kept += Int(candidate.search.verdict is :at_least(_))
+    } else {
+      expect generate(rules, goal, options, seed) fails NoPuzzle {
+        stuck: 0,
+        too_easy: 0,
+        unproved: 1,
+      }
+
+      discarded += 1
+    }
+  }
+
+  expect kept >= 10 and discarded >= 10
+}
+
 test "a goal that no move leads to, or that every board meets, gives no puzzle" {
   rules = each(pushing(), Rules<Tile>.new(:floor, :wall))
   goal = tiles().goal(each("", "???", "?*?", "#@*?", "??@??"), incidental: "@")

@@ -111,7 +111,7 @@ fn random_game(edit rng: Rng) -> Game {
 }
 
 // Returns false if the game that the seed invents gives no puzzle.
-fn check_random_game(seed: Int) -> Bool {
+fn check_random_game(seed: Int, keep_unproved: Bool) -> Bool {
   var rng = random.new(seed)
   Game { drawings, rules, goal } = random_game(edit rng)
   options = Options {
@@ -119,7 +119,7 @@ fn check_random_game(seed: Int) -> Bool {
     max_moves: 6,
     obstacle_percent: rng.between(0, 100),
     max_boards: rng.between(1, 40),
-    keep_unproved: true,
+    keep_unproved,
     max_attempts: 3,
     breadth: rng.between(1, 10),
   }
@@ -138,6 +138,7 @@ fn check_random_game(seed: Int) -> Bool {
   expect is_won(board)
 
   bound = if puzzle.search.verdict is :at_least(moves) { moves } else { puzzle.solution.size }
+  expect keep_unproved or bound >= options.min_moves
   var reached = Set.of([puzzle.start])
   for _ in 1..bound {
     reached = Set.of(reached.keys().flat_map(near => successors(drawings, near).keys()))
@@ -147,10 +148,14 @@ fn check_random_game(seed: Int) -> Bool {
   true
 }
 
-test "the model agrees on any invented game" (seed: Int) { _ = check_random_game(seed) }
+test "the model agrees on any invented game" (seed: Int) {
+  for keep_unproved in [true, false] { _ = check_random_game(seed, keep_unproved) }
+}
 
 test "most invented games give a puzzle" {
-  expect List.filled_by(60, seed => check_random_game(seed)).count(gave_one => gave_one) > 30
+  keep_unproved = each(true, false)
+  outcomes = List.filled_by(60, seed => check_random_game(seed, keep_unproved))
+  expect outcomes.count(gave_one => gave_one) > 30
 }
 
 // Returns every board that `stamp` would turn into this one.
