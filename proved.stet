@@ -52,6 +52,22 @@ pub proof fn verdict_is_true<C: Cell>(
   }
 }
 
+// Nobody can win in fewer than `min_moves`, unless the caller asked to keep unproved puzzles.
+pub proof fn min_moves_is_a_promise<C: Cell>(
+  rules: Rules<C>,
+  goal: Goal<C>,
+  options: Options,
+  seed: Int,
+  steps: List<Step>,
+) {
+  require options.only_shortest or not options.keep_unproved
+  claim if backward.generate(rules, goal, options, seed) returns puzzle {
+    if rules.play(puzzle.start, steps) is some(end) and goal.is_met(end) {
+      steps.size >= options.min_moves
+    }
+  }
+}
+
 // The solution has the length that was asked for, and is shortest unless the search ran out of room
 // and the caller accepts that.
 pub proof fn is_hard_enough<C: Cell>(rules: Rules<C>, goal: Goal<C>, options: Options, seed: Int) {

@@ -122,7 +122,11 @@ pub fn generate<C: Cell>(rules: Rules<C>, goal: Goal<C>, options: Options, seed:
     result.search.boards_seen == options.max_boards and not options.only_shortest
   }
 
-  claim if succeeds and options.only_shortest {
+  claim if succeeds and result.search.verdict is :at_least(moves) {
+    moves >= options.min_moves or options.keep_unproved
+  }
+
+  claim if succeeds and (options.only_shortest or not options.keep_unproved) {
     needs_at_least(rules, goal, result.start, options.min_moves)
   }
 
