@@ -4,6 +4,7 @@
 import ./backward { Cell, Goal, Grid, Options, Point, Rules, Step }
 import ./src/draft { Draft, is_fill_of }
 import ./src/growth { has_only_needed_cells }
+import ./src/search { has_more_boards }
 
 // Playing the solution reaches the goal.
 pub fn generate_and_play<C: Cell>(
@@ -78,6 +79,20 @@ pub proof fn is_hard_enough<C: Cell>(rules: Rules<C>, goal: Goal<C>, options: Op
   claim if backward.generate(rules, goal, options, seed) returns puzzle {
     puzzle.search.verdict is :shortest
       or (puzzle.search.boards_seen == options.max_boards and not options.only_shortest)
+  }
+}
+
+// The search only gives up at a bound if the boards within that many moves don't fit in its room.
+pub proof fn search_uses_its_room<C: Cell>(
+  rules: Rules<C>,
+  goal: Goal<C>,
+  options: Options,
+  seed: Int,
+) {
+  claim if backward.generate(rules, goal, options, seed) returns puzzle {
+    if puzzle.search.verdict is :at_least(moves) {
+      has_more_boards(rules, puzzle.start, moves, options.max_boards)
+    }
   }
 }
 

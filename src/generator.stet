@@ -7,7 +7,9 @@ import ./grid { Grid, Point }
 import ./growth { grow, has_only_needed_cells }
 import ./patch { Cell }
 import ./rules { Rules, Step }
-import ./search { Verdict, find_shortcut, has_no_early_win, needs_at_least, solves }
+import ./search {
+  Verdict, find_shortcut, has_more_boards, has_no_early_win, needs_at_least, solves,
+}
 
 pub type Count = Size where it >= 1
 
@@ -128,6 +130,11 @@ pub fn generate<C: Cell>(rules: Rules<C>, goal: Goal<C>, options: Options, seed:
 
   claim if succeeds and (options.only_shortest or not options.keep_unproved) {
     needs_at_least(rules, goal, result.start, options.min_moves)
+  }
+
+  // The search only gave up because the boards within its bound don't fit in `max_boards`.
+  claim if succeeds and result.search.verdict is :at_least(moves) {
+    has_more_boards(rules, result.start, moves, options.max_boards)
   }
 
   // Nothing that the search found is hidden. So a shortcut is the solution, and has `min_moves`.

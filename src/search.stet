@@ -35,6 +35,9 @@ pub fn find_shortcut<C: Cell>(
       and result.boards_seen == max_boards
   }
 
+  // It only gives up if the boards that it had to look at don't fit.
+  claim if result.verdict is :at_least(moves) { has_more_boards(rules, start, moves, max_boards) }
+
   var seen = Map<Grid<C>, PathId>(), trail = Trail.new(), layer_start: Size = 0
   seen[start] = empty_path
   for moves in 1..known_moves {
@@ -70,6 +73,7 @@ pub fn find_shortcut<C: Cell>(
         }
 
         if seen.size == max_boards {
+          proof one_more_board(rules, goal, start, seen, trail, moves, layer_end, next, path)
           return SearchResult { verdict: :at_least(moves), shortcut: none, boards_seen: seen.size }
         }
 
@@ -107,5 +111,35 @@ pub spec fn needs_at_least<C: Cell>(
 ) -> Bool {
   every steps: List<Step> {
     if solves(rules, goal, start, steps) { steps.size >= moves }
+  }
+}
+
+// Play can reach more than `count` different boards, in at most `moves` moves each.
+pub spec fn has_more_boards<C: Cell>(
+  rules: Rules<C>,
+  start: Grid<C>,
+  moves: Int,
+  count: Int,
+) -> Bool {
+  any sample: Sample<C> {
+    sample.boards.size > count and sample.is_within(rules, start, moves)
+  }
+}
+
+// Unlike plain lists, these have no limit on their sizes.
+spec data Sample<C: Cell> { boards: List<Grid<C>> }
+spec data Route { steps: List<Step> }
+
+// No board is listed twice, and each takes at most `moves` moves to reach.
+spec fn Sample.is_within(self, rules: Rules<C>, start: Grid<C>, moves: Int) -> Bool {
+  every index, board in @boards {
+    can_reach(rules, start, board, moves)
+      and every earlier in 0..index { @boards[earlier] != board }
+  }
+}
+
+spec fn can_reach<C: Cell>(rules: Rules<C>, start: Grid<C>, board: Grid<C>, moves: Int) -> Bool {
+  any route: Route {
+    route.steps.size <= moves and rules.played(start, route.steps) == board
   }
 }

@@ -86,3 +86,41 @@ proof fn nothing_nearer_wins<C: Cell>(
   require every position in 0..seen.size { not goal.is_met(seen.key_at(position)) }
   claim needs_at_least(rules, goal, start, moves)
 }
+
+// The boards that have been seen, and a new one, are more than `seen` holds.
+proof fn one_more_board<C: Cell>(
+  rules: Rules<C>,
+  goal: Goal<C>,
+  start: Grid<C>,
+  seen: Map<Grid<C>, PathId>,
+  trail: Trail,
+  moves: Int,
+  layer_end: Int,
+  next: Grid<C>,
+  path: PathId,
+) {
+  require is_sound(rules, goal, start, seen, trail, moves, layer_end), not seen.has(next)
+  require rules.played(start, trail.steps_on(path)) == next, trail.steps_on(path).size <= moves
+  claim has_more_boards(rules, start, moves, seen.size)
+
+  route_reaches(rules, start, next, moves, Route { steps: trail.steps_on(path) })
+  prove every position in 0..seen.size {
+    can_reach(rules, start, seen.key_at(position), moves)
+  } by {
+    route = Route { steps: trail.steps_on(seen.value_at(position)) }
+    route_reaches(rules, start, seen.key_at(position), moves, route)
+  }
+
+  prove Sample<C> { boards: seen.keys() + [next] }.is_within(rules, start, moves)
+}
+
+proof fn route_reaches<C: Cell>(
+  rules: Rules<C>,
+  start: Grid<C>,
+  board: Grid<C>,
+  moves: Int,
+  route: Route,
+) {
+  require route.steps.size <= moves, rules.played(start, route.steps) == board
+  claim can_reach(rules, start, board, moves)
+}
