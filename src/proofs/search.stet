@@ -103,24 +103,5 @@ proof fn one_more_board<C: Cell>(
   require rules.played(start, trail.steps_on(path)) == next, trail.steps_on(path).size <= moves
   claim has_more_boards(rules, start, moves, seen.size)
 
-  route_reaches(rules, start, next, moves, Route { steps: trail.steps_on(path) })
-  prove every position in 0..seen.size {
-    can_reach(rules, start, seen.key_at(position), moves)
-  } by {
-    route = Route { steps: trail.steps_on(seen.value_at(position)) }
-    route_reaches(rules, start, seen.key_at(position), moves, route)
-  }
-
   prove Sample<C> { boards: seen.keys() + [next] }.is_within(rules, start, moves)
-}
-
-proof fn route_reaches<C: Cell>(
-  rules: Rules<C>,
-  start: Grid<C>,
-  board: Grid<C>,
-  moves: Int,
-  route: Route,
-) {
-  require route.steps.size <= moves, rules.played(start, route.steps) == board
-  claim can_reach(rules, start, board, moves)
 }
