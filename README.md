@@ -75,11 +75,12 @@ Change the seed to get more. Two seeds may give the same puzzle, so keep the sta
 ## Options
 | Option | Default | Meaning |
 |-|-|-|
-| `min_moves` | | A puzzle that's found to take fewer moves is discarded. |
+| `min_moves` | | No puzzle can be solved in fewer moves, unless you set `keep_unproved`. |
 | `max_moves` | | The most moves to undo. It can't be under `min_moves`, and does best well above it. |
 | `obstacle_percent` | 100 | The chance that a cell which no move needed becomes an obstacle, and not floor. |
 | `max_boards` | 100,000 | How many whole boards the search for shortcuts may hold. |
 | `only_shortest` | false | Whether to discard a puzzle if that search didn't finish. |
+| `keep_unproved` | false | Whether to keep a puzzle if that search ran out of room before it proved `min_moves`. `only_shortest` overrides it. |
 | `max_attempts` | 100 | How many candidates to try. After that, `generate` fails with `NoPuzzle`, which counts why they were discarded. |
 | `breadth` | 100 | How many positions backward play follows at each distance from the goal. |
 
@@ -87,14 +88,26 @@ Backward play also keeps up to `max_moves` times `breadth` winning positions, or
 
 Games in which most pieces are incidental, such as a keeper that has to reach an exit past loose crates, grow poorly. Their lines pass close to wins that backward play never saw, so most candidates turn out to be too easy.
 
-If the search finds a shortcut, that becomes the solution, and `search.moves_saved` says what it saved. If it runs out of room, the verdict is `at_least(n)`, where n may be under `min_moves`. Set `only_shortest` to rule that out.
+If the search finds a shortcut, that becomes the solution, and `search.moves_saved` says what it saved. If it runs out of room, the verdict is `at_least(n)`. If n is under `min_moves`, the candidate may be too easy, so it's discarded and counted in `NoPuzzle`'s `unproved`.
 
-A demo's puzzle takes under a tenth of a second. Large ones take seconds, and vary a lot with the seed and the machine. For Sokoban with four crates and 60 to 100 moves, seeds 0 to 19 averaged about 3 seconds each at 20 by 20 on one machine. These times are from a faster one:
+### If a call is slow, or fails
+Each discarded candidate costs another attempt. `NoPuzzle`'s counts say what to change:
+- **Mostly `unproved`.** Raise `max_boards`, which takes more memory, or turn off `only_shortest`. If the board is too large to prove, set `keep_unproved`. You then get the first candidate that wasn't found too easy, and it may take far fewer than `min_moves`.
+- **Mostly `too_easy`.** Raise `obstacle_percent`, since open floor makes shortcuts, or lower `min_moves`. Both tend to make a slow call faster too. Or raise `max_attempts`, and wait longer.
+- **Mostly `stuck`.** Give the goal more undecided cells, lower `min_moves`, or raise `breadth`.
+
+For example, the crates demo's goal with 30 to 50 moves and `obstacle_percent` 30 fails for 3 of seeds 0 to 19, mostly as `too_easy`. All 20 give a puzzle with `obstacle_percent` 60, or with `max_attempts` 400.
+
+### Saved seeds
+Before `keep_unproved` was added, a puzzle with a bound under `min_moves` was kept. Such a seed now gives another puzzle, or fails. To get its puzzle back, set `keep_unproved: true`, and leave the other options as they were, including `max_boards`. Every other seed gives the same puzzle as before.
+
+### Times
+A demo's puzzle takes about a tenth of a second. Large ones take seconds, and vary a lot with the seed and the machine. These are for Sokoban with four crates and 60 to 100 moves, on seeds 0 to 19:
 
 | Board | Mean | Fastest seed | Slowest seed | Peak memory |
 |-|-|-|-|-|
-| 20 by 20 | 1.1 s | 0.1 s | 3.1 s | 60 MB |
-| 50 by 50 | 4.5 s | 1.1 s | 13 s | 170 MB |
+| 20 by 20 | 2.4 s | 0.1 s | 8.8 s | 60 MB |
+| 50 by 50 | 7.3 s | 1.8 s | 21 s | 170 MB |
 
 To time yours, run `stet build demo/timing.stet -o tmp/timing`, and then `tmp/timing SIDE SEEDS`.
 
@@ -104,8 +117,10 @@ These hold for any cell type, rules, goal, options and seed. They assume that yo
 Of `backward.generate`, in backward.stet, proved.stet and src/generator.stet:
 - It finishes without a panic, and its result depends only on its arguments. If it fails, `NoPuzzle`'s counts add up to `max_attempts`.
 - Playing the solution forward reaches the goal, in `min_moves` to `max_moves` moves. The goal isn't met at the start, or before the last step.
+- No solution has under `min_moves` moves, unless `keep_unproved` is on and `only_shortest` is off.
 - If the verdict is `shortest`, no shorter solution exists. If it's `at_least(n)`, none has under n moves.
-- The verdict is `shortest` unless `boards_seen` is `max_boards` and `only_shortest` is off. So only then can a puzzle have a solution under `min_moves`.
+- The verdict is only `at_least(n)` if `only_shortest` is off, and n is at least `min_moves` or `keep_unproved` is on.
+- The search only gives up, with `at_least(n)`, if play can reach more than `max_boards` different boards within n moves. `boards_seen` is then `max_boards`.
 - The verdict, `boards_seen` and `moves_saved` are what a search of the start gives, and any shortcut that it finds is the solution. So a puzzle that it finds too easy is never returned.
 - However the puzzle is played, it has the size of `goal.arrangement`, and the terrain of the cells that are decided there.
 - Every other cell was either filled or needed by a move. A filled cell is floor or an obstacle: always floor if `obstacle_percent` is 0, and always an obstacle if it's 100. A needed cell held up a move, which lacked only undecided cells to be undone, at a position from which play can reach `goal.arrangement` itself. The move could change that cell, or be blocked by some terrain there, and the cell has terrain that suits it.
@@ -118,10 +133,11 @@ Of the parts:
 
 ## What's only tested
 - That pictures become the right patches, rotations and goals. The proofs take those as the definition of your game. They're compared with separate models of Sokoban, sliding and randomly invented games.
-- That `generate` finds puzzles where there are some. The proofs would let it discard every candidate.
+- That `generate` finds puzzles where there are some. The proofs would let it discard every candidate, even one that's proved hard enough or that `keep_unproved` should keep.
+- That saved seeds give the same puzzles as before. A few are written out in the tests.
 - That growth stops fixing cells once its line is long enough. The proofs would let it go on, and fix cells for every move that backward play can reach.
-- That the search only gives up once it really holds `max_boards` boards, so that `boards_seen` is right, and `at_least(n)` means that those within n moves didn't fit. The proofs would let it give up at once.
-- That `moves_saved` is measured from the line that was grown, and that `NoPuzzle` gives the right reasons.
+- That `boards_seen` is how many boards the search really held. The proofs would let it stop as soon as it knew that those within n moves wouldn't fit.
+- That `moves_saved` is measured from the line that was grown, and that `NoPuzzle` gives the right reasons and advice.
 - The fill's chances between 0 and 100 percent.
 - That growth heeds `breadth`, gives each name of a move the same chance, keeps its longest line, and makes at most 101 backward searches for each move that it fixes cells for.
 
