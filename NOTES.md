@@ -4,24 +4,32 @@
 1. Playing the solution that I'm given always reaches my goal.
 2. A cell's terrain never changes once it's fixed: not by a move, an undo or the final fill.
 3. Until the fill, a cell stays undecided unless a move needs it.
-4. If a solution is called shortest, no shorter one exists.
+4. If a solution is called shortest, none costs less.
 5. I'm never given a puzzle that was found to be easier than I asked for.
 6. The same seed, rules, goal and options give me the same puzzle.
 7. My goal isn't met at the start, or before the solution's last step.
-8. Unless I set `keep_unproved`, no puzzle that I'm given can be solved in fewer than `min_moves`.
+8. Unless I set `keep_unproved`, no puzzle that I'm given can be solved for less than `min_moves`.
 9. The search gives up only once it holds as many boards as I allowed.
+10. Every puzzle starts with at least `min_away` empty homes.
+11. If every cost is 1 and `min_away` is 0, I get exactly the puzzle and report, or the failure, that I got before there were costs.
+12. A solution never comes back to a board that it has been on.
+13. The options and the board's size limit a call's time and memory, however many boards free moves reach.
 
 ## Other rules
 - If the search runs out of room with a bound under `min_moves`, the candidate is discarded as `unproved`, unless `keep_unproved` is set. With a bound of `min_moves` or more, it's kept. `only_shortest` discards both kinds, whatever `keep_unproved` says.
 - `NoPuzzle`'s text says that raising `max_boards` may help just when `unproved` isn't 0.
-- A shortcut spoils a puzzle only if it's under `min_moves`. Otherwise it becomes the solution.
+- `NoPuzzle`'s text says that lowering `min_away` may help just when `at_home` isn't 0.
+- A shortcut is a solution that costs less, even if it has more steps. It spoils a puzzle only if it's under `min_moves`. Otherwise it becomes the solution.
 - Games in which most pieces are incidental needn't grow well.
 - A cell that was fixed for a move stays fixed even if the final solution takes another route, so a puzzle may have floor that its solution doesn't use.
 - A move doesn't need a cell that it never changes, and that may be any of the rules' terrain, including `other_terrain`.
 - A square that accepts any terrain, but may take a piece, needs its cell, so that backward play can put a piece there. The cell is fixed as any terrain that suits the move, even one that can't hold the piece.
-- If growth never reaches `max_moves`, the candidate is the longest line that it had, on the board as it was then.
-- Growth measures distance from the winning positions that it knows of. When it comes to another, it measures again, but at most 100 times for each move that it fixes cells for.
-- Every step counts as one move, whether it's a walk, a push or a slide of any length.
+- If growth never reaches `max_moves`, the candidate is the costliest line that it had with enough empty homes, on the board as it was then.
+- Growth measures distance in cost, from the winning positions that it knows of. When it comes to another, it measures again, but at most 100 times for each move that it fixes cells for.
+- A step costs what its move does, from 0 to 1,000, and 1 by default. `min_moves`, `max_moves`, `at_least(n)` and `moves_saved` count cost.
+- A start that free moves alone can win is too easy. Boards that they reach count toward `max_boards`.
+- A home is a point that a win depends on, and that has a piece on the solved board. It's empty if the start has none of the cells that the goal accepts there.
+- A candidate is `stuck` if backward play never reached a cost within the limits, and `at_home` if it did, but never with enough empty homes. If `min_away` is more than the number of homes, every attempt is `at_home`, and none is made.
 - When cells have to be fixed, each name of a move gets the same chance. So give the variants of one move, such as a slide's lengths, one name.
 - Rotating a patch moves its squares, and doesn't change its cells. Patches are never mirrored.
 - A patch is refused if it changes nothing, or if no square of its "before" picture has to hold a piece.
