@@ -35,6 +35,7 @@ pub type Patch<C: Cell> = patch.Patch<C>
 pub type Direction = patch.Direction
 pub type Rules<C: Cell> = games.Rules<C>
 pub type Move<C: Cell> = games.Move<C>
+pub type Cost = games.Cost
 pub type Goal<C: Cell> = goals.Goal<C>
 
 // Asking for a puzzle, and what comes back.

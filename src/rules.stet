@@ -3,8 +3,11 @@
 import ./grid { Grid, Point }
 import ./patch { Cell, Direction, Patch, Spot, has_piece }
 
+// What one step of a move adds to a solution's cost. A move of cost 0 is free.
+pub type Cost = Int where 0 <= it <= 1000
+
 // A patch that has been turned to face one direction.
-pub data Move<C: Cell> { name: Text, direction: Direction, patch: Patch<C> }
+pub data Move<C: Cell> { name: Text, direction: Direction, patch: Patch<C>, cost: Cost = 1 }
 
 // Plays `rules.moves[move]`, with the first piece of its "before" picture standing on `at`.
 pub data Step { move: Size, at: Point }
@@ -36,9 +39,15 @@ pub fn Rules.new(floor: C, obstacle: C, other_terrain: [C] = []) -> Rules<C> fai
 }
 
 // Adds a move for each direction, by rotating a patch that was drawn facing right.
-pub fn Rules.add(edit self, name: Str, patch: Patch<C>, directions: [Direction] = Direction.all) {
+pub fn Rules.add(
+  edit self,
+  name: Str,
+  patch: Patch<C>,
+  directions: [Direction] = Direction.all,
+  cost: Cost = 1,
+) {
   for direction in directions {
-    @moves.push(Move { name, direction, patch: patch.facing(direction) })
+    @moves.push(Move { name, direction, patch: patch.facing(direction), cost })
   }
 }
 

@@ -1,3 +1,5 @@
+import sim
+import tasks
 import ./samples { Tile, board, pushing, sliding, tiles }
 
 fn outcomes(rules: Rules<Tile>, picture: Str) -> List<Text> {
@@ -26,6 +28,25 @@ test "a step's move has the name and the direction of what it does" {
   rules = pushing()
   moves = rules.legal_steps(board("#.##\n#@$.\n####")).map(step => rules.moves[step.move])
   expect moves.map(move => "{move.name} {move.direction}") == ["walk up", "push right"]
+}
+
+test "a move has the cost that it was given, or 1, whatever its name" {
+  var rules = Rules<Tile>.new(:floor, :wall)
+  walk = tiles().patch("@.", ".@")
+  rules.add("walk", walk, [:left])
+  rules.add("walk", walk, [:up, :down], cost: 0)
+  rules.add("walk", walk, cost: 1000)
+  expect rules.moves.map(move => Int(move.cost)) == [1, 0, 0, 1000, 1000, 1000, 1000]
+}
+
+test "a cost outside its range panics, as an option does" {
+  cost = each(-1, 1001)
+  sim.allow_panics(1)
+  expect tasks.isolated(() => {
+    var rules = Rules<Tile>.new(:floor, :wall)
+    rules.add("walk", tiles().patch("@.", ".@"), cost: cost)
+    rules.moves.size
+  }) fails tasks.StopReport { .. }
 }
 
 test "play refuses a list with one bad step" {
