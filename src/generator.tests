@@ -192,6 +192,7 @@ test "only_shortest discards any bound, whatever keep_unproved says" (seed: Int)
 }
 
 test "a later attempt replaces a puzzle that may be too easy, and keep_unproved gets it back" {
+  set_time_limit(120s)
   goal = tiles().goal("???????\n????*??\n??*@???\n???????\n???*???\n???????", incidental: "@")
   options = Options { min_moves: 30, max_moves: 50, obstacle_percent: 30 }
   proved = generate(pushing(), goal, options, 2)

@@ -75,6 +75,39 @@ pub fn positions_within(game: Game, picture: Str, moves: Int) -> Int {
   distances_from(game, picture).count((_, distance) => distance <= moves)
 }
 
+// Returns the least that it costs to reach each position of the pushing game, without passing a
+// win. It lowers costs in no special order, until none can be lowered.
+fn costs_from(picture: Str, walk: Int, push: Int) -> Map<Rows, Int> {
+  start = picture.lines().map(line => line.char_list())
+  var costs = Map.of_pairs([(start, 0)]), lowered = Deque<Rows>()
+  lowered.push_back(start)
+  while lowered.pop_front() is some(rows) {
+    if is_won(:pushing, rows) { continue }
+    for (dx, dy) in [(1, 0), (0, 1), (-1, 0), (0, -1)] {
+      next = moved(:pushing, rows, dx, dy)
+      cost = costs[rows] + if crates_of(next) == crates_of(rows) { walk } else { push }
+      if costs.get(next) is some(known) and known <= cost { continue }
+      costs[next] = cost
+      lowered.push_back(next)
+    }
+  }
+
+  costs
+}
+
+fn crates_of(rows: Rows) -> List<Bool> {
+  rows.flat_map(row => row.map(symbol => symbol is '$' | '*'))
+}
+
+pub fn least_cost(picture: Str, walk: Int, push: Int) -> Int? {
+  costs_from(picture, walk, push).filter((rows, _) => is_won(:pushing, rows)).values().min()
+}
+
+// `most` has to be less than it costs to win.
+pub fn positions_costing(picture: Str, walk: Int, push: Int, most: Int) -> Int {
+  costs_from(picture, walk, push).count((_, cost) => cost <= most)
+}
+
 // Whether a push could have been the last move, from anywhere that the keeper can walk to.
 pub fn could_follow_a_push(picture: Str) -> Bool {
   rows = picture.replace("@", ".").lines().map(line => line.char_list())

@@ -76,10 +76,29 @@ internal fn Rules.may_stay_undecided(self, spot: Spot<C>) -> Bool {
     and @terrain.all(terrain => spot.can_leave(terrain))
 }
 
+// Returns each cost that a move has, highest first.
+internal fn Rules.costs(self) -> List<Cost> {
+  claim every move in @moves { result.has(move.cost) }
+
+  var costs = List<Cost>()
+  for move in @moves { costs.push_unique(move.cost) }
+  costs.sorted().reversed()
+}
+
 pub fn Rules.legal_steps(self, board: Grid<C>) -> List<Step> {
   claim every step in result { @allows(board, step) }
   claim every step: Step {
     if @allows(board, step) { result.has(step) }
+  }
+
+  @legal_steps_costing(board, none)
+}
+
+// Returns the legal steps that have this cost, or all of them if it's none.
+internal fn Rules.legal_steps_costing(self, board: Grid<C>, cost: Cost?) -> List<Step> {
+  claim every step in result { @allows(board, step) and @has_cost(step.move, cost) }
+  claim every step: Step {
+    if @allows(board, step) and @has_cost(step.move, cost) { result.has(step) }
   }
 
   var steps = List<Step>()
@@ -88,15 +107,19 @@ pub fn Rules.legal_steps(self, board: Grid<C>) -> List<Step> {
     for move in 0..@moves.size {
       invariant every step: Step {
         was_tried = pieces[..done].has(step.at) or (step.at == at and step.move < move)
-        if @allows(board, step) and was_tried { steps.has(step) }
+        if @allows(board, step) and @has_cost(step.move, cost) and was_tried { steps.has(step) }
       }
 
       step = Step { move, at }
-      if @allows(board, step) { steps.push(step) }
+      if @has_cost(move, cost) and @allows(board, step) { steps.push(step) }
     }
   }
 
   steps
+}
+
+fn Rules.has_cost(self, move: Size, cost: Cost?) -> Bool {
+  cost is none or @moves.get(move)?.cost == cost
 }
 
 // Returns the board after a step, or none if the step isn't allowed.
@@ -152,6 +175,15 @@ pub spec fn Rules.played(self, start: Grid<C>, steps: [Step]) -> Grid<C>? {
   last = steps.last() else return start
   @apply(try @played(start, steps[..steps.size - 1]), last)
 }
+
+pub spec fn Rules.cost_of(self, steps: [Step]) -> Int {
+  claim result >= 0
+
+  steps.sum(step => @step_cost(step))
+}
+
+// A step that names no move can't be played, so its cost doesn't matter.
+pub spec fn Rules.step_cost(self, step: Step) -> Int { @moves.get(step.move)?.cost else 0 }
 
 pub spec fn has_same_terrain<C: Cell>(a: Grid<C>, b: Grid<C>) -> Bool {
   a.width == b.width

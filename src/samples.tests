@@ -4,7 +4,7 @@ import random { Rng }
 import ./grid { Grid }
 import ./legend { Legend }
 import ./patch { Cell }
-import ./rules { Rules }
+import ./rules { Cost, Rules }
 
 pub table Tile     | symbol: Char {
   floor            | '.'
@@ -58,10 +58,10 @@ pub fn scattered(symbols: Str, rest: Char, side: Size, edit rng: Rng) -> Text {
   Grid.of_rows(squares.chunks(side).map(row => copy row)).draw(symbol => symbol)
 }
 
-pub fn pushing() -> Rules<Tile> {
+pub fn pushing(walk: Cost = 1, push: Cost = 1) -> Rules<Tile> {
   var rules = Rules<Tile>.new(:floor, :wall)
-  rules.add("walk", tiles().patch("@.", ".@"))
-  rules.add("push", tiles().patch("@$.", ".@$"))
+  rules.add("walk", tiles().patch("@.", ".@"), cost: walk)
+  rules.add("push", tiles().patch("@$.", ".@$"), cost: push)
   rules
 }
 

@@ -1,92 +1,136 @@
-// A bounded breadth-first search for a solution that's shorter than a known one.
+// A bounded search, cheapest boards first, for a solution that costs less than a known one.
 
 import ./goal { Goal }
 import ./grid { Grid }
 import ./patch { Cell }
-import ./rules { Rules, Step }
+import ./rules { Cost, Rules, Step }
 import ./trail { PathId, Trail, empty_path }
 
 part proofs/search
 
-// With `at_least(n)`, the search ran out of room after ruling out every solution of under n moves.
+// With `at_least(n)`, the search ran out of room after ruling out every solution that costs under
+// n.
 pub type Verdict = shortest | at_least(Size)
 
-pub data SearchResult { verdict: Verdict, shortcut: List<Step>?, boards_seen: Size }
+// `saved` is how much less the shortcut costs than the known solution.
+pub data SearchResult {
+  verdict: Verdict,
+  shortcut: List<Step>?,
+  saved: Size = 0,
+  boards_seen: Size,
+}
 
-// Looks for a solution of fewer than `known_moves` moves, among at most `max_boards` boards. The
+// The cheapest way to a board.
+type Arrival { path: PathId, cost: Size }
+
+// The boards that the search holds, in order of cost.
+type Seen<C: Cell> = Map<Grid<C>, Arrival>
+
+// The moves of this cost have been tried on each board before `position`.
+type Cursor { cost: Cost, position: Size }
+
+// Looks for a solution that costs less than `known_cost`, among at most `max_boards` boards. The
 // verdict is about the shortcut if there is one, and otherwise about the known solution.
+//
+// A move is only tried on a board once nothing cheaper is left to try. So the first way that's
+// found to a board is its cheapest, and no room goes to boards that lie beyond the bound.
 pub fn find_shortcut<C: Cell>(
   rules: Rules<C>,
   goal: Goal<C>,
   start: Grid<C>,
-  known_moves: Size,
+  known_cost: Size,
   max_boards: Size,
 ) -> SearchResult {
   require max_boards >= 1, not goal.is_met(start)
   claim result.boards_seen <= max_boards
+  claim (result.shortcut is not none) == (result.saved > 0)
   claim if result.shortcut is some(steps) {
-    steps.size < known_moves and solves(rules, goal, start, steps) and result.verdict is :shortest
+    rules.cost_of(steps) == known_cost - result.saved
+      and solves(rules, goal, start, steps)
+      and has_no_early_win(rules, goal, start, steps)
+      and result.verdict is :shortest
   }
 
   claim match result.verdict {
-    :shortest => needs_at_least(rules, goal, start, result.shortcut?.size else known_moves)
-    :at_least(moves) => needs_at_least(rules, goal, start, moves)
-      and moves < known_moves
+    :shortest => needs_at_least(rules, goal, start, known_cost - result.saved)
+    :at_least(cost) => needs_at_least(rules, goal, start, cost)
+      and cost < known_cost
       and result.boards_seen == max_boards
   }
 
   // It only gives up if the boards that it had to look at don't fit.
-  claim if result.verdict is :at_least(moves) { has_more_boards(rules, start, moves, max_boards) }
+  claim if result.verdict is :at_least(cost) { has_more_boards(rules, start, cost, max_boards) }
 
-  var seen = Map<Grid<C>, PathId>(), trail = Trail.new(), layer_start: Size = 0
-  seen[start] = empty_path
-  for moves in 1..known_moves {
-    invariant seen.size <= max_boards and has_expanded(rules, seen, layer_start)
-    invariant is_sound(rules, goal, start, seen, trail, moves, seen.size)
-    invariant has_all_nearer(rules, start, seen, moves)
+  var seen = Seen<C>(), trail = Trail.new()
+  var cursors = rules.costs().map(cost => Cursor { cost, position: 0 })
+  seen[start] = Arrival { path: empty_path, cost: 0 }
+  spec var level = 0
+  while cheapest_cursor(cursors, seen) is some(index) {
+    invariant seen.size <= max_boards and holds(seen, start, 0) and is_in_order(seen)
+    invariant is_sound(rules, goal, start, seen, trail, level)
+    invariant has_expanded(rules, seen, cursors) and has_tried_below(seen, cursors, level)
+    decreases cursors.sum(cursor => max_boards - cursor.position)
 
-    proof nothing_nearer_wins(rules, goal, start, seen, moves)
-    spec nearer = seen
-    layer_end = seen.size
-    for position in layer_start..layer_end {
-      invariant seen.size <= max_boards and grew_from(seen, nearer)
-      invariant has_expanded(rules, seen, position)
-      invariant is_sound(rules, goal, start, seen, trail, moves, layer_end)
+    cursor = cursors[index]
+    from = seen.value_at(cursor.position)
+    cost = from.cost + cursor.cost
+    if cost >= known_cost { break }
 
-      board = copy seen.key_at(position)
-      legal = rules.legal_steps(board)
-      for done, step in legal {
-        invariant seen.size <= max_boards and grew_from(seen, nearer)
-        invariant has_expanded(rules, seen, position)
-        invariant is_sound(rules, goal, start, seen, trail, moves, layer_end)
-        invariant every i in 0..done { has_next(rules, seen, board, legal[i]) }
+    spec level = cost
+    proof nothing_cheaper_wins(rules, goal, start, seen, cursors, cost)
+    board = copy seen.key_at(cursor.position)
+    legal = rules.legal_steps_costing(board, cursor.cost)
+    for done, step in legal {
+      invariant seen.size <= max_boards and holds(seen, start, 0) and is_in_order(seen)
+      invariant is_sound(rules, goal, start, seen, trail, cost)
+      invariant has_expanded(rules, seen, cursors) and has_tried_below(seen, cursors, cost)
+      invariant cursor.position < seen.size
+        and seen.key_at(cursor.position) == board
+        and seen.value_at(cursor.position) == from
+      invariant every i in 0..done { has_next(rules, seen, cursor.position, legal[i]) }
 
-        next = rules.apply(board, step) else panic("a legal step can be played")
-        if seen.has(next) { continue }
-        path = trail.extend(seen.value_at(position), step)
-        if goal.is_met(next) {
-          return SearchResult {
-            verdict: :shortest,
-            shortcut: trail.steps(path),
-            boards_seen: seen.size,
-          }
+      next = rules.apply(board, step) else panic("a legal step can be played")
+      if seen.has(next) { continue }
+      path = trail.extend(from.path, step)
+      if goal.is_met(next) {
+        return SearchResult {
+          verdict: :shortest,
+          shortcut: trail.steps(path),
+          saved: known_cost - cost,
+          boards_seen: seen.size,
         }
-
-        if seen.size == max_boards {
-          proof one_more_board(rules, goal, start, seen, trail, moves, layer_end, next, path)
-          return SearchResult { verdict: :at_least(moves), shortcut: none, boards_seen: seen.size }
-        }
-
-        seen.put(next, path)
       }
+
+      if seen.size == max_boards {
+        proof one_more_board(rules, goal, start, seen, trail, cost, next, path)
+        return SearchResult { verdict: :at_least(cost), shortcut: none, boards_seen: seen.size }
+      }
+
+      seen.put(next, Arrival { path, cost })
     }
 
-    proof layer_adds_a_move(rules, start, nearer, seen, moves)
-    layer_start = layer_end
+    cursors[index].position += 1
   }
 
-  proof nothing_nearer_wins(rules, goal, start, seen, known_moves)
+  proof nothing_cheaper_wins(rules, goal, start, seen, cursors, known_cost)
   SearchResult { verdict: :shortest, shortcut: none, boards_seen: seen.size }
+}
+
+// Returns the index of the cursor whose next steps end at the lowest cost, or none if every move
+// has been tried on every board. A tie goes to the first, so that a win by a paid move is found
+// before free moves can use up the room.
+fn cheapest_cursor<C: Cell>(cursors: [Cursor], seen: Seen<C>) -> Size? {
+  var cheapest: Size? = none, lowest = 0
+  for index, cursor in cursors {
+    if cursor.position >= seen.size { continue }
+    cost = seen.value_at(cursor.position).cost + cursor.cost
+    if cheapest is none or cost < lowest {
+      cheapest = index
+      lowest = cost
+    }
+  }
+
+  cheapest
 }
 
 pub spec fn solves<C: Cell>(rules: Rules<C>, goal: Goal<C>, start: Grid<C>, steps: [Step]) -> Bool {
@@ -107,22 +151,22 @@ pub spec fn needs_at_least<C: Cell>(
   rules: Rules<C>,
   goal: Goal<C>,
   start: Grid<C>,
-  moves: Int,
+  cost: Int,
 ) -> Bool {
   every steps: List<Step> {
-    if solves(rules, goal, start, steps) { steps.size >= moves }
+    if solves(rules, goal, start, steps) { rules.cost_of(steps) >= cost }
   }
 }
 
-// Play can reach more than `count` different boards, in at most `moves` moves each.
+// Play can reach more than `count` different boards, for at most `cost` each.
 pub spec fn has_more_boards<C: Cell>(
   rules: Rules<C>,
   start: Grid<C>,
-  moves: Int,
+  cost: Int,
   count: Int,
 ) -> Bool {
   any sample: Sample<C> {
-    sample.boards.size > count and sample.is_within(rules, start, moves)
+    sample.boards.size > count and sample.is_within(rules, start, cost)
   }
 }
 
@@ -130,16 +174,15 @@ pub spec fn has_more_boards<C: Cell>(
 spec data Sample<C: Cell> { boards: List<Grid<C>> }
 spec data Route { steps: List<Step> }
 
-// No board is listed twice, and each takes at most `moves` moves to reach.
-spec fn Sample.is_within(self, rules: Rules<C>, start: Grid<C>, moves: Int) -> Bool {
+// No board is listed twice, and each can be reached for at most `cost`.
+spec fn Sample.is_within(self, rules: Rules<C>, start: Grid<C>, cost: Int) -> Bool {
   every index, board in @boards {
-    can_reach(rules, start, board, moves)
-      and every earlier in 0..index { @boards[earlier] != board }
+    can_reach(rules, start, board, cost) and every earlier in 0..index { @boards[earlier] != board }
   }
 }
 
-spec fn can_reach<C: Cell>(rules: Rules<C>, start: Grid<C>, board: Grid<C>, moves: Int) -> Bool {
+spec fn can_reach<C: Cell>(rules: Rules<C>, start: Grid<C>, board: Grid<C>, cost: Int) -> Bool {
   any route: Route {
-    route.steps.size <= moves and rules.played(start, route.steps) == board
+    rules.cost_of(route.steps) <= cost and rules.played(start, route.steps) == board
   }
 }

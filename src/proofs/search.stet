@@ -1,90 +1,110 @@
 part of search
 
-// Every board that has been seen is unsolved, and its path leads to it in at most `moves` moves.
-// For those before `layer_end`, it takes fewer.
+// Every board that has been seen is unsolved, and its path leads to it for its cost, past no win.
+// That cost is at most `level`.
 spec fn is_sound<C: Cell>(
   rules: Rules<C>,
   goal: Goal<C>,
   start: Grid<C>,
-  seen: Map<Grid<C>, PathId>,
+  seen: Seen<C>,
   trail: Trail,
-  moves: Int,
-  layer_end: Int,
+  level: Int,
 ) -> Bool {
   every position in 0..seen.size {
-    path = seen.value_at(position)
+    arrival = seen.value_at(position)
     not goal.is_met(seen.key_at(position))
-      and trail.has(path)
-      and rules.played(start, trail.steps_on(path)) == seen.key_at(position)
-      and trail.steps_on(path).size <= if position < layer_end { moves - 1 } else { moves }
+      and trail.has(arrival.path)
+      and rules.played(start, trail.steps_on(arrival.path)) == seen.key_at(position)
+      and has_no_early_win(rules, goal, start, trail.steps_on(arrival.path))
+      and rules.cost_of(trail.steps_on(arrival.path)) == arrival.cost
+      and arrival.cost <= level
   }
 }
 
-spec fn has_next<C: Cell>(
-  rules: Rules<C>,
-  seen: Map<Grid<C>, PathId>,
-  board: Grid<C>,
-  step: Step,
-) -> Bool {
-  if rules.apply(board, step) is some(next) { seen.has(next) } else { true }
-}
-
-// Every step from each of the first `count` boards leads to a board that has been seen.
-spec fn has_expanded<C: Cell>(rules: Rules<C>, seen: Map<Grid<C>, PathId>, count: Int) -> Bool {
-  count <= seen.size and every position in 0..count {
-    every step: Step { has_next(rules, seen, seen.key_at(position), step) }
+spec fn is_in_order<C: Cell>(seen: Seen<C>) -> Bool {
+  every later in 0..seen.size {
+    every earlier in 0..later { seen.value_at(earlier).cost <= seen.value_at(later).cost }
   }
 }
 
-// Every board that's fewer than `moves` moves from the start has been seen.
-spec fn has_all_nearer<C: Cell>(
-  rules: Rules<C>,
-  start: Grid<C>,
-  seen: Map<Grid<C>, PathId>,
-  moves: Int,
-) -> Bool {
-  every steps: List<Step> {
-    if steps.size < moves and rules.played(start, steps) is some(end) { seen.has(end) }
+// The board has been seen, for at most this cost.
+spec fn holds<C: Cell>(seen: Seen<C>, board: Grid<C>, cost: Int) -> Bool {
+  seen.get(board) is some(arrival) and arrival.cost <= cost
+}
+
+spec fn has_next<C: Cell>(rules: Rules<C>, seen: Seen<C>, position: Int, step: Step) -> Bool {
+  if 0 <= position < seen.size and rules.apply(seen.key_at(position), step) is some(next) {
+    holds(seen, next, seen.value_at(position).cost + rules.step_cost(step))
+  } else {
+    true
   }
 }
 
-spec fn grew_from<C: Cell>(seen: Map<Grid<C>, PathId>, before: Map<Grid<C>, PathId>) -> Bool {
-  before.size <= seen.size
-    and every position in 0..before.size { seen.key_at(position) == before.key_at(position) }
+// Every move has a cursor, and each step that a cursor has passed leads to a board that's been
+// seen.
+spec fn has_expanded<C: Cell>(rules: Rules<C>, seen: Seen<C>, cursors: [Cursor]) -> Bool {
+  (every move in rules.moves {
+    any cursor in cursors { cursor.cost == move.cost }
+  })
+    and every cursor in cursors {
+      cursor.position <= seen.size and every position in 0..cursor.position {
+        every step: Step {
+          if rules.step_cost(step) == cursor.cost { has_next(rules, seen, position, step) }
+        }
+      }
+    }
 }
 
-proof fn layer_adds_a_move<C: Cell>(
-  rules: Rules<C>,
-  start: Grid<C>,
-  before: Map<Grid<C>, PathId>,
-  seen: Map<Grid<C>, PathId>,
-  moves: Int,
-) {
-  require moves >= 1, has_all_nearer(rules, start, before, moves)
-  require grew_from(seen, before), has_expanded(rules, seen, before.size)
-  claim has_all_nearer(rules, start, seen, moves + 1)
-
-  prove every steps: List<Step> {
-    if steps.size <= moves and rules.played(start, steps) is some(end) { seen.has(end) }
-  } by {
-    // Without its last step, the path ends on a board that had been seen, and is now expanded.
-    if steps.last() is some(last) and rules.played(start, steps[..steps.size - 1]) is some(board) {
-      prove before.has(board)
-      prove has_next(rules, seen, board, last)
+// No step that's left to try ends at a cost under `level`.
+spec fn has_tried_below<C: Cell>(seen: Seen<C>, cursors: [Cursor], level: Int) -> Bool {
+  every cursor in cursors {
+    every position in cursor.position..seen.size {
+      seen.value_at(position).cost + cursor.cost >= level
     }
   }
 }
 
-proof fn nothing_nearer_wins<C: Cell>(
+// Every board that can be reached for less than `level` has been seen.
+proof fn cheaper_board_is_seen<C: Cell>(
+  rules: Rules<C>,
+  start: Grid<C>,
+  seen: Seen<C>,
+  cursors: [Cursor],
+  level: Int,
+  steps: [Step],
+) {
+  require holds(seen, start, 0), has_expanded(rules, seen, cursors)
+  require has_tried_below(seen, cursors, level), rules.cost_of(steps) < level
+  claim if rules.played(start, steps) is some(end) { holds(seen, end, rules.cost_of(steps)) }
+
+  // Without its last step, the path ends on a board that has been seen, and tried with that step.
+  last = steps.last() else return
+  rest = steps[..steps.size - 1]
+  prove rules.cost_of(steps) == rules.cost_of(rest) + rules.step_cost(last)
+  cheaper_board_is_seen(rules, start, seen, cursors, level, rest)
+  if rules.played(start, rest) is some(board) and seen.position(board) is some(position) {
+    prove has_next(rules, seen, position, last)
+  }
+}
+
+proof fn nothing_cheaper_wins<C: Cell>(
   rules: Rules<C>,
   goal: Goal<C>,
   start: Grid<C>,
-  seen: Map<Grid<C>, PathId>,
-  moves: Int,
+  seen: Seen<C>,
+  cursors: [Cursor],
+  level: Int,
 ) {
-  require has_all_nearer(rules, start, seen, moves)
+  require holds(seen, start, 0), has_expanded(rules, seen, cursors)
+  require has_tried_below(seen, cursors, level)
   require every position in 0..seen.size { not goal.is_met(seen.key_at(position)) }
-  claim needs_at_least(rules, goal, start, moves)
+  claim needs_at_least(rules, goal, start, level)
+
+  prove every steps: List<Step> {
+    if rules.cost_of(steps) < level { not solves(rules, goal, start, steps) }
+  } by {
+    cheaper_board_is_seen(rules, start, seen, cursors, level, steps)
+  }
 }
 
 // The boards that have been seen, and a new one, are more than `seen` holds.
@@ -92,16 +112,16 @@ proof fn one_more_board<C: Cell>(
   rules: Rules<C>,
   goal: Goal<C>,
   start: Grid<C>,
-  seen: Map<Grid<C>, PathId>,
+  seen: Seen<C>,
   trail: Trail,
-  moves: Int,
-  layer_end: Int,
+  level: Int,
   next: Grid<C>,
   path: PathId,
 ) {
-  require is_sound(rules, goal, start, seen, trail, moves, layer_end), not seen.has(next)
-  require rules.played(start, trail.steps_on(path)) == next, trail.steps_on(path).size <= moves
-  claim has_more_boards(rules, start, moves, seen.size)
+  require is_sound(rules, goal, start, seen, trail, level), not seen.has(next)
+  require rules.played(start, trail.steps_on(path)) == next
+  require rules.cost_of(trail.steps_on(path)) <= level
+  claim has_more_boards(rules, start, level, seen.size)
 
-  prove Sample<C> { boards: seen.keys() + [next] }.is_within(rules, start, moves)
+  prove Sample<C> { boards: seen.keys() + [next] }.is_within(rules, start, level)
 }
