@@ -35,7 +35,7 @@ pub proof fn only_last_step_wins<C: Cell>(
   }
 }
 
-// Whatever steps a player wins with, they're no fewer than the verdict says.
+// Whatever steps a player wins with, they cost no less than the verdict says.
 pub proof fn verdict_is_true<C: Cell>(
   rules: Rules<C>,
   goal: Goal<C>,
@@ -46,14 +46,14 @@ pub proof fn verdict_is_true<C: Cell>(
   claim if backward.generate(rules, goal, options, seed) returns puzzle {
     if rules.play(puzzle.start, steps) is some(end) and goal.is_met(end) {
       match puzzle.search.verdict {
-        :shortest => steps.size >= puzzle.solution.size
-        :at_least(moves) => steps.size >= moves
+        :shortest => rules.cost_of(steps) >= rules.cost_of(puzzle.solution)
+        :at_least(moves) => rules.cost_of(steps) >= moves
       }
     }
   }
 }
 
-// Nobody can win in fewer than `min_moves`, unless the caller asked to keep unproved puzzles.
+// Nobody can win for less than `min_moves`, unless the caller asked to keep unproved puzzles.
 pub proof fn min_moves_is_a_promise<C: Cell>(
   rules: Rules<C>,
   goal: Goal<C>,
@@ -64,16 +64,17 @@ pub proof fn min_moves_is_a_promise<C: Cell>(
   require options.only_shortest or not options.keep_unproved
   claim if backward.generate(rules, goal, options, seed) returns puzzle {
     if rules.play(puzzle.start, steps) is some(end) and goal.is_met(end) {
-      steps.size >= options.min_moves
+      rules.cost_of(steps) >= options.min_moves
     }
   }
 }
 
-// The solution has the length that was asked for, and is shortest unless the search ran out of room
-// and the caller accepts that.
+// The solution has the cost that's reported and was asked for, and is shortest unless the search
+// ran out of room and the caller accepts that.
 pub proof fn is_hard_enough<C: Cell>(rules: Rules<C>, goal: Goal<C>, options: Options, seed: Int) {
   claim if backward.generate(rules, goal, options, seed) returns puzzle {
-    options.min_moves <= puzzle.solution.size <= options.max_moves
+    puzzle.cost == rules.cost_of(puzzle.solution)
+      and options.min_moves <= puzzle.cost <= options.max_moves
   }
 
   claim if backward.generate(rules, goal, options, seed) returns puzzle {
@@ -82,7 +83,7 @@ pub proof fn is_hard_enough<C: Cell>(rules: Rules<C>, goal: Goal<C>, options: Op
   }
 }
 
-// The search only gives up at a bound if the boards within that many moves don't fit in its room.
+// The search only gives up at a bound if the boards within that cost don't fit in its room.
 pub proof fn search_uses_its_room<C: Cell>(
   rules: Rules<C>,
   goal: Goal<C>,

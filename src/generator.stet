@@ -13,10 +13,12 @@ import ./search {
 
 pub type Count = Size where it >= 1
 
+// `min_moves` and `max_moves` count cost, which is the number of steps if every move costs 1.
 pub data Options {
-  // No puzzle can be solved in fewer moves than this, unless `keep_unproved` is set.
+  // No puzzle can be solved for less than this, unless `keep_unproved` is set.
   min_moves: Count,
-  // How many moves to undo. Leave room above `min_moves`, since the search may find a shortcut.
+  // The most that a solution may cost. Leave room above `min_moves`, since the search may find a
+  // shortcut.
   max_moves: Count,
   // The chance that a cell which no move needed becomes an obstacle, and not floor.
   obstacle_percent: Percent = 100,
@@ -24,7 +26,7 @@ pub data Options {
   max_boards: Count = 100_000,
   // Whether to discard a puzzle whose solution wasn't proved shortest.
   only_shortest: Bool = false,
-  // Whether to keep a puzzle that may take under `min_moves`, because the search ran out of room
+  // Whether to keep a puzzle that may cost under `min_moves`, because the search ran out of room
   // before it could tell. `only_shortest` overrides this.
   keep_unproved: Bool = false,
   // How many candidates to grow before giving up.
@@ -44,8 +46,10 @@ fn Options.accepts(self, verdict: Verdict) -> Bool {
 
 pub type Puzzle<C: Cell> {
   pub readonly start: Grid<C>,
-  // The shortest solution that's known, which is the shortcut if the search found one.
+  // The cheapest solution that's known, which is the shortcut if the search found one.
   pub readonly solution: List<Step>,
+  // The sum of the costs of the solution's steps.
+  pub readonly cost: Size,
   pub readonly search: SearchReport,
 }
 
@@ -53,16 +57,16 @@ Puzzle is Equal
 
 pub data SearchReport {
   verdict: Verdict,
-  // How many moves a shortcut took off the solution that was grown, or 0 if none was found.
+  // How much cost a shortcut took off the solution that was grown, or 0 if none was found.
   moves_saved: Size,
   boards_seen: Size,
 }
 
 // Every candidate was discarded. Each field counts those that were discarded for one reason.
 pub data NoPuzzle {
-  // Backward play didn't get `min_moves` from the goal.
+  // Backward play never reached a cost from `min_moves` to `max_moves`.
   stuck: Int = 0,
-  // The search found a solution with fewer than `min_moves`.
+  // The search found a solution that costs less than `min_moves`.
   too_easy: Int = 0,
   // The search reached `max_boards` before it proved that the puzzle takes `min_moves`, or, with
   // `only_shortest`, that its solution is shortest.
@@ -107,18 +111,18 @@ pub fn generate<C: Cell>(rules: Rules<C>, goal: Goal<C>, options: Options, seed:
     }
   }
 
-  // No solution at all is shorter than the verdict says.
+  claim if succeeds { result.cost == rules.cost_of(result.solution) }
+
+  // No solution at all costs less than the verdict says.
   claim if succeeds {
     match result.search.verdict {
-      :shortest => needs_at_least(rules, goal, result.start, result.solution.size)
+      :shortest => needs_at_least(rules, goal, result.start, result.cost)
       :at_least(moves) => needs_at_least(rules, goal, result.start, moves)
     }
   }
 
   // A puzzle can only be too easy if the search used all of its room, and the caller accepts that.
-  claim if succeeds {
-    options.min_moves <= result.solution.size <= options.max_moves
-  }
+  claim if succeeds { options.min_moves <= result.cost <= options.max_moves }
 
   claim if succeeds and result.search.verdict is not :shortest {
     result.search.boards_seen == options.max_boards and not options.only_shortest
@@ -150,7 +154,7 @@ pub fn generate<C: Cell>(rules: Rules<C>, goal: Goal<C>, options: Options, seed:
   var discarded = NoPuzzle {}, rng = random.new(seed)
   for _ in 0..options.max_attempts {
     line = grow(rules, goal, options.max_moves, options.breadth, edit rng)
-    if line.solution.size < options.min_moves {
+    if line.cost < options.min_moves {
       discarded.stuck += 1
       continue
     }
@@ -159,36 +163,37 @@ pub fn generate<C: Cell>(rules: Rules<C>, goal: Goal<C>, options: Options, seed:
 
     // The search needs a start that isn't a win, and no line wins before its first step.
     prove not solves(rules, goal, start, line.solution[..0])
-    found = find_shortcut(rules, goal, start, line.solution.size, options.max_boards)
-    solution = found.shortcut else line.solution
-    if solution.size < options.min_moves {
+    found = find_shortcut(rules, goal, start, line.cost, options.max_boards)
+    cost = line.cost - found.saved
+    if cost < options.min_moves {
       discarded.too_easy += 1
     } else if not options.accepts(found.verdict) {
       discarded.unproved += 1
     } else {
       search = SearchReport {
         verdict: found.verdict,
-        moves_saved: line.solution.size - solution.size,
+        moves_saved: found.saved,
         boards_seen: found.boards_seen,
       }
 
-      return Puzzle { start, solution, search }
+      return Puzzle { start, solution: found.shortcut else line.solution, cost, search }
     }
   }
 
   fail discarded
 }
 
-// The puzzle says just what a search of its start finds, when given the length that was grown.
+// The puzzle says just what a search of its start finds, when given the cost that was grown.
 spec fn reports_search<C: Cell>(
   rules: Rules<C>,
   goal: Goal<C>,
   options: Options,
   puzzle: Puzzle<C>,
 ) -> Bool {
-  grown_moves = puzzle.solution.size + puzzle.search.moves_saved
-  found = find_shortcut(rules, goal, puzzle.start, grown_moves, options.max_boards)
+  grown_cost = puzzle.cost + puzzle.search.moves_saved
+  found = find_shortcut(rules, goal, puzzle.start, grown_cost, options.max_boards)
   found.verdict == puzzle.search.verdict
     and found.boards_seen == puzzle.search.boards_seen
+    and found.saved == puzzle.search.moves_saved
     and found.shortcut == if puzzle.search.moves_saved > 0 { puzzle.solution } else { none }
 }

@@ -13,7 +13,7 @@ import ./draft {
 import ./goal { Goal }
 import ./grid { Grid, Point }
 import ./patch { Cell, Spot, has_piece }
-import ./rules { Rules, Step, lies_on, point_under }
+import ./rules { Rules, Step, lies_on, max_cost, point_under }
 import ./search { has_no_early_win, solves }
 import ./trail { PathId, Trail, empty_path }
 
@@ -23,8 +23,12 @@ part proofs/growth
 // one at a time, and recounting for them all would take time in proportion to their square.
 const max_recounts = 100
 
-// A starting position, and the steps that lead from it to the goal.
-pub data Line<C: Cell> { start: Draft<C>, solution: List<Step> }
+// Free moves may reach millions of positions at one distance, so they get this much room for each
+// unit of breadth.
+const free_room_per_breadth = 10
+
+// A starting position, the steps that lead from it to the goal, and what they cost.
+pub data Line<C: Cell> { start: Draft<C>, solution: List<Step>, cost: Size }
 
 // The longest line that a round found, and for each name of a move, the farthest steps that
 // undecided cells held up.
@@ -35,19 +39,25 @@ type Outcome<C: Cell> = finished(Round<C>) | another_win(Draft<C>)
 
 type Visit<C: Cell> { draft: Draft<C>, path: PathId }
 
+// The positions that paid undos have come to, by their distance from the goal.
+type Arrivals<C: Cell> = Map<Size, List<Visit<C>>>
+
 type Undo<C: Cell> { step: Step, earlier: Draft<C> }
 
-// `solved` is the goal's arrangement, with the cells that have been fixed so far.
+// `solved` is the goal's arrangement, with the cells that have been fixed so far. `distances` is
+// how many different costs a line could have, apart from 0.
 type Grower<C: Cell> {
   rules: read Rules<C>,
   goal: read Goal<C>,
   solved: Draft<C>,
   max_moves: Size,
+  distances: Size,
   breadth: Size,
-} where max_moves >= 1, breadth >= 1
+} where distances >= 1, breadth >= 1
 
-// Returns the longest line that it can grow, of at most `max_moves` steps. It follows at most
-// `breadth` positions at each distance from the goal.
+// Returns the longest line that it can grow, which costs at most `max_moves`. Length and distance
+// are measured in cost. At each distance from the goal, it follows at most `breadth` positions, and
+// some of those that free moves lead to.
 pub fn grow<C: Cell>(
   rules: Rules<C>,
   goal: Goal<C>,
@@ -58,12 +68,15 @@ pub fn grow<C: Cell>(
   require max_moves >= 1, breadth >= 1
   claim never panics
   claim always_solves(rules, goal, result.start, result.solution)
-  claim keeps_terrain(goal.arrangement, result.start) and result.solution.size <= max_moves
+  claim keeps_terrain(goal.arrangement, result.start)
+  claim result.cost == rules.cost_of(result.solution) and result.cost <= max_moves
   claim has_only_needed_cells(rules, goal, result.start)
 
-  var grower = Grower<C> { rules, goal, solved: goal.arrangement, max_moves, breadth }
-  var longest = Line<C> { start: goal.arrangement, solution: [] }
-  while longest.solution.size < max_moves {
+  var longest = Line<C> { start: goal.arrangement, solution: [], cost: 0 }
+  unit = cost_unit(rules, max_moves) else return longest
+  distances = max_moves / unit
+  var grower = Grower<C> { rules, goal, solved: goal.arrangement, max_moves, distances, breadth }
+  while longest.cost / unit < distances {
     // The solved board has the goal's cells, and otherwise only those that a move needed.
     invariant only_adds_terrain(rules, goal.arrangement, grower.solved)
       and has_only_needed_cells(rules, goal, grower.solved)
@@ -73,7 +86,7 @@ pub fn grow<C: Cell>(
     proof line_has_needed_cells(grower, round.line.start, round.line.solution)
 
     // New cells can open shortcuts, so the last round isn't always the best.
-    if round.line.solution.size > longest.solution.size { longest = round.line }
+    if round.line.cost > longest.cost { longest = round.line }
 
     // Each name gets the same chance. Otherwise a move that's nearly always possible, such as a
     // walk, would crowd out the rest, and grow one long corridor.
@@ -89,14 +102,27 @@ pub fn grow<C: Cell>(
   longest
 }
 
+// Returns the largest number that every line's cost is a multiple of, or none if every line is
+// free. If growth aimed for a cost that's no such multiple, it would go on until the board was used
+// up.
+fn cost_unit<C: Cell>(rules: Rules<C>, max_moves: Size) -> Size? {
+  claim if result is some(unit) { 1 <= unit <= max_moves }
+
+  var unit = 0
+  for move in rules.moves {
+    if move.cost <= max_moves { unit = unit.gcd(move.cost) }
+  }
+
+  if unit == 0 { none } else { unit }
+}
+
 // Many drafts may meet the goal, and any of them ends the game. So distance is counted from all
 // that are known, and the count starts again when another turns up, within limits. A line that ends
 // near a win which it doesn't know of is left for the search for shortcuts to find.
 fn Grower.play_round(self, edit rng: Rng) -> Round<C> {
   proved require only_adds_terrain(@rules, @goal.arrangement, @solved)
   claim never panics
-  claim @is_line(result.line.start, result.line.solution)
-    and result.line.solution.size <= @max_moves
+  claim @has_grown(result.line)
   claim every steps in result.waiting { not steps.is_empty() and @are_waiting(steps) }
 
   // However many wins a game has, a round's work is a fixed number of searches. The prover can't
@@ -123,7 +149,7 @@ fn Grower.play_round(self, edit rng: Rng) -> Round<C> {
 // always enough for one incidental piece to visit every cell, since it may have to cross the board
 // before an undo can leave the goal.
 fn Grower.has_room(self, wins: Set<Draft<C>>) -> Bool {
-  wins.size / @max_moves < @breadth or wins.size < @solved.cells.size
+  wins.size / @distances < @breadth or wins.size < @solved.cells.size
 }
 
 // Adds a winning draft, and those that undos reach from it without leaving the goal, as when only
@@ -137,11 +163,11 @@ fn Grower.add_wins(self, edit wins: Set<Draft<C>>, first: Draft<C>, edit rng: Rn
   wins.add(first)
   while position < wins.size and @has_room(wins) {
     invariant @are_wins(wins)
-    decreases max(@max_moves * @breadth + @solved.cells.size - position, 0)
+    decreases max(@distances * @breadth + @solved.cells.size - position, 0)
 
     win = copy wins.key_at(position)
     var ignored = List<Step>()
-    for undone in undo_each(@rules, win, edit ignored, edit rng) {
+    for undone in undo_each(@rules, win, max_cost, edit ignored, edit rng) {
       proof undo_finds_win(self, undone, win, [])
       if @goal.is_met_by_draft(undone.earlier) { wins.add(undone.earlier) }
     }
@@ -150,14 +176,13 @@ fn Grower.add_wins(self, edit wins: Set<Draft<C>>, first: Draft<C>, edit rng: Rn
   }
 }
 
-// Searches backward from the wins, breadth first, without deciding any cell.
+// Searches backward from the wins, nearest first, without deciding any cell.
 fn Grower.rewind(self, wins: Set<Draft<C>>, may_recount: Bool, edit rng: Rng) -> Outcome<C> {
   require not wins.is_empty()
   proved require @are_wins(wins)
   claim never panics
   claim match result {
-    :finished(round) =>
-      @is_line(round.line.start, round.line.solution) and round.line.solution.size <= @max_moves
+    :finished(round) => @has_grown(round.line)
     :another_win(draft) => @is_line(draft, []) and may_recount
   }
 
@@ -165,29 +190,38 @@ fn Grower.rewind(self, wins: Set<Draft<C>>, may_recount: Bool, edit rng: Rng) ->
     every steps in round.waiting { not steps.is_empty() and @are_waiting(steps) }
   }
 
-  var seen = copy wins
+  lowest_cost = @rules.costs().last() else 0
+  var seen = copy wins, arrivals = Arrivals<C>(), distance: Size = 0
   var layer = wins.map(draft => Visit { draft, path: empty_path })
+  var farthest = layer[0], farthest_distance: Size = 0
   var trail = Trail.new(), farthest_waiting = Map<Text, List<Step>>()
-  for moves in 0..@max_moves {
-    // Each visit's path, reversed, solves its draft.
-    invariant @are_lines(layer, trail, moves)
-    invariant every _, steps in farthest_waiting { not steps.is_empty() and @are_waiting(steps) }
+  loop {
+    budget = @max_moves - distance
+    var queue = Deque<Visit<C>>(), waiting = List<Step>(), free_count = 0
 
-    var next = List<Visit<C>>(), waiting = List<Step>()
-    for visit in layer {
-      invariant @are_lines(layer, trail, moves) and @are_lines(next, trail, moves + 1)
-      invariant @are_waiting(waiting)
+    // Each position's free moves are followed to their end before the next one's. If there isn't
+    // room for them all, a piece that moves for free can then still cross the board.
+    for first in take layer {
+      queue.push_back(first)
+      while queue.pop_front() is some(visit) {
+        if distance > farthest_distance {
+          farthest = visit
+          farthest_distance = distance
+        }
 
-      spec to_goal = trail.steps_on(visit.path).reversed()
-      proof held_up_steps_wait(self, visit.draft, to_goal)
-      for undone in undo_each(@rules, visit.draft, edit waiting, edit rng) {
-        proof undo_extends_line(self, undone, visit.draft, to_goal)
-        proof undo_finds_win(self, undone, visit.draft, to_goal)
-        if not seen.add(undone.earlier) { continue }
-        if not @goal.is_met_by_draft(undone.earlier) {
-          next.push(Visit { draft: undone.earlier, path: trail.extend(visit.path, undone.step) })
-        } else if may_recount {
-          return :another_win(undone.earlier)
+        if budget < lowest_cost { continue }
+        for undone in undo_each(@rules, visit.draft, budget, edit waiting, edit rng) {
+          cost = @rules.moves[undone.step.move].cost
+          if @goal.is_met_by_draft(undone.earlier) {
+            if may_recount and not seen.has(undone.earlier) { return :another_win(undone.earlier) }
+          } else if cost > 0 {
+            path = trail.extend(visit.path, undone.step)
+            arrivals.get_or_insert(distance + cost, []).push(Visit { draft: undone.earlier, path })
+          } else if @has_free_room(free_count) and seen.add(undone.earlier) {
+            path = trail.extend(visit.path, undone.step)
+            queue.push_back(Visit { draft: undone.earlier, path })
+            free_count += 1
+          }
         }
       }
     }
@@ -196,29 +230,59 @@ fn Grower.rewind(self, wins: Set<Draft<C>>, may_recount: Bool, edit rng: Rng) ->
       farthest_waiting[name] = steps
     }
 
-    if next.is_empty() { break }
-    rng.shuffle(edit next)
-    next.truncate(@breadth)
-    layer = next
+    distance = arrivals.keys().min() else break
+    arrived = arrivals.swap_remove(distance) else panic("the distance is one of the keys")
+    layer = @choose_layer(arrived, edit seen, edit rng)
   }
 
-  line = Line { start: layer[0].draft, solution: trail.steps(layer[0].path).reversed() }
+  solution = trail.steps(farthest.path).reversed()
+  line = Line { start: farthest.draft, solution, cost: farthest_distance }
   :finished(Round { line, waiting: farthest_waiting.values() })
 }
 
-// Undoes each step that's ready, and adds those that need more cells to `waiting`.
+// Whether free moves may add another position at one distance, after they've added `count`. As with
+// wins, there's always enough room for one piece to visit every cell.
+fn Grower.has_free_room(self, count: Int) -> Bool {
+  count / free_room_per_breadth < @breadth or count < @solved.cells.size
+}
+
+// Picks the positions to follow, from those that weren't reached for less.
+fn Grower.choose_layer(
+  self,
+  take arrived: List<Visit<C>>,
+  edit seen: Set<Draft<C>>,
+  edit rng: Rng,
+) -> List<Visit<C>> {
+  var layer = List<Visit<C>>()
+  for visit in take arrived {
+    if seen.add(visit.draft) { layer.push(visit) }
+  }
+
+  rng.shuffle(edit layer)
+  layer.truncate(@breadth)
+  layer
+}
+
+// Of the steps that cost at most `budget`, undoes each that's ready, and adds those that need more
+// cells to `waiting`.
 fn undo_each<C: Cell>(
   rules: Rules<C>,
   draft: Draft<C>,
+  budget: Int,
   edit waiting: List<Step>,
   edit rng: Rng,
 ) -> List<Undo<C>> {
   claim never panics
   claim every undone in result { undone.undoes(rules, draft) }
+  claim every undone in result {
+    undone.step.move < rules.moves.size and rules.step_cost(undone.step) <= budget
+  }
+
   claim every step in waiting { (old waiting).has(step) or is_held_up(rules, draft, step) }
 
   var undos = List<Undo<C>>()
   for step in candidate_steps(rules, draft) {
+    if rules.moves[step.move].cost > budget { continue }
     match readiness(rules, draft, step) {
       :impossible => {}
       :needs_cells => waiting.push(step)

@@ -3,8 +3,10 @@
 import ./grid { Grid, Point }
 import ./patch { Cell, Direction, Patch, Spot, has_piece }
 
+internal const max_cost = 1000
+
 // What one step of a move adds to a solution's cost. A move of cost 0 is free.
-pub type Cost = Int where 0 <= it <= 1000
+pub type Cost = Int where 0 <= it <= max_cost
 
 // A patch that has been turned to face one direction.
 pub data Move<C: Cell> { name: Text, direction: Direction, patch: Patch<C>, cost: Cost = 1 }

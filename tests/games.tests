@@ -1,6 +1,6 @@
 // Other games, described as a user of the package would.
 
-import backward { Cell, Direction, Legend, Options, Rules }
+import backward { Cell, Cost, Direction, Legend, NoPuzzle, Options, Rules }
 
 // This cell owns memory, which the samples' tiles don't.
 data Square { label: Text }
@@ -48,4 +48,26 @@ test "sliding tiles grow on a board with nothing undecided" {
     backward.generate(rules, legend.goal("12\n3."), Options { min_moves: 1, max_moves: 30 }, 0)
   expect puzzle.solution.size == 6
   expect puzzle.start.cells.map(square => square.label).join("") == ".321"
+}
+
+// Tile 1 has a cost of its own, and the others slide for free.
+fn fifteen_puzzle(first_tile: Cost) -> Rules<Square> {
+  legend = labels(".123456789ABCDEF")
+  var rules = no_moves()
+  for tile in "123456789ABCDEF".chars {
+    cost = if tile == '1' { first_tile } else { 0 }
+    rules.add("slide", legend.patch("{tile}.", ".{tile}"), cost: cost)
+  }
+
+  rules
+}
+
+test "a call ends though free moves reach millions of boards" {
+  set_time_limit(120s)
+  goal = labels(".123456789ABCDEF").goal("1234\n5678\n9ABC\nDEF.")
+  options = Options { min_moves: 1, max_moves: 3, max_attempts: 2 }
+  expect backward.generate(fifteen_puzzle(0), goal, options, 0) fails NoPuzzle { stuck: 2, .. }
+
+  // No search has room for all that's free, so it can't rule out a free win.
+  expect backward.generate(fifteen_puzzle(1), goal, options, 0) fails NoPuzzle { unproved: 2, .. }
 }

@@ -11,6 +11,12 @@ spec fn Grower.is_line(self, start: Draft<C>, steps: [Step]) -> Bool {
     and always_solves(@rules, @goal, start, steps)
 }
 
+spec fn Grower.has_grown(self, line: Line<C>) -> Bool {
+  @is_line(line.start, line.solution)
+    and line.cost == @rules.cost_of(line.solution)
+    and line.cost <= @max_moves
+}
+
 spec fn Grower.are_wins(self, wins: Set<Draft<C>>) -> Bool {
   every position in 0..wins.size { @is_line(wins.key_at(position), []) }
 }
