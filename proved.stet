@@ -105,7 +105,7 @@ pub proof fn failure_counts_add_up<C: Cell>(
   seed: Int,
 ) {
   claim if backward.generate(rules, goal, options, seed) fails counts {
-    counts.stuck + counts.too_easy + counts.unproved == options.max_attempts
+    counts.stuck + counts.too_easy + counts.unproved + counts.at_home == options.max_attempts
   }
 }
 

@@ -4,7 +4,7 @@ import random
 import ./draft { Draft, Percent, fill, is_fill_of }
 import ./goal { Goal }
 import ./grid { Grid, Point }
-import ./growth { grow, has_only_needed_cells }
+import ./growth { Aim, grow, has_only_needed_cells }
 import ./patch { Cell }
 import ./rules { Rules, Step }
 import ./search {
@@ -34,6 +34,9 @@ pub data Options {
   // How many positions backward play follows at each distance from the goal. More takes longer, but
   // leaves fewer shortcuts.
   breadth: Count = 100,
+  // How many homes the start must leave empty. A home is a point that a win depends on, and that
+  // has a piece on the solved board.
+  min_away: Size = 0,
 } where min_moves <= max_moves
 
 // Whether the search proved enough to keep a candidate that it didn't find too easy.
@@ -71,14 +74,23 @@ pub data NoPuzzle {
   // The search reached `max_boards` before it proved that the puzzle takes `min_moves`, or, with
   // `only_shortest`, that its solution is shortest.
   unproved: Int = 0,
+  // Backward play reached a cost within the limits, but not with `min_away` empty homes. Or the
+  // goal doesn't have that many homes.
+  at_home: Int = 0,
 }
 
 NoPuzzle is Shown {
   fn text(self) -> Text {
     advice = if @unproved == 0 { "" } else { "; raising max_boards may help" }
+    homes = if @at_home == 0 {
+      ""
+    } else {
+      "; {@at_home} more left too few homes empty, so lowering min_away may help"
+    }
+
     "no puzzle within max_attempts: {@stuck} didn't grow to min_moves, {@too_easy} had a "
       + "shortcut below min_moves, and {@unproved} reached max_boards before the search could "
-      + "rule out a shortcut{advice}"
+      + "rule out a shortcut{advice}{homes}"
   }
 }
 
@@ -148,14 +160,28 @@ pub fn generate<C: Cell>(rules: Rules<C>, goal: Goal<C>, options: Options, seed:
 
   // A failure gives a reason for each of the attempts.
   claim if fails NoPuzzle(counts) {
-    counts.stuck + counts.too_easy + counts.unproved == options.max_attempts
+    counts.stuck + counts.too_easy + counts.unproved + counts.at_home == options.max_attempts
+  }
+
+  if options.min_away > goal.home_count() { fail NoPuzzle { at_home: options.max_attempts } }
+
+  aim = Aim {
+    min_moves: options.min_moves,
+    max_moves: options.max_moves,
+    min_away: options.min_away,
+    breadth: options.breadth,
   }
 
   var discarded = NoPuzzle {}, rng = random.new(seed)
   for _ in 0..options.max_attempts {
-    line = grow(rules, goal, options.max_moves, options.breadth, edit rng)
+    line = grow(rules, goal, aim, edit rng)
     if line.cost < options.min_moves {
       discarded.stuck += 1
+      continue
+    }
+
+    if goal.empty_homes(line.start) < options.min_away {
+      discarded.at_home += 1
       continue
     }
 

@@ -53,6 +53,7 @@ test "a shortcut becomes the solution, unless it makes the puzzle too easy" {
       stuck: 0,
       too_easy: 1,
       unproved: 0,
+      at_home: 0,
     }
   }
 
@@ -158,6 +159,7 @@ test "keep_unproved keeps the puzzle of an unfinished search, unless only_shorte
     stuck: 0,
     too_easy: 0,
     unproved: 4,
+    at_home: 0,
   }
 }
 
@@ -169,7 +171,12 @@ fn corridor(options: Options, seed: Int) -> Puzzle<Tile> {
 const three_boards = Options { min_moves: 4, max_moves: 5, max_boards: 3, max_attempts: 4 }
 
 test "a bound under min_moves discards the candidate, unless keep_unproved is set" (seed: Int) {
-  expect corridor(three_boards, seed) fails NoPuzzle { stuck: 0, too_easy: 0, unproved: 4 }
+  expect corridor(three_boards, seed) fails NoPuzzle {
+    stuck: 0,
+    too_easy: 0,
+    unproved: 4,
+    at_home: 0,
+  }
 
   kept = corridor(Options { ..three_boards, keep_unproved: true }, seed)
   expect kept.solution.size == 5
@@ -187,7 +194,7 @@ test "a puzzle that's proved to take just min_moves is kept" (seed: Int) {
 test "only_shortest discards any bound, whatever keep_unproved says" (seed: Int) {
   for (min_moves, keep_unproved) in [(3, false), (3, true), (4, false), (4, true)] {
     options = Options { ..three_boards, min_moves, keep_unproved, only_shortest: true }
-    expect corridor(options, seed) fails NoPuzzle { stuck: 0, too_easy: 0, unproved: 4 }
+    expect corridor(options, seed) fails NoPuzzle { stuck: 0, too_easy: 0, unproved: 4, at_home: 0 }
   }
 }
 
@@ -230,6 +237,7 @@ test "a candidate is kept just when a model says that the search had room to pro
         stuck: 0,
         too_easy: 0,
         unproved: 1,
+        at_home: 0,
       }
 
       discarded += 1
@@ -246,6 +254,7 @@ test "a goal that no move leads to, or that every board meets, gives no puzzle" 
     stuck: 100,
     too_easy: 0,
     unproved: 0,
+    at_home: 0,
   }
 }
 
@@ -325,6 +334,7 @@ test "the defaults are those in the README" {
     keep_unproved: false,
     max_attempts: 100,
     breadth: 100,
+    min_away: 0,
   }
 }
 
@@ -347,3 +357,8 @@ expect "{NoPuzzle { stuck: 1, too_easy: 2, unproved: 3 }}"
 expect "{NoPuzzle { stuck: 1, too_easy: 2, unproved: 0 }}"
   == "no puzzle within max_attempts: 1 didn't grow to min_moves, 2 had a shortcut below min_moves, "
     + "and 0 reached max_boards before the search could rule out a shortcut"
+
+expect "{NoPuzzle { stuck: 1, too_easy: 2, unproved: 3, at_home: 4 }}"
+  == "no puzzle within max_attempts: 1 didn't grow to min_moves, 2 had a shortcut below min_moves, "
+    + "and 3 reached max_boards before the search could rule out a shortcut; "
+    + "raising max_boards may help; 4 more left too few homes empty, so lowering min_away may help"

@@ -1,9 +1,16 @@
 // The arrangement that wins, on a board whose other cells are undecided.
 
 import ./grid { Grid, Point }
-import ./patch { Cell }
+import ./patch { Cell, has_piece }
 
 type Want<C: Cell> { at: Point, any_of: List<C> }
+
+// A home is a point that a win depends on, and that has a piece on the solved board.
+fn Want.is_home(self) -> Bool { @any_of.first() is some(solved) and has_piece(solved) }
+
+fn Want.is_empty_home(self, draft: Grid<C?>) -> Bool {
+  @is_home() and draft.get(@at) is some(some(cell)) and not @any_of.has(cell)
+}
 
 pub type Goal<C: Cell> {
   // The solved board that puzzles are grown from. An undecided cell is none.
@@ -65,4 +72,11 @@ pub fn Goal.is_met(self, board: Grid<C>) -> Bool {
 // Whether the goal is met whatever the undecided cells become.
 internal fn Goal.is_met_by_draft(self, draft: Grid<C?>) -> Bool {
   @wants.all(want => draft.get(want.at) is some(some(cell)) and want.any_of.has(cell))
+}
+
+internal fn Goal.home_count(self) -> Size { @wants.count(want => want.is_home()) }
+
+// Counts the homes that have none of the cells that a win accepts there.
+internal fn Goal.empty_homes(self, draft: Grid<C?>) -> Size {
+  @wants.count(want => want.is_empty_home(draft))
 }

@@ -14,6 +14,14 @@ test "any of a symbol's cells wins" {
   expect not goal.is_met(board(".@"))
 }
 
+test "a home is a point where a win needs a piece, and any cell that wins there fills it" {
+  goal = tiles().goal("*P@o#?", incidental: "@")
+  expect goal.home_count() == 2
+  for (picture, empty) in [("*@$o#.", 0), ("*$@o#.", 0), ("+$.*#.", 1), ("o..+#$", 2)] {
+    expect goal.empty_homes(tiles().goal(picture).arrangement) == empty
+  }
+}
+
 test "a cell that's refused leaves the goal as it was" {
   var goal = tiles().goal("*?")
   expect goal.want(Point { x: 0, y: 0 }, [:wall]) fails :already_decided(_)

@@ -27,10 +27,14 @@ const max_recounts = 100
 // unit of breadth.
 const free_room_per_breadth = 10
 
+// What a line should have. `breadth` is how many positions to follow at each distance.
+pub data Aim { min_moves: Size = 1, max_moves: Size, min_away: Size = 0, breadth: Size }
+  where breadth >= 1
+
 // A starting position, the steps that lead from it to the goal, and what they cost.
 pub data Line<C: Cell> { start: Draft<C>, solution: List<Step>, cost: Size }
 
-// The longest line that a round found, and for each name of a move, the farthest steps that
+// The best line that a round found, and for each name of a move, the farthest steps that
 // undecided cells held up.
 type Round<C: Cell> { line: Line<C>, waiting: List<List<Step>> }
 
@@ -50,33 +54,24 @@ type Grower<C: Cell> {
   rules: read Rules<C>,
   goal: read Goal<C>,
   solved: Draft<C>,
-  max_moves: Size,
+  aim: Aim,
   distances: Size,
-  breadth: Size,
-} where distances >= 1, breadth >= 1
+} where distances >= 1
 
-// Returns the longest line that it can grow, which costs at most `max_moves`. Length and distance
-// are measured in cost. At each distance from the goal, it follows at most `breadth` positions, and
-// some of those that free moves lead to.
-pub fn grow<C: Cell>(
-  rules: Rules<C>,
-  goal: Goal<C>,
-  max_moves: Size,
-  breadth: Size,
-  edit rng: Rng,
-) -> Line<C> {
-  require max_moves >= 1, breadth >= 1
+// Returns the best line that it can grow, as `rank` orders them. Length and distance are measured
+// in cost, and no line costs more than `max_moves`.
+pub fn grow<C: Cell>(rules: Rules<C>, goal: Goal<C>, aim: Aim, edit rng: Rng) -> Line<C> {
   claim never panics
   claim always_solves(rules, goal, result.start, result.solution)
   claim keeps_terrain(goal.arrangement, result.start)
-  claim result.cost == rules.cost_of(result.solution) and result.cost <= max_moves
+  claim result.cost == rules.cost_of(result.solution) and result.cost <= aim.max_moves
   claim has_only_needed_cells(rules, goal, result.start)
 
-  var longest = Line<C> { start: goal.arrangement, solution: [], cost: 0 }
-  unit = cost_unit(rules, max_moves) else return longest
-  distances = max_moves / unit
-  var grower = Grower<C> { rules, goal, solved: goal.arrangement, max_moves, distances, breadth }
-  while longest.cost / unit < distances {
+  var best = Line<C> { start: goal.arrangement, solution: [], cost: 0 }
+  unit = cost_unit(rules, aim.max_moves) else return best
+  distances = aim.max_moves / unit
+  var grower = Grower<C> { rules, goal, solved: goal.arrangement, aim, distances }
+  while best.cost / unit < distances or grower.away(best.start) < aim.min_away {
     // The solved board has the goal's cells, and otherwise only those that a move needed.
     invariant only_adds_terrain(rules, goal.arrangement, grower.solved)
       and has_only_needed_cells(rules, goal, grower.solved)
@@ -86,7 +81,9 @@ pub fn grow<C: Cell>(
     proof line_has_needed_cells(grower, round.line.start, round.line.solution)
 
     // New cells can open shortcuts, so the last round isn't always the best.
-    if round.line.cost > longest.cost { longest = round.line }
+    if grower.rank(round.line.start, round.line.cost) > grower.rank(best.start, best.cost) {
+      best = round.line
+    }
 
     // Each name gets the same chance. Otherwise a move that's nearly always possible, such as a
     // walk, would crowd out the rest, and grow one long corridor.
@@ -99,7 +96,18 @@ pub fn grow<C: Cell>(
     proof waiting_step_fixes_a_cell(before, step, grower.solved)
   }
 
-  longest
+  best
+}
+
+// Counts a draft's empty homes, up to as many as were asked for.
+fn Grower.away(self, draft: Draft<C>) -> Size {
+  if @aim.min_away == 0 { 0 } else { min(@goal.empty_homes(draft), @aim.min_away) }
+}
+
+// Reaching `min_moves` comes first, so that the best line shows whether any did. Then come empty
+// homes, and then length.
+fn Grower.rank(self, start: Draft<C>, cost: Size) -> (Bool, Size, Size) {
+  (cost >= @aim.min_moves, @away(start), cost)
 }
 
 // Returns the largest number that every line's cost is a multiple of, or none if every line is
@@ -149,7 +157,7 @@ fn Grower.play_round(self, edit rng: Rng) -> Round<C> {
 // always enough for one incidental piece to visit every cell, since it may have to cross the board
 // before an undo can leave the goal.
 fn Grower.has_room(self, wins: Set<Draft<C>>) -> Bool {
-  wins.size / @distances < @breadth or wins.size < @solved.cells.size
+  wins.size / @distances < @aim.breadth or wins.size < @solved.cells.size
 }
 
 // Adds a winning draft, and those that undos reach from it without leaving the goal, as when only
@@ -163,7 +171,7 @@ fn Grower.add_wins(self, edit wins: Set<Draft<C>>, first: Draft<C>, edit rng: Rn
   wins.add(first)
   while position < wins.size and @has_room(wins) {
     invariant @are_wins(wins)
-    decreases max(@distances * @breadth + @solved.cells.size - position, 0)
+    decreases max(@distances * @aim.breadth + @solved.cells.size - position, 0)
 
     win = copy wins.key_at(position)
     var ignored = List<Step>()
@@ -193,10 +201,10 @@ fn Grower.rewind(self, wins: Set<Draft<C>>, may_recount: Bool, edit rng: Rng) ->
   lowest_cost = @rules.costs().last() else 0
   var seen = copy wins, arrivals = Arrivals<C>(), distance: Size = 0
   var layer = wins.map(draft => Visit { draft, path: empty_path })
-  var farthest = layer[0], farthest_distance: Size = 0
+  var best = layer[0], best_distance: Size = 0, best_rank = @rank(best.draft, 0)
   var trail = Trail.new(), farthest_waiting = Map<Text, List<Step>>()
   loop {
-    budget = @max_moves - distance
+    budget = @aim.max_moves - distance
     var queue = Deque<Visit<C>>(), waiting = List<Step>(), free_count = 0
 
     // Each position's free moves are followed to their end before the next one's. If there isn't
@@ -204,9 +212,11 @@ fn Grower.rewind(self, wins: Set<Draft<C>>, may_recount: Bool, edit rng: Rng) ->
     for first in take layer {
       queue.push_back(first)
       while queue.pop_front() is some(visit) {
-        if distance > farthest_distance {
-          farthest = visit
-          farthest_distance = distance
+        rank = @rank(visit.draft, distance)
+        if rank > best_rank {
+          best = visit
+          best_distance = distance
+          best_rank = rank
         }
 
         if budget < lowest_cost { continue }
@@ -235,18 +245,19 @@ fn Grower.rewind(self, wins: Set<Draft<C>>, may_recount: Bool, edit rng: Rng) ->
     layer = @choose_layer(arrived, edit seen, edit rng)
   }
 
-  solution = trail.steps(farthest.path).reversed()
-  line = Line { start: farthest.draft, solution, cost: farthest_distance }
+  solution = trail.steps(best.path).reversed()
+  line = Line { start: best.draft, solution, cost: best_distance }
   :finished(Round { line, waiting: farthest_waiting.values() })
 }
 
 // Whether free moves may add another position at one distance, after they've added `count`. As with
 // wins, there's always enough room for one piece to visit every cell.
 fn Grower.has_free_room(self, count: Int) -> Bool {
-  count / free_room_per_breadth < @breadth or count < @solved.cells.size
+  count / free_room_per_breadth < @aim.breadth or count < @solved.cells.size
 }
 
-// Picks the positions to follow, from those that weren't reached for less.
+// Picks the positions to follow, from those that weren't reached for less. Those with more empty
+// homes come first.
 fn Grower.choose_layer(
   self,
   take arrived: List<Visit<C>>,
@@ -259,7 +270,8 @@ fn Grower.choose_layer(
   }
 
   rng.shuffle(edit layer)
-  layer.truncate(@breadth)
+  if @aim.min_away > 0 { layer.sort_by_int(visit => -@away(visit.draft)) }
+  layer.truncate(@aim.breadth)
   layer
 }
 

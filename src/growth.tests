@@ -5,7 +5,8 @@ import ./grid { Point }
 
 fn grown(rules: Rules<Tile>, picture: Str, max_moves: Size) -> (Text, Int) {
   var rng = random.new(0)
-  line = grow(rules, tiles().goal(picture, incidental: "@"), max_moves, 10, edit rng)
+  line =
+    grow(rules, tiles().goal(picture, incidental: "@"), Aim { max_moves, breadth: 10 }, edit rng)
   (line.start.draw(tile => tile?.symbol else '?'), line.solution.size)
 }
 
@@ -49,7 +50,7 @@ test "a line solves its start however the rest is filled, and only with its last
 
   goal = tiles().goal(picture, incidental: "@")
   var rng = random.new(each(0..10))
-  line = grow(rules, goal, 8, each(1, 20), edit rng)
+  line = grow(rules, goal, Aim { max_moves: 8, breadth: each(1, 20) }, edit rng)
   expect 1 <= line.solution.size <= 8
   for percent in [0, 50, 100] {
     var board = fill(rules, line.start, percent, edit rng)
@@ -68,7 +69,7 @@ test "on a roomy board, walking doesn't crowd out pushing" {
   goal.want(Point { x: 7, y: 7 }, [:crate_on_target])
   goal.place(Point { x: 6, y: 6 }, :keeper)
   for _ in 0..10 {
-    line = grow(rules, goal, 20, 20, edit rng)
+    line = grow(rules, goal, Aim { max_moves: 20, breadth: 20 }, edit rng)
     pushes += line.solution.count(step => rules.moves[step.move].name == "push")
   }
 
@@ -85,7 +86,10 @@ test "each name gets the same chance, however many moves share it" {
   rules.add("rare", tiles().patch("@.", ".@"), [:right])
   rules.add("common", tiles().patch("@.", ".@"), [:down, :left, :up])
   goal = tiles().goal("???\n?+?\n???")
-  moves = List.filled_by(400, _ => grow(rules, goal, 1, 10, edit rng).solution[0].move)
+  moves = List.filled_by(
+    400,
+    _ => grow(rules, goal, Aim { max_moves: 1, breadth: 10 }, edit rng).solution[0].move,
+  )
   expect 160 <= moves.count(move => move == 0) <= 240
 }
 
@@ -94,7 +98,7 @@ test "a round's work is limited, whichever pieces a win leaves free" {
   var rng = random.new(each(0..4))
   goal = tiles().goal(scattered("+$$$*?#", '.', 7, edit rng), incidental: each("$.", "+$.", "$*."))
   rules = each(pushing(), sliding())
-  line = grow(rules, goal, 20, 30, edit rng)
+  line = grow(rules, goal, Aim { max_moves: 20, breadth: 30 }, edit rng)
   start = fill(rules, line.start, 50, edit rng)
   expect rules.play(start, line.solution) is some(end) and goal.is_met(end)
 }

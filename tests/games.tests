@@ -50,6 +50,23 @@ test "sliding tiles grow on a board with nothing undecided" {
   expect puzzle.start.cells.map(square => square.label).join("") == ".321"
 }
 
+test "the 8-puzzle has 8 homes, and can start with no tile in its place" {
+  set_time_limit(120s)
+  legend = labels(".12345678")
+  var rules = no_moves()
+  for tile in 1..=8 { rules.add("slide", legend.patch("{tile}.", ".{tile}")) }
+
+  goal = legend.goal("123\n456\n78.")
+  options = Options { min_moves: 16, max_moves: 24, min_away: 8 }
+  seed = each(0..5)
+  puzzle = backward.generate(rules, goal, options, seed)
+  for tile in 1..=8 { expect puzzle.start.cells[tile - 1].label != "{tile}" }
+  expect backward.generate(rules, goal, Options { ..options, min_away: 9 }, seed) fails NoPuzzle {
+    at_home: 100,
+    ..,
+  }
+}
+
 // Tile 1 has a cost of its own, and the others slide for free.
 fn fifteen_puzzle(first_tile: Cost) -> Rules<Square> {
   legend = labels(".123456789ABCDEF")

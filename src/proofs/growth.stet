@@ -14,7 +14,7 @@ spec fn Grower.is_line(self, start: Draft<C>, steps: [Step]) -> Bool {
 spec fn Grower.has_grown(self, line: Line<C>) -> Bool {
   @is_line(line.start, line.solution)
     and line.cost == @rules.cost_of(line.solution)
-    and line.cost <= @max_moves
+    and line.cost <= @aim.max_moves
 }
 
 spec fn Grower.are_wins(self, wins: Set<Draft<C>>) -> Bool {

@@ -1,0 +1,60 @@
+// Puzzles whose pieces have to start away from home.
+
+import ./generator { NoPuzzle, Options, Puzzle, generate }
+import ./model { least_cost }
+import ./samples { Tile, pushing, tiles }
+
+fn drawn(puzzle: Puzzle<Tile>) -> Text { puzzle.start.draw(tile => tile.symbol) }
+
+// Only the second crate can be pulled off its target.
+fn in_a_row(options: Options, seed: Int) -> Puzzle<Tile> {
+  generate(pushing(), tiles().goal("**@..", incidental: ".@"), options, seed)
+}
+
+const up_to_five = Options { min_moves: 1, max_moves: 5, max_attempts: 4 }
+
+test "a start has min_away empty homes" (seed: Int) {
+  puzzle = in_a_row(Options { ..up_to_five, min_away: 1 }, seed)
+  expect puzzle.cost == 2 and drawn(puzzle) is "*o$.@" | "*o.$@"
+}
+
+test "too few empty homes count as at_home, whatever keep_unproved says" (seed: Int) {
+  for (min_away, keep_unproved) in [(2, false), (2, true), (3, false), (3, true)] {
+    options = Options { ..up_to_five, min_away, keep_unproved }
+    expect in_a_row(options, seed) fails NoPuzzle { stuck: 0, too_easy: 0, unproved: 0, at_home: 4 }
+  }
+}
+
+test "a candidate that's short of min_moves is stuck, unless the goal has too few homes" {
+  options = Options { ..up_to_five, min_moves: 3, min_away: each(1, 2) }
+  expect in_a_row(options, 0) fails NoPuzzle { stuck: 4, at_home: 0, .. }
+
+  hopeless = Options { ..options, min_away: 3, max_attempts: 1 << 56 }
+  expect in_a_row(hopeless, 0) fails NoPuzzle(counts) and counts == NoPuzzle { at_home: 1 << 56 }
+}
+
+// A pull to the left is a dead end, and puts the crate on the keeper's home, which doesn't fill it.
+test "a short line with enough empty homes beats a long one without" {
+  goal = tiles().goal(".+*####\n#.#####\n#......", incidental: ".")
+  options = Options { min_moves: 1, max_moves: 9, min_away: 2, max_attempts: 4 }
+  expect generate(pushing(), goal, Options { ..options, min_away: 1 }, 0).cost == 7
+  expect drawn(generate(pushing(), goal, options, 0)) == "@*o####\n#.#####\n#......"
+
+  // Backward play reaches a cost of 2, so this isn't stuck.
+  longer = Options { ..options, min_moves: 2 }
+  expect generate(pushing(), goal, longer, 0) fails NoPuzzle { stuck: 0, at_home: 4, .. }
+}
+
+test "free moves may empty a home after the last paid one" (seed: Int) {
+  goal = tiles().goal("*.+.", incidental: ".")
+  options = Options { min_moves: 1, max_moves: 1, min_away: 2 }
+  expect drawn(generate(pushing(walk: 0), goal, options, seed)) == "o$o@"
+}
+
+test "the README's goal gives puzzles of 8 to 12 pushes, with no crate on a target" {
+  goal = tiles().goal("??????\n??*@??\n???*??\n??????\n??????", incidental: "@")
+  options = Options { min_moves: 8, max_moves: 12, min_away: 2 }
+  puzzle = generate(pushing(walk: 0), goal, options, each(0..20))
+  expect puzzle.search.verdict is :shortest and not drawn(puzzle).has('*')
+  expect least_cost(drawn(puzzle), walk: 0, push: 1) == puzzle.cost and 8 <= puzzle.cost <= 12
+}
