@@ -163,7 +163,7 @@ pub fn generate<C: Cell>(rules: Rules<C>, goal: Goal<C>, options: Options, seed:
     counts.stuck + counts.too_easy + counts.unproved + counts.at_home == options.max_attempts
   }
 
-  if options.min_away > goal.home_count() { fail NoPuzzle { at_home: options.max_attempts } }
+  if options.min_away > goal.homes().size { fail NoPuzzle { at_home: options.max_attempts } }
 
   aim = Aim {
     min_moves: options.min_moves,

@@ -74,9 +74,16 @@ internal fn Goal.is_met_by_draft(self, draft: Grid<C?>) -> Bool {
   @wants.all(want => draft.get(want.at) is some(some(cell)) and want.any_of.has(cell))
 }
 
-internal fn Goal.home_count(self) -> Size { @wants.count(want => want.is_home()) }
+internal fn Goal.homes(self) -> List<Point> {
+  @wants.filter(want => want.is_home()).map(want => want.at)
+}
 
 // Counts the homes that have none of the cells that a win accepts there.
 internal fn Goal.empty_homes(self, draft: Grid<C?>) -> Size {
   @wants.count(want => want.is_empty_home(draft))
+}
+
+// Whether a home has a cell that a win accepts there.
+internal fn Goal.is_filled(self, draft: Grid<C?>, home: Point) -> Bool {
+  not @wants.any(want => want.at == home and want.is_empty_home(draft))
 }

@@ -16,7 +16,7 @@ test "any of a symbol's cells wins" {
 
 test "a home is a point where a win needs a piece, and any cell that wins there fills it" {
   goal = tiles().goal("*P@o#?", incidental: "@")
-  expect goal.home_count() == 2
+  expect goal.homes().size == 2
   for (picture, empty) in [("*@$o#.", 0), ("*$@o#.", 0), ("+$.*#.", 1), ("o..+#$", 2)] {
     expect goal.empty_homes(tiles().goal(picture).arrangement) == empty
   }

@@ -5,6 +5,7 @@
 // the cells for one more move, as far out as it can.
 
 import random { Rng }
+import ./backlog { Backlog, Priority }
 import ./draft {
   Draft, completes, could_leave, fix_cells_for, has_cells_for, has_terrain_for, is_held_up,
   is_in_range, keeps_cells, keeps_terrain, leads_to, needs_cell, only_adds_terrain, readiness,
@@ -13,6 +14,7 @@ import ./draft {
 import ./goal { Goal }
 import ./grid { Grid, Point }
 import ./patch { Cell, Spot, has_piece }
+import ./pursuit { Pursuit, gap_to }
 import ./rules { Rules, Step, lies_on, max_cost, point_under }
 import ./search { has_no_early_win, solves }
 import ./trail { PathId, Trail, empty_path }
@@ -34,9 +36,8 @@ pub data Aim { min_moves: Size = 1, max_moves: Size, min_away: Size = 0, breadth
 // A starting position, the steps that lead from it to the goal, and what they cost.
 pub data Line<C: Cell> { start: Draft<C>, solution: List<Step>, cost: Size }
 
-// The best line that a round found, and for each name of a move, the farthest steps that
-// undecided cells held up.
-type Round<C: Cell> { line: Line<C>, waiting: List<List<Step>> }
+// The best line that a round found, and the steps that undecided cells held up.
+type Round<C: Cell> { line: Line<C>, backlog: Backlog }
 
 // A backward search may end early, if it comes to a winning draft that it didn't start from.
 type Outcome<C: Cell> = finished(Round<C>) | another_win(Draft<C>)
@@ -56,6 +57,7 @@ type Grower<C: Cell> {
   solved: Draft<C>,
   aim: Aim,
   distances: Size,
+  pursuit: Pursuit,
 } where distances >= 1
 
 // Returns the best line that it can grow, as `rank` orders them. Length and distance are measured
@@ -70,8 +72,10 @@ pub fn grow<C: Cell>(rules: Rules<C>, goal: Goal<C>, aim: Aim, edit rng: Rng) ->
   var best = Line<C> { start: goal.arrangement, solution: [], cost: 0 }
   unit = cost_unit(rules, aim.max_moves) else return best
   distances = aim.max_moves / unit
-  var grower = Grower<C> { rules, goal, solved: goal.arrangement, aim, distances }
-  while best.cost / unit < distances or grower.away(best.start) < aim.min_away {
+  pursuit = Pursuit.new(if aim.min_away > 0 { goal.homes() } else { [] }, edit rng)
+  var grower = Grower<C> { rules, goal, solved: goal.arrangement, aim, distances, pursuit }
+  var long_enough = distances * unit
+  while best.cost < long_enough or grower.away(best.start) < grower.aim.min_away {
     // The solved board has the goal's cells, and otherwise only those that a move needed.
     invariant only_adds_terrain(rules, goal.arrangement, grower.solved)
       and has_only_needed_cells(rules, goal, grower.solved)
@@ -87,13 +91,23 @@ pub fn grow<C: Cell>(rules: Rules<C>, goal: Goal<C>, aim: Aim, edit rng: Rng) ->
 
     // Each name gets the same chance. Otherwise a move that's nearly always possible, such as a
     // walk, would crowd out the rest, and grow one long corridor.
-    steps = rng.choice(round.waiting) else break
+    steps = rng.choice(round.backlog.choices(grower.aim.min_away)) else break
     step = rng.choice(steps) else panic("a name is only listed if it has steps")
     proof waiting_step_can_be_fixed(grower, step)
     spec before = grower
     fix_cells_for(rules, edit grower.solved, step, edit rng)
     proof fixed_cells_are_needed(before, step, grower.solved)
     proof waiting_step_fixes_a_cell(before, step, grower.solved)
+
+    if round.backlog.highest() is some(highest) and highest.away < grower.aim.min_away {
+      grower.pursuit.note_round(highest)
+    }
+
+    // Once too many homes have been given up, all that's left to learn is whether it's stuck.
+    if grower.pursuit.homes.size < grower.aim.min_away {
+      grower.aim.min_away = 0
+      long_enough = min(long_enough, aim.min_moves)
+    }
   }
 
   best
@@ -131,7 +145,7 @@ fn Grower.play_round(self, edit rng: Rng) -> Round<C> {
   proved require only_adds_terrain(@rules, @goal.arrangement, @solved)
   claim never panics
   claim @has_grown(result.line)
-  claim every steps in result.waiting { not steps.is_empty() and @are_waiting(steps) }
+  claim @has_backlog(result.backlog)
 
   // However many wins a game has, a round's work is a fixed number of searches. The prover can't
   // count calls in code that's generic over a trait.
@@ -194,18 +208,16 @@ fn Grower.rewind(self, wins: Set<Draft<C>>, may_recount: Bool, edit rng: Rng) ->
     :another_win(draft) => @is_line(draft, []) and may_recount
   }
 
-  claim if result is :finished(round) {
-    every steps in round.waiting { not steps.is_empty() and @are_waiting(steps) }
-  }
+  claim if result is :finished(round) { @has_backlog(round.backlog) }
 
   lowest_cost = @rules.costs().last() else 0
   var seen = copy wins, arrivals = Arrivals<C>(), distance: Size = 0
   var layer = wins.map(draft => Visit { draft, path: empty_path })
   var best = layer[0], best_distance: Size = 0, best_rank = @rank(best.draft, 0)
-  var trail = Trail.new(), farthest_waiting = Map<Text, List<Step>>()
+  var trail = Trail.new(), backlog = Backlog.new()
   loop {
     budget = @aim.max_moves - distance
-    var queue = Deque<Visit<C>>(), waiting = List<Step>(), free_count = 0
+    var queue = Deque<Visit<C>>(), free_count = 0
 
     // Each position's free moves are followed to their end before the next one's. If there isn't
     // room for them all, a piece that moves for free can then still cross the board.
@@ -220,6 +232,7 @@ fn Grower.rewind(self, wins: Set<Draft<C>>, may_recount: Bool, edit rng: Rng) ->
         }
 
         if budget < lowest_cost { continue }
+        var waiting = List<Step>()
         for undone in undo_each(@rules, visit.draft, budget, edit waiting, edit rng) {
           cost = @rules.moves[undone.step.move].cost
           if @goal.is_met_by_draft(undone.earlier) {
@@ -233,11 +246,9 @@ fn Grower.rewind(self, wins: Set<Draft<C>>, may_recount: Bool, edit rng: Rng) ->
             free_count += 1
           }
         }
-      }
-    }
 
-    for name, steps in waiting.group_by(step => copy @rules.moves[step.move].name) {
-      farthest_waiting[name] = steps
+        @add_waiting(edit backlog, waiting, visit.draft, distance)
+      }
     }
 
     distance = arrivals.keys().min() else break
@@ -247,7 +258,29 @@ fn Grower.rewind(self, wins: Set<Draft<C>>, may_recount: Bool, edit rng: Rng) ->
 
   solution = trail.steps(best.path).reversed()
   line = Line { start: best.draft, solution, cost: best_distance }
-  :finished(Round { line, waiting: farthest_waiting.values() })
+  :finished(Round { line, backlog })
+}
+
+// Adds the steps that were held up at a draft to the backlog.
+fn Grower.add_waiting(self, edit backlog: Backlog, steps: [Step], draft: Draft<C>, distance: Size) {
+  if steps.is_empty() { return }
+  away = @away(draft)
+  if away >= @aim.min_away {
+    for step in steps {
+      backlog.add(@rules.moves[step.move].name, Priority { away, score: distance }, step)
+    }
+
+    return
+  }
+
+  for index, home in @pursuit.homes {
+    if not @goal.is_filled(draft, home) { continue }
+    for step in steps {
+      move = @rules.moves[step.move]
+      priority = Priority { away, score: -gap_to(home, move.patch, step.at), home: index }
+      backlog.add(move.name, priority, step)
+    }
+  }
 }
 
 // Whether free moves may add another position at one distance, after they've added `count`. As with
@@ -256,8 +289,9 @@ fn Grower.has_free_room(self, count: Int) -> Bool {
   count / free_room_per_breadth < @aim.breadth or count < @solved.cells.size
 }
 
-// Picks the positions to follow, from those that weren't reached for less. Those with more empty
-// homes come first.
+// Picks the positions to follow, from those that weren't reached for less. A quarter of the places
+// go to those with the most empty homes. The rest stay a fair sample, since lines through the
+// positions that are left out turn up later as shortcuts.
 fn Grower.choose_layer(
   self,
   take arrived: List<Visit<C>>,
@@ -270,7 +304,10 @@ fn Grower.choose_layer(
   }
 
   rng.shuffle(edit layer)
-  if @aim.min_away > 0 { layer.sort_by_int(visit => -@away(visit.draft)) }
+  if @aim.min_away > 0 and layer.size > @aim.breadth {
+    layer[@aim.breadth * 3 / 4..].sort_by_int(visit => -@away(visit.draft))
+  }
+
   layer.truncate(@aim.breadth)
   layer
 }

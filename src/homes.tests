@@ -1,6 +1,8 @@
 // Puzzles whose pieces have to start away from home.
 
 import ./generator { NoPuzzle, Options, Puzzle, generate }
+import ./goal { Goal }
+import ./grid { Point }
 import ./model { least_cost }
 import ./samples { Tile, pushing, tiles }
 
@@ -57,4 +59,37 @@ test "the README's goal gives puzzles of 8 to 12 pushes, with no crate on a targ
   puzzle = generate(pushing(walk: 0), goal, options, each(0..20))
   expect puzzle.search.verdict is :shortest and not drawn(puzzle).has('*')
   expect least_cost(drawn(puzzle), walk: 0, push: 1) == puzzle.cost and 8 <= puzzle.cost <= 12
+}
+
+// The keeper is in the middle of a 15 by 15 board, which is otherwise undecided.
+fn large_goal(crates: [(Int, Int)], walls: [(Int, Int)] = []) -> Goal<Tile> {
+  var goal = Goal<Tile>.new(15, 15)
+  goal.place(Point { x: 7, y: 7 }, :keeper)
+  for (x, y) in crates { goal.want(Point { x, y }, [:crate_on_target]) }
+  for (x, y) in walls { goal.place(Point { x, y }, :wall) }
+  goal
+}
+
+test "growth heads for homes that are far apart, with or without free walks" {
+  goal = large_goal([(2, 2), (12, 3), (7, 12)])
+  (walk, max_moves) = each((0, 4), (1, 45))
+  options = Options { min_moves: 3, max_moves, min_away: 3, max_attempts: 1, breadth: 20 }
+  expect not drawn(generate(pushing(walk), goal, options, each(0..3))).has('*')
+}
+
+test "growth gives up a home that can't be emptied, and goes on to the others" {
+  goal = large_goal([(7, 5), (2, 12), (12, 12)], walls: [(7, 3), (5, 5), (9, 5), (7, 6)])
+  options = Options { min_moves: 2, max_moves: 3, min_away: 2, max_attempts: 1, breadth: 20 }
+  seed = each(0..3)
+  puzzle = generate(pushing(walk: 0), goal, options, seed)
+  expect drawn(puzzle).count("*") == 1 and drawn(puzzle).count("#") > 150
+
+  all_three = Options { ..options, min_away: 3 }
+  expect generate(pushing(walk: 0), goal, all_three, seed) fails NoPuzzle { at_home: 1, .. }
+}
+
+test "a candidate is stuck if its only home can't be emptied" {
+  goal = large_goal([(0, 0)], walls: [(2, 0), (0, 2)])
+  options = Options { min_moves: 1, max_moves: 3, min_away: 1, max_attempts: 1 }
+  expect generate(pushing(), goal, options, 0) fails NoPuzzle { stuck: 1, .. }
 }

@@ -1,6 +1,6 @@
 // Other games, described as a user of the package would.
 
-import backward { Cell, Cost, Direction, Legend, NoPuzzle, Options, Rules }
+import backward { Cell, Cost, Direction, Goal, Legend, NoPuzzle, Options, Rules }
 
 // This cell owns memory, which the samples' tiles don't.
 data Square { label: Text }
@@ -67,24 +67,36 @@ test "the 8-puzzle has 8 homes, and can start with no tile in its place" {
   }
 }
 
-// Tile 1 has a cost of its own, and the others slide for free.
-fn fifteen_puzzle(first_tile: Cost) -> Rules<Square> {
+fn fifteen_goal() -> Goal<Square> { labels(".123456789ABCDEF").goal("1234\n5678\n9ABC\nDEF.") }
+
+fn fifteen_puzzle(first_tile: Cost, other_tiles: Cost) -> Rules<Square> {
   legend = labels(".123456789ABCDEF")
   var rules = no_moves()
   for tile in "123456789ABCDEF".chars {
-    cost = if tile == '1' { first_tile } else { 0 }
+    cost = if tile == '1' { first_tile } else { other_tiles }
     rules.add("slide", legend.patch("{tile}.", ".{tile}"), cost: cost)
   }
 
   rules
 }
 
+test "every tile of the 15-puzzle can start out of place, with few moves to spare" {
+  options = Options { min_moves: 5, max_moves: 20, min_away: 15, max_boards: 200, max_attempts: 1 }
+  puzzle = backward.generate(fifteen_puzzle(1, 1), fifteen_goal(), options, each(0..4))
+  for index, tile in "123456789ABCDEF".char_list() {
+    expect puzzle.start.cells[index].label != "{tile}"
+  }
+}
+
 test "a call ends though free moves reach millions of boards" {
   set_time_limit(120s)
-  goal = labels(".123456789ABCDEF").goal("1234\n5678\n9ABC\nDEF.")
+  goal = fifteen_goal()
   options = Options { min_moves: 1, max_moves: 3, max_attempts: 2 }
-  expect backward.generate(fifteen_puzzle(0), goal, options, 0) fails NoPuzzle { stuck: 2, .. }
+  expect backward.generate(fifteen_puzzle(0, 0), goal, options, 0) fails NoPuzzle { stuck: 2, .. }
 
   // No search has room for all that's free, so it can't rule out a free win.
-  expect backward.generate(fifteen_puzzle(1), goal, options, 0) fails NoPuzzle { unproved: 2, .. }
+  expect backward.generate(fifteen_puzzle(1, 0), goal, options, 0) fails NoPuzzle {
+    unproved: 2,
+    ..,
+  }
 }

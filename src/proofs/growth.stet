@@ -43,6 +43,12 @@ spec fn Grower.are_waiting(self, steps: [Step]) -> Bool {
   every step in steps { @is_waiting(step) }
 }
 
+spec fn Grower.has_backlog(self, backlog: Backlog) -> Bool {
+  every step: Step {
+    if backlog.has(step) { @is_waiting(step) }
+  }
+}
+
 spec fn Undo.undoes(self, rules: Rules<C>, draft: Draft<C>) -> Bool {
   opaque
   keeps_terrain(draft, @earlier)
