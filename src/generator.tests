@@ -346,7 +346,7 @@ test "the README's example gives the puzzle that it shows" {
   expect puzzle.start.draw(tile => tile.symbol) == "###.@#\n##o.$.\n###o..\n#...$#\n###..#"
   expect puzzle.solution.map(step => rules.moves[step.move].direction.name).join(" ")
     == "left down down right right up left left down down down right up up right up left up left down"
-  expect puzzle.search.verdict is :shortest
+  expect puzzle.search.verdict is :shortest and puzzle.cost == 20
 }
 
 expect "{NoPuzzle { stuck: 1, too_easy: 2, unproved: 3 }}"

@@ -54,6 +54,7 @@ test "free moves may empty a home after the last paid one" (seed: Int) {
 }
 
 test "the README's goal gives puzzles of 8 to 12 pushes, with no crate on a target" {
+  set_time_limit(120s)
   goal = tiles().goal("??????\n??*@??\n???*??\n??????\n??????", incidental: "@")
   options = Options { min_moves: 8, max_moves: 12, min_away: 2 }
   puzzle = generate(pushing(walk: 0), goal, options, each(0..20))

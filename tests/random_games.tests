@@ -1,7 +1,7 @@
 // Invents odd games, with wildcards, captures and holes in their patches, and compares the package
 // with a model that lays the original pictures on the board.
 
-import backward { Cell, Goal, Grid, Options, Patch, Point, Rules }
+import backward { Cell, Cost, Goal, Grid, Options, Patch, Point, Rules }
 import random { Rng }
 
 // Piece 0 is no piece.
@@ -97,11 +97,11 @@ fn is_won(board: Grid<Square>) -> Bool { board.get(home)?.piece == 1 }
 
 data Game { drawings: List<Drawing>, rules: Rules<Square>, goal: Goal<Square> }
 
-fn random_game(edit rng: Rng) -> Game {
+fn random_game(edit rng: Rng, costs: [Cost] = [1, 1, 1]) -> Game {
   var rules = Rules.new(floor, wall, [sand])
   drawings = List.filled_by(3, _ => random_drawing(edit rng))
   for index, drawing in drawings {
-    rules.add("{index}", Patch.new(drawing.before, drawing.after))
+    rules.add("{index}", Patch.new(drawing.before, drawing.after), cost: costs[index])
   }
 
   var goal = Goal<Square>.new(4, 3)
@@ -156,6 +156,68 @@ test "most invented games give a puzzle" {
   keep_unproved = each(true, false)
   outcomes = List.filled_by(60, seed => check_random_game(seed, keep_unproved))
   expect outcomes.count(gave_one => gave_one) > 30
+}
+
+// Whether a board can be won for less than `limit`. This lowers costs until none can be lowered.
+fn can_win_for_less(drawings: [Drawing], costs: [Cost], start: Grid<Square>, limit: Int) -> Bool {
+  var least = Map.of_pairs([(start, 0)]), lowered = Deque<Grid<Square>>()
+  if limit > 0 { lowered.push_back(start) }
+  while lowered.pop_front() is some(board) {
+    if is_won(board) { return true }
+    for index, drawing in drawings {
+      cost = least[board] + costs[index]
+      if cost >= limit { continue }
+      for next in successors([drawing], board) {
+        if least.get(next) is some(known) and known <= cost { continue }
+        least[next] = cost
+        lowered.push_back(next)
+      }
+    }
+  }
+
+  false
+}
+
+// Returns false if the game that the seed invents, with costs from 0 to 3, gives no puzzle.
+fn check_costed_game(seed: Int) -> Bool {
+  var rng = random.new(seed)
+  costs = List.filled_by(3, _ => Cost(rng.below(4)))
+  Game { drawings, rules, goal } = random_game(edit rng, costs)
+  options = Options {
+    min_moves: rng.between(1, 4),
+    max_moves: rng.between(4, 9),
+    obstacle_percent: rng.between(0, 100),
+    max_boards: rng.between(1, 40),
+    keep_unproved: rng.below(2) == 0,
+    max_attempts: 3,
+    breadth: rng.between(1, 10),
+    min_away: rng.below(2),
+  }
+
+  puzzle = backward.generate(rules, goal, options, seed) catch _ { return false }
+  var board = copy puzzle.start, visited = Set.of([puzzle.start]), cost = 0
+  for step in puzzle.solution {
+    expect not is_won(board)
+    next = rules.apply(board, step) else panic("the step isn't allowed")
+    expect successors([drawings[step.move / 4]], board).has(next) and visited.add(next)
+    cost += costs[step.move / 4]
+    board = next
+  }
+
+  expect is_won(board) and cost == puzzle.cost and options.min_moves <= cost <= options.max_moves
+
+  bound = if puzzle.search.verdict is :at_least(least) { least } else { puzzle.cost }
+  expect options.keep_unproved or bound >= options.min_moves
+  expect not can_win_for_less(drawings, costs, puzzle.start, bound)
+  true
+}
+
+test "the model agrees on any invented game with costs, and no board comes twice" (seed: Int) {
+  _ = check_costed_game(seed)
+}
+
+test "many invented games with costs give a puzzle" {
+  expect List.filled_by(60, seed => check_costed_game(seed)).count(gave_one => gave_one) > 25
 }
 
 // Returns every board that `stamp` would turn into this one.
