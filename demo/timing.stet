@@ -1,11 +1,22 @@
-// Times Sokoban puzzles of four crates and 60 to 100 moves, as the README reports them.
+// Times Sokoban puzzles of four crates, as the README reports them.
 
-import backward { Goal, Legend, Options, Point, Rules }
+import backward { Cost, Goal, Legend, Options, Point, Rules }
 import ./crates { Tile }
 
+// What to ask for. A push always costs 1.
+table Request | walk_cost: Cost | min_moves: Size | max_moves: Size | min_away: Size {
+  moves       | 1               | 60              | 100             | 0
+  away        | 1               | 60              | 100             | 4
+  pushes      | 0               | 12              | 20              | 4
+}
+
 fn main() -> u8 {
-  [some(side), some(seeds)] = Env.args().map(argument => argument.to_int()) else {
-    Log.line("usage: timing SIDE SEEDS")
+  arguments = Env.args()
+  side_given = arguments.get(0)?.to_int()
+  seeds_given = arguments.get(1)?.to_int()
+  named = if arguments.get(2) is some(name) { Request.from_name(name) } else { Request.moves }
+  (some(side), some(seeds), some(request)) = (side_given, seeds_given, named) else {
+    Log.line("usage: timing SIDE SEEDS [moves|away|pushes]")
     return 2
   }
 
@@ -16,7 +27,7 @@ fn main() -> u8 {
   ])
 
   var rules = Rules<Tile>.new(floor: :floor, obstacle: :wall)
-  rules.add("walk", legend.patch("@.", ".@"))
+  rules.add("walk", legend.patch("@.", ".@"), cost: request.walk_cost)
   rules.add("push", legend.patch("@$.", ".@$"))
 
   var goal = Goal<Tile>.new(side, side)
@@ -26,15 +37,26 @@ fn main() -> u8 {
     goal.want(center.plus(Point { x, y }), [:crate_on_target])
   }
 
+  options = Options {
+    min_moves: request.min_moves,
+    max_moves: request.max_moves,
+    min_away: request.min_away,
+  }
+
   for seed in 0..seeds {
     started = Clock.monotonic()
-    puzzle = backward.generate(rules, goal, Options { min_moves: 60, max_moves: 100 }, seed)
+    puzzle = backward.generate(rules, goal, options, seed)
     elapsed = Clock.monotonic() - started
 
     is_solved = rules.play(puzzle.start, puzzle.solution) is some(end) and goal.is_met(end)
     if not is_solved { panic("the solution for seed {seed} doesn't win") }
+    away = puzzle.start.cells.count(tile => tile is :crate)
+    if away < request.min_away {
+      panic("seed {seed} has only {away} crates off their targets")
+    }
+
     Console.print(
-      "seed {seed}: {puzzle.solution.size} moves, {puzzle.search.verdict}, {elapsed.ms()} ms"
+      "seed {seed}: cost {puzzle.cost}, {away} away, {puzzle.search.verdict}, {elapsed.ms()} ms"
     )
   }
 

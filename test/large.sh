@@ -8,3 +8,5 @@ trap 'rm -r "$folder"' EXIT
 stet build demo/timing.stet -o "$folder/timing"
 "$folder/timing" 20 2
 "$folder/timing" 50 1
+"$folder/timing" 20 20 pushes
+"$folder/timing" 50 1 pushes
