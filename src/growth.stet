@@ -42,10 +42,20 @@ type Round<C: Cell> { line: Line<C>, backlog: Backlog }
 // A backward search may end early, if it comes to a winning draft that it didn't start from.
 type Outcome<C: Cell> = finished(Round<C>) | another_win(Draft<C>)
 
-type Visit<C: Cell> { draft: Draft<C>, path: PathId }
+// `distance` is what the path costs.
+type Visit<C: Cell> { draft: Draft<C>, path: PathId, distance: Size }
 
-// The positions that paid undos have come to, by their distance from the goal.
-type Arrivals<C: Cell> = Map<Size, List<Visit<C>>>
+// What one backward search has found so far.
+type Progress<C: Cell> {
+  seen: Set<Draft<C>>,
+  trail: Trail,
+  // The positions that paid undos have come to, and that haven't been looked at, by their distance.
+  arrivals: Map<Size, List<Visit<C>>>,
+  // How many positions free undos have added at the current distance.
+  free_count: Int,
+  best: Visit<C>,
+  backlog: Backlog,
+}
 
 type Undo<C: Cell> { step: Step, earlier: Draft<C> }
 
@@ -210,59 +220,139 @@ fn Grower.rewind(self, wins: Set<Draft<C>>, may_recount: Bool, edit rng: Rng) ->
 
   claim if result is :finished(round) { @has_backlog(round.backlog) }
 
-  lowest_cost = @rules.costs().last() else 0
-  var seen = copy wins, arrivals = Arrivals<C>(), distance: Size = 0
-  var layer = wins.map(draft => Visit { draft, path: empty_path })
-  var best = layer[0], best_distance: Size = 0, best_rank = @rank(best.draft, 0)
-  var trail = Trail.new(), backlog = Backlog.new()
+  var layer = wins.map(draft => Visit { draft, path: empty_path, distance: 0 }), distance: Size = 0
+  var progress = Progress<C> {
+    seen: wins,
+    trail: Trail.new(),
+    arrivals: Map(),
+    free_count: 0,
+    best: layer[0],
+    backlog: Backlog.new(),
+  }
+
   loop {
-    budget = @aim.max_moves - distance
-    var queue = Deque<Visit<C>>(), free_count = 0
+    invariant @is_sound(progress, distance) and @are_lines(layer, progress.trail, distance)
+    decreases @aim.max_moves - distance
 
-    // Each position's free moves are followed to their end before the next one's. If there isn't
-    // room for them all, a piece that moves for free can then still cross the board.
-    for first in take layer {
-      queue.push_back(first)
-      while queue.pop_front() is some(visit) {
-        rank = @rank(visit.draft, distance)
-        if rank > best_rank {
-          best = visit
-          best_distance = distance
-          best_rank = rank
-        }
+    progress.free_count = 0
+    for visit in layer {
+      invariant @is_sound(progress, distance) and @are_lines(layer, progress.trail, distance)
 
-        if budget < lowest_cost { continue }
-        var waiting = List<Step>()
-        for undone in undo_each(@rules, visit.draft, budget, edit waiting, edit rng) {
-          cost = @rules.moves[undone.step.move].cost
-          if @goal.is_met_by_draft(undone.earlier) {
-            if may_recount and not seen.has(undone.earlier) { return :another_win(undone.earlier) }
-          } else if cost > 0 {
-            path = trail.extend(visit.path, undone.step)
-            arrivals.get_or_insert(distance + cost, []).push(Visit { draft: undone.earlier, path })
-          } else if @has_free_room(free_count) and seen.add(undone.earlier) {
-            path = trail.extend(visit.path, undone.step)
-            queue.push_back(Visit { draft: undone.earlier, path })
-            free_count += 1
-          }
-        }
-
-        @add_waiting(edit backlog, waiting, visit.draft, distance)
+      if @follow(edit progress, visit, may_recount, edit rng) is some(win) {
+        return :another_win(win)
       }
     }
 
-    distance = arrivals.keys().min() else break
-    arrived = arrivals.swap_remove(distance) else panic("the distance is one of the keys")
-    layer = @choose_layer(arrived, edit seen, edit rng)
+    next = progress.arrivals.keys().min() else break
+    arrived = progress.arrivals.swap_remove(next) else panic("the distance is one of the keys")
+    layer = @choose_layer(arrived, edit progress.seen, edit rng)
+    distance = next
   }
 
-  solution = trail.steps(best.path).reversed()
-  line = Line { start: best.draft, solution, cost: best_distance }
-  :finished(Round { line, backlog })
+  best = progress.best
+  solution = progress.trail.steps(best.path).reversed()
+  line = Line { start: best.draft, solution, cost: best.distance }
+  :finished(Round { line, backlog: take progress.backlog })
+}
+
+// Expands a position, and those that free undos lead to. Taking one position at a time means that
+// if there isn't room for them all, a piece that moves for free can still cross the board. If it
+// may recount, it stops at a new win, and returns that.
+fn Grower.follow(
+  self,
+  edit progress: Progress<C>,
+  first: Visit<C>,
+  may_recount: Bool,
+  edit rng: Rng,
+) -> Draft<C>? {
+  proved require @is_sound(progress, first.distance), @is_visit(first, progress.trail)
+  claim never panics
+  claim @is_sound(progress, first.distance) and keeps_paths((old progress).trail, progress.trail)
+  claim if result is some(win) { @is_line(win, []) and may_recount }
+
+  var queue = Deque<Visit<C>>()
+  if @expand(edit progress, first, edit queue, may_recount, edit rng) is some(win) { return win }
+  while queue.pop_front() is some(visit) {
+    invariant @is_sound(progress, first.distance)
+      and keeps_paths((old progress).trail, progress.trail)
+    invariant @are_lines(queue.items(), progress.trail, first.distance)
+    decreases @free_room_left(progress) + queue.size
+
+    if @expand(edit progress, visit, edit queue, may_recount, edit rng) is some(win) { return win }
+  }
+
+  none
+}
+
+// Undoes each step that could have led to a position. Those that were free go in `queue`.
+fn Grower.expand(
+  self,
+  edit progress: Progress<C>,
+  visit: Visit<C>,
+  edit queue: Deque<Visit<C>>,
+  may_recount: Bool,
+  edit rng: Rng,
+) -> Draft<C>? {
+  proved require @is_sound(progress, visit.distance), @is_visit(visit, progress.trail)
+  proved require @are_lines(queue.items(), progress.trail, visit.distance)
+  claim never panics
+  claim @is_sound(progress, visit.distance) and keeps_paths((old progress).trail, progress.trail)
+  claim @are_lines(queue.items(), progress.trail, visit.distance)
+  claim @free_room_left(progress) + queue.size <= @free_room_left(old progress) + old queue.size
+  claim if result is some(win) { @is_line(win, []) and may_recount }
+
+  if @rank(visit.draft, visit.distance) > @rank(progress.best.draft, progress.best.distance) {
+    progress.best = visit
+  }
+
+  budget = @aim.max_moves - visit.distance
+  if @rules.moves.all(move => move.cost > budget) { return none }
+
+  spec to_goal = progress.trail.steps_on(visit.path).reversed()
+  proof held_up_steps_wait(self, visit.draft, to_goal)
+  var waiting = List<Step>()
+  undos = undo_each(@rules, visit.draft, budget, edit waiting, edit rng)
+  @add_waiting(edit progress.backlog, waiting, visit.draft, visit.distance)
+  for undone in take undos {
+    invariant @is_sound(progress, visit.distance)
+      and keeps_paths((old progress).trail, progress.trail)
+    invariant @are_lines(queue.items(), progress.trail, visit.distance)
+    invariant @free_room_left(progress) + queue.size
+      <= @free_room_left(old progress) + old queue.size
+
+    proof undo_extends_line(self, undone, visit.draft, to_goal)
+    proof undo_finds_win(self, undone, visit.draft, to_goal)
+    if @goal.is_met_by_draft(undone.earlier) {
+      if may_recount and not progress.seen.has(undone.earlier) { return undone.earlier }
+      continue
+    }
+
+    cost = @rules.moves[undone.step.move].cost
+    if cost == 0 and not (@has_free_room(progress) and progress.seen.add(undone.earlier)) {
+      continue
+    }
+
+    path = progress.trail.extend(visit.path, undone.step)
+    earlier = Visit { draft: take undone.earlier, path, distance: visit.distance + cost }
+    if cost == 0 {
+      queue.push_back(earlier)
+      progress.free_count += 1
+    } else {
+      progress.arrivals.get_or_insert(earlier.distance, []).push(earlier)
+    }
+  }
+
+  none
 }
 
 // Adds the steps that were held up at a draft to the backlog.
 fn Grower.add_waiting(self, edit backlog: Backlog, steps: [Step], draft: Draft<C>, distance: Size) {
+  proved require every step in steps { is_in_range(@rules, step) }
+  claim never panics
+  claim every step: Step {
+    if backlog.has(step) { steps.has(step) or (old backlog).has(step) }
+  }
+
   if steps.is_empty() { return }
   away = @away(draft)
   if away >= @aim.min_away {
@@ -283,10 +373,9 @@ fn Grower.add_waiting(self, edit backlog: Backlog, steps: [Step], draft: Draft<C
   }
 }
 
-// Whether free moves may add another position at one distance, after they've added `count`. As with
-// wins, there's always enough room for one piece to visit every cell.
-fn Grower.has_free_room(self, count: Int) -> Bool {
-  count / free_room_per_breadth < @aim.breadth or count < @solved.cells.size
+// As with wins, there's always enough room for one piece to visit every cell.
+fn Grower.has_free_room(self, progress: Progress<C>) -> Bool {
+  progress.free_count < max(free_room_per_breadth * @aim.breadth, @solved.cells.size)
 }
 
 // Picks the positions to follow, from those that weren't reached for less. A quarter of the places
@@ -298,6 +387,9 @@ fn Grower.choose_layer(
   edit seen: Set<Draft<C>>,
   edit rng: Rng,
 ) -> List<Visit<C>> {
+  claim never panics
+  claim every visit in result { (old arrived).has(visit) }
+
   var layer = List<Visit<C>>()
   for visit in take arrived {
     if seen.add(visit.draft) { layer.push(visit) }

@@ -21,12 +21,37 @@ spec fn Grower.are_wins(self, wins: Set<Draft<C>>) -> Bool {
   every position in 0..wins.size { @is_line(wins.key_at(position), []) }
 }
 
-spec fn Grower.are_lines(self, visits: [Visit<C>], trail: Trail, moves: Int) -> Bool {
-  every visit in visits {
-    trail.has(visit.path)
-      and trail.steps_on(visit.path).size <= moves
-      and @is_line(visit.draft, trail.steps_on(visit.path).reversed())
+// The visit's path, reversed, solves its draft.
+spec fn Grower.is_visit(self, visit: Visit<C>, trail: Trail) -> Bool {
+  trail.has(visit.path)
+    and @is_line(visit.draft, trail.steps_on(visit.path).reversed())
+    and @rules.cost_of(trail.steps_on(visit.path)) == visit.distance
+    and visit.distance <= @aim.max_moves
+}
+
+spec fn Grower.are_lines(self, visits: [Visit<C>], trail: Trail, distance: Int) -> Bool {
+  every visit in visits { @is_visit(visit, trail) and visit.distance == distance }
+}
+
+// What a search has found is true, and its arrivals lie beyond `distance`.
+spec fn Grower.is_sound(self, progress: Progress<C>, distance: Int) -> Bool {
+  @is_visit(progress.best, progress.trail)
+    and @has_backlog(progress.backlog)
+    and every key, visits in progress.arrivals {
+      distance < key <= @aim.max_moves and @are_lines(visits, progress.trail, key)
+    }
+}
+
+spec fn keeps_paths(trail: Trail, later: Trail) -> Bool {
+  every path: PathId {
+    if trail.has(path) {
+      later.has(path) and later.steps_on(path) == trail.steps_on(path)
+    }
   }
+}
+
+spec fn Grower.free_room_left(self, progress: Progress<C>) -> Int {
+  max(max(free_room_per_breadth * @aim.breadth, @solved.cells.size) - progress.free_count, 0)
 }
 
 // The step is held up at the start of a line.
@@ -37,10 +62,6 @@ spec fn Grower.is_waiting(self, step: Step) -> Bool {
 
 spec fn Grower.has_need(self, need: Need<C>) -> Bool {
   @is_line(need.position, need.to_goal) and is_held_up(@rules, need.position, need.step)
-}
-
-spec fn Grower.are_waiting(self, steps: [Step]) -> Bool {
-  every step in steps { @is_waiting(step) }
 }
 
 spec fn Grower.has_backlog(self, backlog: Backlog) -> Bool {
