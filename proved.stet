@@ -3,6 +3,7 @@
 
 import ./backward { Cell, Goal, Grid, Options, Point, Rules, Step }
 import ./src/draft { Draft, is_fill_of }
+import ./src/goal { has_empty_homes }
 import ./src/growth { has_only_needed_cells }
 import ./src/search { has_more_boards }
 
@@ -80,6 +81,18 @@ pub proof fn is_hard_enough<C: Cell>(rules: Rules<C>, goal: Goal<C>, options: Op
   claim if backward.generate(rules, goal, options, seed) returns puzzle {
     puzzle.search.verdict is :shortest
       or (puzzle.search.boards_seen == options.max_boards and not options.only_shortest)
+  }
+}
+
+// Every puzzle starts with `min_away` empty homes, whatever the other options are.
+pub proof fn min_away_is_a_promise<C: Cell>(
+  rules: Rules<C>,
+  goal: Goal<C>,
+  options: Options,
+  seed: Int,
+) {
+  claim if backward.generate(rules, goal, options, seed) returns puzzle {
+    has_empty_homes(goal, puzzle.start, options.min_away)
   }
 }
 

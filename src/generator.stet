@@ -2,7 +2,7 @@
 
 import random
 import ./draft { Draft, Percent, fill, is_fill_of }
-import ./goal { Goal }
+import ./goal { Goal, has_empty_homes }
 import ./grid { Grid, Point }
 import ./growth { Aim, grow, has_only_needed_cells }
 import ./patch { Cell }
@@ -124,6 +124,7 @@ pub fn generate<C: Cell>(rules: Rules<C>, goal: Goal<C>, options: Options, seed:
   }
 
   claim if succeeds { result.cost == rules.cost_of(result.solution) }
+  claim if succeeds { has_empty_homes(goal, result.start, options.min_away) }
 
   // No solution at all costs less than the verdict says.
   claim if succeeds {

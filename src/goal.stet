@@ -18,6 +18,14 @@ pub type Goal<C: Cell> {
   wants: List<Want<C>>,
 }
   claim @is_met_by_draft(@arrangement)
+  claim every want in @wants {
+    want.any_of.first() is some(first)
+      and @arrangement.get(want.at) is some(some(solved))
+      and solved == first
+  }
+  claim every later in 0..@wants.size {
+    every earlier in 0..later { @wants[earlier].at != @wants[later].at }
+  }
 
 pub type GoalError = off_board(Point) | already_decided(Point) | no_cells(Point)
 
@@ -80,10 +88,67 @@ internal fn Goal.homes(self) -> List<Point> {
 
 // Counts the homes that have none of the cells that a win accepts there.
 internal fn Goal.empty_homes(self, draft: Grid<C?>) -> Size {
-  @wants.count(want => want.is_empty_home(draft))
+  claim every board: Grid<C> {
+    if has_cells_of(board, draft) { has_empty_homes(self, board, result) }
+  }
+
+  var count = 0
+  spec var found = List<Point>()
+  for done, want in @wants {
+    invariant count == found.size and count <= done and are_distinct(found)
+    invariant every at in found {
+      any i in 0..done { @wants[i].at == at and @wants[i].is_empty_home(draft) }
+    }
+
+    if want.is_empty_home(draft) {
+      count += 1
+      spec found = found + [want.at]
+    }
+  }
+
+  prove every board: Grid<C> {
+    if has_cells_of(board, draft) { has_empty_homes(self, board, count) }
+  } by {
+    prove Homes { points: found }.are_empty(self, board)
+  }
+
+  count
 }
 
 // Whether a home has a cell that a win accepts there.
 internal fn Goal.is_filled(self, draft: Grid<C?>, home: Point) -> Bool {
-  not @wants.any(want => want.at == home and want.is_empty_home(draft))
+  claim if result { draft.has(home) }
+
+  draft.get(home) is some(some(cell))
+    and @wants.any(want => want.at == home and want.any_of.has(cell))
+}
+
+// The board has every cell that the draft has decided.
+pub spec fn has_cells_of<C: Cell>(board: Grid<C>, draft: Grid<C?>) -> Bool {
+  every at: Point {
+    if draft.get(at) is some(some(cell)) { board.get(at) == cell }
+  }
+}
+
+pub spec fn has_empty_homes<C: Cell>(goal: Goal<C>, board: Grid<C>, count: Int) -> Bool {
+  any homes: Homes { homes.points.size >= count and homes.are_empty(goal, board) }
+}
+
+// Unlike a plain list, this has no limit on its size.
+spec data Homes { points: List<Point> }
+
+// Each point has a piece on the solved board, and no win has the cell that this board has there.
+// That's said without the code's own idea of a home, so that a slip in it can't hide.
+spec fn Homes.are_empty<C: Cell>(self, goal: Goal<C>, board: Grid<C>) -> Bool {
+  are_distinct(@points) and every at in @points {
+    goal.arrangement.get(at) is some(some(solved)) and has_piece(solved) and every win: Grid<C> {
+      if goal.is_met(win) { win.get(at) != board.get(at) }
+    }
+  }
+}
+
+spec fn are_distinct(points: [Point]) -> Bool {
+  every later in 0..points.size {
+    every earlier in 0..later { points[earlier] != points[later] }
+  }
 }

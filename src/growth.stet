@@ -17,7 +17,7 @@ import ./patch { Cell, Spot, has_piece }
 import ./pursuit { Pursuit, gap_to }
 import ./rules { Rules, Step, lies_on, max_cost, point_under }
 import ./search { has_no_early_win, solves }
-import ./trail { PathId, Trail, empty_path }
+import ./trail { PathId, Trail, empty_path, keeps_paths }
 
 part proofs/growth
 
@@ -392,12 +392,16 @@ fn Grower.choose_layer(
 
   var layer = List<Visit<C>>()
   for visit in take arrived {
+    invariant every kept in layer { (old arrived).has(kept) }
+
     if seen.add(visit.draft) { layer.push(visit) }
   }
 
   rng.shuffle(edit layer)
   if @aim.min_away > 0 and layer.size > @aim.breadth {
-    layer[@aim.breadth * 3 / 4..].sort_by_int(visit => -@away(visit.draft))
+    var rest = layer.split_off(@aim.breadth * 3 / 4)
+    rest.sort_by_int(visit => -@away(visit.draft))
+    layer.append(rest)
   }
 
   layer.truncate(@aim.breadth)

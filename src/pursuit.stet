@@ -40,6 +40,11 @@ pub fn Pursuit.note_round(edit self, highest: Priority) {
 
 // Returns how far, across and then down, a patch's nearest square is from a point.
 pub fn gap_to<C: Cell>(point: Point, patch: Patch<C>, anchor: Point) -> Int {
+  proved require point.x.abs() <= 1 << 57, point.y.abs() <= 1 << 57
+  proved require anchor.x.abs() <= 1 << 57, anchor.y.abs() <= 1 << 57
+  claim never panics
+  claim result >= 0
+
   gaps = patch.spots.map(spot => {
     offset = point.minus(anchor.plus(spot.offset))
     offset.x.abs() + offset.y.abs()

@@ -4,7 +4,7 @@ import ./goal { Goal }
 import ./grid { Grid }
 import ./patch { Cell }
 import ./rules { Cost, Rules, Step }
-import ./trail { PathId, Trail, empty_path }
+import ./trail { PathId, Trail, empty_path, keeps_paths }
 
 part proofs/search
 
@@ -74,6 +74,7 @@ pub fn find_shortcut<C: Cell>(
     cursor = cursors[index]
     from = seen.value_at(cursor.position)
     cost = from.cost + cursor.cost
+    proof nothing_cheaper_is_left(seen, cursors, cursor)
     if cost >= known_cost { break }
 
     spec level = cost
@@ -91,7 +92,9 @@ pub fn find_shortcut<C: Cell>(
 
       next = rules.apply(board, step) else panic("a legal step can be played")
       if seen.has(next) { continue }
+      spec earlier_trail = trail
       path = trail.extend(from.path, step)
+      proof step_extends_path(rules, goal, start, earlier_trail.steps_on(from.path), step)
       if goal.is_met(next) {
         return SearchResult {
           verdict: :shortest,
@@ -106,7 +109,14 @@ pub fn find_shortcut<C: Cell>(
         return SearchResult { verdict: :at_least(cost), shortcut: none, boards_seen: seen.size }
       }
 
-      seen.put(next, Arrival { path, cost })
+      arrival = Arrival { path, cost }
+      spec before = seen
+      spec added = next
+      seen.put(next, arrival)
+      proof new_board_is_sound(
+        rules, goal, start, before, seen, earlier_trail, trail, added, arrival,
+      )
+      proof new_board_keeps_cursors(rules, before, seen, cursors, added, arrival)
     }
 
     cursors[index].position += 1
@@ -120,8 +130,20 @@ pub fn find_shortcut<C: Cell>(
 // has been tried on every board. A tie goes to the first, so that a win by a paid move is found
 // before free moves can use up the room.
 fn cheapest_cursor<C: Cell>(cursors: [Cursor], seen: Seen<C>) -> Size? {
+  claim match result {
+    none => every cursor in cursors { cursor.position >= seen.size }
+    some(index) => index < cursors.size and is_cheapest(cursors[index], cursors, seen)
+  }
+
   var cheapest: Size? = none, lowest = 0
   for index, cursor in cursors {
+    invariant match cheapest {
+      none => every other in cursors[..index] { other.position >= seen.size }
+      some(found) => found < index
+        and is_cheapest(cursors[found], cursors[..index], seen)
+        and lowest == seen.value_at(cursors[found].position).cost + cursors[found].cost
+    }
+
     if cursor.position >= seen.size { continue }
     cost = seen.value_at(cursor.position).cost + cursor.cost
     if cheapest is none or cost < lowest {

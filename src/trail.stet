@@ -53,3 +53,11 @@ pub spec fn Trail.steps_on(self, path: PathId) -> [Step] {
   link = @links.get(path - 1) else return []
   @steps_on(link.parent) + [link.step]
 }
+
+pub spec fn keeps_paths(trail: Trail, later: Trail) -> Bool {
+  every path: PathId {
+    if trail.has(path) {
+      later.has(path) and later.steps_on(path) == trail.steps_on(path)
+    }
+  }
+}

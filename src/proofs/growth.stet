@@ -42,14 +42,6 @@ spec fn Grower.is_sound(self, progress: Progress<C>, distance: Int) -> Bool {
     }
 }
 
-spec fn keeps_paths(trail: Trail, later: Trail) -> Bool {
-  every path: PathId {
-    if trail.has(path) {
-      later.has(path) and later.steps_on(path) == trail.steps_on(path)
-    }
-  }
-}
-
 spec fn Grower.free_room_left(self, progress: Progress<C>) -> Int {
   max(max(free_room_per_breadth * @aim.breadth, @solved.cells.size) - progress.free_count, 0)
 }

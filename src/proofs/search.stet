@@ -1,7 +1,22 @@
 part of search
 
-// Every board that has been seen is unsolved, and its path leads to it for its cost, past no win.
-// That cost is at most `level`.
+// The board is unsolved, and the arrival's path leads to it for its cost, past no win.
+spec fn is_way_to<C: Cell>(
+  rules: Rules<C>,
+  goal: Goal<C>,
+  start: Grid<C>,
+  trail: Trail,
+  board: Grid<C>,
+  arrival: Arrival,
+) -> Bool {
+  not goal.is_met(board)
+    and trail.has(arrival.path)
+    and rules.played(start, trail.steps_on(arrival.path)) == board
+    and has_no_early_win(rules, goal, start, trail.steps_on(arrival.path))
+    and rules.cost_of(trail.steps_on(arrival.path)) == arrival.cost
+}
+
+// Every board that has been seen has a way to it, which costs at most `level`.
 spec fn is_sound<C: Cell>(
   rules: Rules<C>,
   goal: Goal<C>,
@@ -11,13 +26,8 @@ spec fn is_sound<C: Cell>(
   level: Int,
 ) -> Bool {
   every position in 0..seen.size {
-    arrival = seen.value_at(position)
-    not goal.is_met(seen.key_at(position))
-      and trail.has(arrival.path)
-      and rules.played(start, trail.steps_on(arrival.path)) == seen.key_at(position)
-      and has_no_early_win(rules, goal, start, trail.steps_on(arrival.path))
-      and rules.cost_of(trail.steps_on(arrival.path)) == arrival.cost
-      and arrival.cost <= level
+    is_way_to(rules, goal, start, trail, seen.key_at(position), seen.value_at(position))
+      and seen.value_at(position).cost <= level
   }
 }
 
@@ -60,6 +70,101 @@ spec fn has_tried_below<C: Cell>(seen: Seen<C>, cursors: [Cursor], level: Int) -
   every cursor in cursors {
     every position in cursor.position..seen.size {
       seen.value_at(position).cost + cursor.cost >= level
+    }
+  }
+}
+
+spec fn is_cheapest<C: Cell>(cursor: Cursor, cursors: [Cursor], seen: Seen<C>) -> Bool {
+  cursor.position < seen.size and every other in cursors {
+    other.position >= seen.size
+      or seen.value_at(other.position).cost + other.cost
+        >= seen.value_at(cursor.position).cost + cursor.cost
+  }
+}
+
+proof fn nothing_cheaper_is_left<C: Cell>(seen: Seen<C>, cursors: [Cursor], cursor: Cursor) {
+  require is_in_order(seen), is_cheapest(cursor, cursors, seen)
+  claim has_tried_below(seen, cursors, seen.value_at(cursor.position).cost + cursor.cost)
+}
+
+proof fn step_extends_path<C: Cell>(
+  rules: Rules<C>,
+  goal: Goal<C>,
+  start: Grid<C>,
+  steps: [Step],
+  step: Step,
+) {
+  require has_no_early_win(rules, goal, start, steps), not solves(rules, goal, start, steps)
+  claim has_no_early_win(rules, goal, start, steps + [step])
+  claim rules.cost_of(steps + [step]) == rules.cost_of(steps) + rules.step_cost(step)
+
+  prove every count in 0..=steps.size { (steps + [step])[..count] == steps[..count] }
+}
+
+// `later` is `seen` with one more board.
+spec fn adds_board<C: Cell>(
+  seen: Seen<C>,
+  later: Seen<C>,
+  board: Grid<C>,
+  arrival: Arrival,
+) -> Bool {
+  later.size == seen.size + 1
+    and later.key_at(seen.size) == board
+    and later.value_at(seen.size) == arrival
+    and every position in 0..seen.size {
+      later.key_at(position) == seen.key_at(position)
+        and later.value_at(position) == seen.value_at(position)
+    }
+}
+
+proof fn new_board_is_sound<C: Cell>(
+  rules: Rules<C>,
+  goal: Goal<C>,
+  start: Grid<C>,
+  seen: Seen<C>,
+  later: Seen<C>,
+  trail: Trail,
+  later_trail: Trail,
+  board: Grid<C>,
+  arrival: Arrival,
+) {
+  require is_sound(rules, goal, start, seen, trail, arrival.cost), is_in_order(seen)
+  require adds_board(seen, later, board, arrival), keeps_paths(trail, later_trail)
+  require is_way_to(rules, goal, start, later_trail, board, arrival)
+  claim is_sound(rules, goal, start, later, later_trail, arrival.cost) and is_in_order(later)
+}
+
+proof fn new_board_keeps_cursors<C: Cell>(
+  rules: Rules<C>,
+  seen: Seen<C>,
+  later: Seen<C>,
+  cursors: [Cursor],
+  board: Grid<C>,
+  arrival: Arrival,
+) {
+  require adds_board(seen, later, board, arrival)
+  require has_expanded(rules, seen, cursors), has_tried_below(seen, cursors, arrival.cost)
+  claim has_expanded(rules, later, cursors) and has_tried_below(later, cursors, arrival.cost)
+  claim holds(later, board, arrival.cost)
+  claim every other: Grid<C> {
+    if seen.has(other) { later.get(other) == seen.get(other) }
+  }
+
+  claim every position in 0..seen.size {
+    every step: Step {
+      if has_next(rules, seen, position, step) { has_next(rules, later, position, step) }
+    }
+  }
+
+  prove every other: Grid<C> {
+    if seen.has(other) { later.get(other) == seen.get(other) }
+  } by {
+    if seen.position(other) is some(position) { prove later.key_at(position) == other }
+  }
+
+  prove every position in 0..seen.size {
+    every step: Step {
+      if has_next(rules, seen, position, step) { has_next(rules, later, position, step) }
     }
   }
 }
