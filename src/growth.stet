@@ -29,6 +29,11 @@ const max_recounts = 100
 // unit of breadth.
 const free_room_per_breadth = 10
 
+// If costs differ widely, a line may take very many cheap steps to end at just `max_moves`. So
+// growth only goes on for this many rounds once its line will do, and has no room for the dearest
+// move.
+const max_closing_rounds = 10
+
 // What a line should have. `breadth` is how many positions to follow at each distance.
 pub data Aim { min_moves: Size = 1, max_moves: Size, min_away: Size = 0, breadth: Size }
   where breadth >= 1
@@ -84,7 +89,7 @@ pub fn grow<C: Cell>(rules: Rules<C>, goal: Goal<C>, aim: Aim, edit rng: Rng) ->
   distances = aim.max_moves / unit
   pursuit = Pursuit.new(if aim.min_away > 0 { goal.homes() } else { [] }, edit rng)
   var grower = Grower<C> { rules, goal, solved: goal.arrangement, aim, distances, pursuit }
-  var long_enough = distances * unit
+  var long_enough = distances * unit, closing_rounds = 0
   while best.cost < long_enough or grower.away(best.start) < grower.aim.min_away {
     // The solved board has the goal's cells, and otherwise only those that a move needed.
     invariant only_adds_terrain(rules, goal.arrangement, grower.solved)
@@ -97,6 +102,11 @@ pub fn grow<C: Cell>(rules: Rules<C>, goal: Goal<C>, aim: Aim, edit rng: Rng) ->
     // New cells can open shortcuts, so the last round isn't always the best.
     if grower.rank(round.line.start, round.line.cost) > grower.rank(best.start, best.cost) {
       best = round.line
+    }
+
+    if grower.is_nearly_done(best) {
+      if closing_rounds == max_closing_rounds { break }
+      closing_rounds += 1
     }
 
     // Each name gets the same chance. Otherwise a move that's nearly always possible, such as a
@@ -121,6 +131,13 @@ pub fn grow<C: Cell>(rules: Rules<C>, goal: Goal<C>, aim: Aim, edit rng: Rng) ->
   }
 
   best
+}
+
+// Whether a line has all that was asked for, and is within one move of `max_moves`.
+fn Grower.is_nearly_done(self, line: Line<C>) -> Bool {
+  line.cost >= @aim.min_moves
+    and @away(line.start) >= @aim.min_away
+    and @rules.moves.any(move => @aim.max_moves - line.cost < move.cost <= @aim.max_moves)
 }
 
 // Counts a draft's empty homes, up to as many as were asked for.

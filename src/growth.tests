@@ -76,6 +76,13 @@ test "on a roomy board, walking doesn't crowd out pushing" {
   expect pushes >= 40
 }
 
+// After one pull, it would take 99 walks to reach max_moves.
+test "growth doesn't use up the board to fill the last of max_moves with cheap steps" {
+  (picture, length) = grown(pushing(push: 100), "{"?".repeat(60)}@*", 199)
+  expect length == 11 and picture.starts_with("?".repeat(49))
+  expect grown(pushing(push: 100), "{"?".repeat(60)}@*", 108).1 == 9
+}
+
 // The one undecided cell closes a ring, on which nothing is over 4 moves from the goal.
 test "if a new cell opens a shortcut, the longer line is kept, on the board as it was" {
   expect grown(pushing(), "+?.\n.#.\n...", 50) == ("o?@\n.#.\n...", 6)
