@@ -106,12 +106,6 @@ internal fn Goal.empty_homes(self, draft: Grid<C?>) -> Size {
     }
   }
 
-  prove every board: Grid<C> {
-    if has_cells_of(board, draft) { has_empty_homes(self, board, count) }
-  } by {
-    prove Homes { points: found }.are_empty(self, board)
-  }
-
   count
 }
 

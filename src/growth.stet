@@ -334,8 +334,6 @@ fn Grower.expand(
     invariant @is_sound(progress, visit.distance)
       and keeps_paths((old progress).trail, progress.trail)
     invariant @are_lines(queue.items(), progress.trail, visit.distance)
-    invariant @free_room_left(progress) + queue.size
-      <= @free_room_left(old progress) + old queue.size
 
     proof undo_extends_line(self, undone, visit.draft, to_goal)
     proof undo_finds_win(self, undone, visit.draft, to_goal)

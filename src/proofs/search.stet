@@ -97,8 +97,6 @@ proof fn step_extends_path<C: Cell>(
   require has_no_early_win(rules, goal, start, steps), not solves(rules, goal, start, steps)
   claim has_no_early_win(rules, goal, start, steps + [step])
   claim rules.cost_of(steps + [step]) == rules.cost_of(steps) + rules.step_cost(step)
-
-  prove every count in 0..=steps.size { (steps + [step])[..count] == steps[..count] }
 }
 
 // `later` is `seen` with one more board.
@@ -158,14 +156,6 @@ proof fn new_board_keeps_cursors<C: Cell>(
 
   prove every other: Grid<C> {
     if seen.has(other) { later.get(other) == seen.get(other) }
-  } by {
-    if seen.position(other) is some(position) { prove later.key_at(position) == other }
-  }
-
-  prove every position in 0..seen.size {
-    every step: Step {
-      if has_next(rules, seen, position, step) { has_next(rules, later, position, step) }
-    }
   }
 }
 
@@ -185,7 +175,6 @@ proof fn cheaper_board_is_seen<C: Cell>(
   // Without its last step, the path ends on a board that has been seen, and tried with that step.
   last = steps.last() else return
   rest = steps[..steps.size - 1]
-  prove rules.cost_of(steps) == rules.cost_of(rest) + rules.step_cost(last)
   cheaper_board_is_seen(rules, start, seen, cursors, level, rest)
   if rules.played(start, rest) is some(board) and seen.position(board) is some(position) {
     prove has_next(rules, seen, position, last)
