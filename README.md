@@ -64,10 +64,31 @@ No solution is shorter.
 ```
 Change the seed to get more. Two seeds may give the same puzzle, so keep the starts in a `Set` if that matters. demo/crates.stet makes harder ones, and demo/ice.stet makes ice mazes. Build either with `stet build demo/ice.stet -o tmp/ice`.
 
+### Asking for pushes
+To count pushes and not steps, make walks free. To have both crates take part, ask for two empty homes. Change these lines of the example:
+```stet
+  rules.add("walk", legend.patch("@.", ".@"), cost: 0)
+
+  options = Options { min_moves: 8, max_moves: 12, min_away: 2 }
+  puzzle = backward.generate(rules, goal, options, seed: 1)
+  Console.print(puzzle.start.draw(tile => tile.symbol))
+  Console.print("{puzzle.cost} pushes in {puzzle.solution.size} steps, {puzzle.search.verdict}")
+```
+```text
+....##
+..o...
+...o..
+..$@$.
+..####
+10 pushes in 32 steps, shortest
+```
+
 ## Describing a game
 - **Moves.** Draw a patch facing right. `rules.add` rotates it four ways, or just those in `directions`. It may have several lines, and `?` marks a square that it ignores. A slide takes one patch for each length, with the obstacle that stops it, as in `"@..#"` to `"..@#"`. Beyond the board's edge is all obstacle.
+- **Costs.** `rules.add` takes a `cost` from 0 to 1,000, which is 1 by default, and `rules.moves` has each move's. Moves that share a name may differ in cost. `puzzle.cost` is the sum over the solution's steps. `min_moves`, `max_moves`, `at_least(n)` and `moves_saved` all count cost, and `shortest` means that no solution costs less. One of equal cost may have fewer steps. A move of cost 0 is free, and a start that free moves alone can win is too easy.
 - **Symbols** may stand for several cells. A cell that both pictures allow on a square stays as it is. Any other cell of "before" turns into the cell of "after" that has the same terrain, and blocks the move if there's none. Moves can't change terrain, so make a door that opens, or a hole that fills, a piece.
 - **Goals.** Put every piece on the solved board, since undecided cells only become terrain. A symbol there is the first of its cells, and a win accepts any of them.
+- **Homes.** A home is a point that a win depends on, and that has a piece on the solved board. Incidental pieces and bare terrain make none. A home is empty if the start has none of the cells that the goal accepts there, so a crate on another crate's target fills it.
 - **More terrain.** A move can fix a cell as something like sand if you list that in `Rules.new`'s `other_terrain`.
 - **Without text,** use `Patch.new`, and `Goal.new` with `want` and `place`.
 - **To play a puzzle,** use `rules.legal_steps`, `rules.apply`, `rules.play` and `goal.is_met`. A `Step` has a move's index in `rules.moves`, and the point where the first piece of its "before" picture stands.
@@ -75,52 +96,62 @@ Change the seed to get more. Two seeds may give the same puzzle, so keep the sta
 ## Options
 | Option | Default | Meaning |
 |-|-|-|
-| `min_moves` | | No puzzle can be solved in fewer moves, unless you set `keep_unproved`. |
-| `max_moves` | | The most moves to undo. It can't be under `min_moves`, and does best well above it. |
+| `min_moves` | | No puzzle can be solved for less, unless you set `keep_unproved`. |
+| `max_moves` | | The most that a solution may cost. It can't be under `min_moves`, and does best well above it. |
 | `obstacle_percent` | 100 | The chance that a cell which no move needed becomes an obstacle, and not floor. |
-| `max_boards` | 100,000 | How many whole boards the search for shortcuts may hold. |
+| `max_boards` | 100,000 | How many whole boards the search for shortcuts may hold, including those that free moves reach. |
 | `only_shortest` | false | Whether to discard a puzzle if that search didn't finish. |
 | `keep_unproved` | false | Whether to keep a puzzle if that search ran out of room before it proved `min_moves`. `only_shortest` overrides it. |
 | `max_attempts` | 100 | How many candidates to try. After that, `generate` fails with `NoPuzzle`, which counts why they were discarded. |
-| `breadth` | 100 | How many positions backward play follows at each distance from the goal. |
+| `breadth` | 100 | How many positions backward play follows at each distance from the goal, which it measures in cost. |
+| `min_away` | 0 | The least number of homes that are empty at the start. `keep_unproved` doesn't waive it. |
+
+At each distance, free moves may add up to 10 times `breadth` more positions, or one for each cell if that's more.
 
 Backward play also keeps up to `max_moves` times `breadth` winning positions, or one for each cell if that's more. That's enough for one incidental piece. If you have several, and `NoPuzzle` says that the candidates were stuck, raise `breadth`, or put those pieces near the ones that a win depends on.
 
 Games in which most pieces are incidental, such as a keeper that has to reach an exit past loose crates, grow poorly. Their lines pass close to wins that backward play never saw, so most candidates turn out to be too easy.
 
-If the search finds a shortcut, that becomes the solution, and `search.moves_saved` says what it saved. If it runs out of room, the verdict is `at_least(n)`. If n is under `min_moves`, the candidate may be too easy, so it's discarded and counted in `NoPuzzle`'s `unproved`.
+If the search finds a shortcut, that becomes the solution, and `search.moves_saved` says what it saved. If it runs out of room, the verdict is `at_least(n)`, and with free moves n may be 0. If n is under `min_moves`, the candidate may be too easy, so it's discarded and counted in `NoPuzzle`'s `unproved`.
 
 ### If a call is slow, or fails
 Each discarded candidate costs another attempt. `NoPuzzle`'s counts say what to change:
-- **Mostly `unproved`.** Raise `max_boards`, which takes more memory, or turn off `only_shortest`. If the board is too large to prove, set `keep_unproved`. You then get the first candidate that wasn't found too easy, and it may take far fewer than `min_moves`.
+- **Mostly `unproved`.** Raise `max_boards`, which takes more memory, or turn off `only_shortest`. If the board is too large to prove, set `keep_unproved`. You then get the first candidate that wasn't found too easy, and it may cost far less than `min_moves`.
 - **Mostly `too_easy`.** Raise `obstacle_percent`, since open floor makes shortcuts, or lower `min_moves`. Both tend to make a slow call faster too. Or raise `max_attempts`, and wait longer.
-- **Mostly `stuck`.** Give the goal more undecided cells, lower `min_moves`, or raise `breadth`.
+- **Mostly `stuck`.** Give the goal more undecided cells, lower `min_moves`, or raise `breadth`. Check that the moves' costs can add up to something within the limits.
+- **Mostly `at_home`.** Lower `min_away`. Or raise `max_moves`, since emptying each home costs something, and so does getting there unless walks are free. Or leave undecided cells around the homes, so that their pieces can be pulled off. If the call fails at once, `min_away` is more than the goal's number of homes.
+
+Growth heads straight for each filled home, so homes that are far apart usually work if walks are free. They may fail if the goal's own walls force a long detour, or if the walks between them cost more than `max_moves` allows. A `min_away` that no start can meet is slow to fail, at over a second for each attempt on a 20 by 20 board, so try a new goal with a low `max_attempts`.
 
 For example, the crates demo's goal with 30 to 50 moves and `obstacle_percent` 30 fails for 3 of seeds 0 to 19, mostly as `too_easy`. All 20 give a puzzle with `obstacle_percent` 60, or with `max_attempts` 400.
 
 ### Saved seeds
-Before `keep_unproved` was added, a puzzle with a bound under `min_moves` was kept. Such a seed now gives another puzzle, or fails. To get its puzzle back, set `keep_unproved: true`, and leave the other options as they were, including `max_boards`. Every other seed gives the same puzzle as before.
+Before `keep_unproved` was added, a puzzle with a bound under `min_moves` was kept. Such a seed now gives another puzzle, or fails. To get its puzzle back, set `keep_unproved: true`, and leave the other options as they were, including `max_boards`. Every other seed gives the same puzzle as before. Costs and `min_away` change no puzzle, report or failure, so long as every cost is 1 and `min_away` is 0.
 
 ### Times
-A demo's puzzle takes about a tenth of a second. Large ones take seconds, and vary a lot with the seed and the machine. These are for Sokoban with four crates and 60 to 100 moves, on seeds 0 to 19:
+A demo's puzzle takes about a tenth of a second. Large ones take seconds, and vary a lot with the seed and the machine. These are for Sokoban with four crates, on seeds 0 to 19, all of which gave a puzzle:
 
-| Board | Mean | Fastest seed | Slowest seed | Peak memory |
-|-|-|-|-|-|
-| 20 by 20 | 2.4 s | 0.1 s | 8.8 s | 60 MB |
-| 50 by 50 | 7.3 s | 1.8 s | 21 s | 170 MB |
+| Request | Board | Mean | Fastest seed | Slowest seed | Peak memory |
+|-|-|-|-|-|-|
+| `moves`: 60 to 100 steps | 20 by 20 | 3.0 s | 0.2 s | 11 s | 60 MB |
+| | 50 by 50 | 9.6 s | 2.1 s | 26 s | 170 MB |
+| `pushes`: 12 to 20 pushes, free walks, `min_away` 4 | 20 by 20 | 0.7 s | 0.2 s | 1.8 s | 60 MB |
+| | 50 by 50 | 3.3 s | 1.0 s | 8.9 s | 270 MB |
+| `away`: 60 to 100 steps, `min_away` 4 | 20 by 20 | 22 s | 2.2 s | 73 s | 60 MB |
 
-To time yours, run `stet build demo/timing.stet -o tmp/timing`, and then `tmp/timing SIDE SEEDS`.
+The last is slow because four loose crates make many shortcuts and many boards, so most candidates are too easy or unproved. To time yours, run `stet build demo/timing.stet -o tmp/timing`, and then `tmp/timing SIDE SEEDS REQUEST`.
 
 ## What's proved
 These hold for any cell type, rules, goal, options and seed. They assume that your cell's own methods, such as `terrain`, return, and that memory doesn't run out.
 
 Of `backward.generate`, in backward.stet, proved.stet and src/generator.stet:
-- It finishes without a panic, and its result depends only on its arguments. If it fails, `NoPuzzle`'s counts add up to `max_attempts`.
-- Playing the solution forward reaches the goal, in `min_moves` to `max_moves` moves. The goal isn't met at the start, or before the last step.
-- No solution has under `min_moves` moves, unless `keep_unproved` is on and `only_shortest` is off.
-- If the verdict is `shortest`, no shorter solution exists. If it's `at_least(n)`, none has under n moves.
+- It finishes without a panic, and its result depends only on its arguments. If it fails, `NoPuzzle`'s four counts add up to `max_attempts`.
+- Playing the solution forward reaches the goal. `puzzle.cost` is the sum of its steps' costs, and is from `min_moves` to `max_moves`. The goal isn't met at the start, or before the last step.
+- No solution costs less than `min_moves`, unless `keep_unproved` is on and `only_shortest` is off.
+- If the verdict is `shortest`, no solution costs less. If it's `at_least(n)`, none costs less than n.
+- The start has at least `min_away` empty homes. Each is a different point, with a piece on the solved board, where the start has a cell that no winning board has.
 - The verdict is only `at_least(n)` if `only_shortest` is off, and n is at least `min_moves` or `keep_unproved` is on.
-- The search only gives up, with `at_least(n)`, if play can reach more than `max_boards` different boards within n moves. `boards_seen` is then `max_boards`.
+- The search only gives up, with `at_least(n)`, if play can reach more than `max_boards` different boards for a cost of at most n. `boards_seen` is then `max_boards`.
 - The verdict, `boards_seen` and `moves_saved` are what a search of the start gives, and any shortcut that it finds is the solution. So a puzzle that it finds too easy is never returned.
 - However the puzzle is played, it has the size of `goal.arrangement`, and the terrain of the cells that are decided there.
 - Every other cell was either filled or needed by a move. A filled cell is floor or an obstacle: always floor if `obstacle_percent` is 0, and always an obstacle if it's 100. A needed cell held up a move, which lacked only undecided cells to be undone, at a position from which play can reach `goal.arrangement` itself. The move could change that cell, or be blocked by some terrain there, and the cell has terrain that suits it.
@@ -135,10 +166,12 @@ Of the parts:
 - That pictures become the right patches, rotations and goals. The proofs take those as the definition of your game. They're compared with separate models of Sokoban, sliding and randomly invented games.
 - That `generate` finds puzzles where there are some. The proofs would let it discard every candidate, even one that's proved hard enough or that `keep_unproved` should keep.
 - That saved seeds give the same puzzles as before. A few are written out in the tests.
+- That a move has the cost that it was added with, and that a solution never comes back to a board.
+- That growth finds starts with enough empty homes, and that a `min_away` above the number of homes fails at once.
 - That growth stops fixing cells once its line is long enough. The proofs would let it go on, and fix cells for every move that backward play can reach.
-- That `boards_seen` is how many boards the search really held. The proofs would let it stop as soon as it knew that those within n moves wouldn't fit.
+- That `boards_seen` is how many boards the search really held. The proofs would let it stop as soon as it knew that those within a cost of n wouldn't fit.
 - That `moves_saved` is measured from the line that was grown, and that `NoPuzzle` gives the right reasons and advice.
 - The fill's chances between 0 and 100 percent.
-- That growth heeds `breadth`, gives each name of a move the same chance, keeps its longest line, and makes at most 101 backward searches for each move that it fixes cells for.
+- That growth heeds `breadth`, ends promptly when free moves reach millions of boards, gives each name of a move the same chance, keeps its best line, and makes at most 101 backward searches for each move that it fixes cells for.
 
-The ranges of the options are checked at run time, and a value outside them panics as the `Options` is built. Nothing proves a limit on time or memory, and the figures above were measured by hand.
+The ranges of the options are checked at run time, and a value outside them panics as the `Options` is built. So does a cost outside its range, as its move is added. Nothing proves a limit on time or memory, and the figures above were measured by hand.

@@ -62,6 +62,15 @@ test "the README's goal gives puzzles of 8 to 12 pushes, with no crate on a targ
   expect least_cost(drawn(puzzle), walk: 0, push: 1) == puzzle.cost and 8 <= puzzle.cost <= 12
 }
 
+// If this changes on purpose, update the README.
+test "the README's example in pushes gives the puzzle that it shows" {
+  goal = tiles().goal("??????\n??*@??\n???*??\n??????\n??????", incidental: "@")
+  options = Options { min_moves: 8, max_moves: 12, min_away: 2 }
+  puzzle = generate(pushing(walk: 0), goal, options, 1)
+  expect drawn(puzzle) == "....##\n..o...\n...o..\n..$@$.\n..####"
+  expect puzzle.cost == 10 and puzzle.solution.size == 32 and puzzle.search.verdict is :shortest
+}
+
 // The keeper is in the middle of a 15 by 15 board, which is otherwise undecided.
 fn large_goal(crates: [(Int, Int)], walls: [(Int, Int)] = []) -> Goal<Tile> {
   var goal = Goal<Tile>.new(15, 15)

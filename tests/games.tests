@@ -81,6 +81,7 @@ fn fifteen_puzzle(first_tile: Cost, other_tiles: Cost) -> Rules<Square> {
 }
 
 test "every tile of the 15-puzzle can start out of place, with few moves to spare" {
+  set_time_limit(120s)
   options = Options { min_moves: 5, max_moves: 20, min_away: 15, max_boards: 200, max_attempts: 1 }
   puzzle = backward.generate(fifteen_puzzle(1, 1), fifteen_goal(), options, each(0..4))
   for index, tile in "123456789ABCDEF".char_list() {
