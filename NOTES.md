@@ -1,5 +1,8 @@
 # Notes
 
+## Open question
+Should `fill_pockets` also wall up floor that's already fixed? Its ticket says that every cell of a pocket becomes an obstacle, but rule 2 says that fixed terrain never changes. They clash when a pocket has floor that the goal drew, or that a move needed, such as the place where a hop over a wall lands. Filling that could also break rule 1. So for now that floor stays, and the rest of its pocket is filled: the goal `*@.#.??` starts as `o$@#.##`.
+
 ## Rules that must always hold
 1. Playing the solution that I'm given always reaches my goal.
 2. A cell's terrain never changes once it's fixed: not by a move, an undo or the final fill.
@@ -11,9 +14,10 @@
 8. Unless I set `keep_unproved`, no puzzle that I'm given can be solved for less than `min_moves`.
 9. The search gives up only once it holds as many boards as I allowed.
 10. Every puzzle starts with at least `min_away` empty homes.
-11. If every cost is 1 and `min_away` is 0, I get exactly the puzzle and report, or the failure, that I got before there were costs.
+11. If every cost is 1, `min_away` is 0 and `fill_pockets` is off, I get exactly the puzzle and report, or the failure, that I got before there were costs.
 12. A solution never comes back to a board that it has been on.
 13. The options and the board's size limit a call's time and memory, however many boards free moves reach.
+14. Filling pockets changes no cell that's outside a pocket.
 
 ## Other rules
 - If the search runs out of room with a bound under `min_moves`, the candidate is discarded as `unproved`, unless `keep_unproved` is set. With a bound of `min_moves` or more, it's kept. `only_shortest` discards both kinds, whatever `keep_unproved` says.
@@ -36,3 +40,5 @@
 - When cells have to be fixed, each name of a move gets the same chance, once enough homes are empty. So give the variants of one move, such as a slide's lengths, one name.
 - Rotating a patch moves its squares, and doesn't change its cells. Patches are never mirrored.
 - A patch is refused if it changes nothing, or if no square of its "before" picture has to hold a piece.
+- A pocket is a group of bare floor cells, of any size and joined by their sides, with only bare obstacles or the board's edge beside it on the start. With `fill_pockets`, each of its cells that was left for the fill becomes an obstacle, at any `obstacle_percent`.
+- Filling pockets draws no chances, and comes before the search, so the report is about the board that I get. A Sokoban seed keeps its solution, cost and report. If a move can reach past an obstacle or round a corner, they may change, and so may the candidate that's kept.
