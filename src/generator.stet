@@ -6,6 +6,7 @@ import ./goal { Goal, has_empty_homes }
 import ./grid { Grid, Point }
 import ./growth { Aim, grow, has_only_needed_cells }
 import ./patch { Cell }
+import ./pockets { fill_pockets }
 import ./rules { Rules, Step }
 import ./search {
   Verdict, find_shortcut, has_more_boards, has_no_early_win, needs_at_least, solves,
@@ -37,6 +38,9 @@ pub data Options {
   // How many homes the start must leave empty. A home is a point that a win depends on, and that
   // has a piece on the solved board.
   min_away: Size = 0,
+  // Whether floor that's walled in on all sides becomes obstacles. Floor that the goal drew, or
+  // that a move needed, stays.
+  fill_pockets: Bool = false,
 } where min_moves <= max_moves
 
 // Whether the search proved enough to keep a candidate that it didn't find too easy.
@@ -186,7 +190,9 @@ pub fn generate<C: Cell>(rules: Rules<C>, goal: Goal<C>, options: Options, seed:
       continue
     }
 
-    start = fill(rules, line.start, options.obstacle_percent, edit rng)
+    // Pockets are filled before the search, since a move such as a hop can reach into one.
+    var start = fill(rules, line.start, options.obstacle_percent, edit rng)
+    if options.fill_pockets { fill_pockets(rules, line.start, edit start) }
 
     // The search needs a start that isn't a win, and no line wins before its first step.
     prove not solves(rules, goal, start, line.solution[..0])

@@ -335,6 +335,7 @@ test "the defaults are those in the README" {
     max_attempts: 100,
     breadth: 100,
     min_away: 0,
+    fill_pockets: false,
   }
 }
 
@@ -342,7 +343,8 @@ test "the defaults are those in the README" {
 test "the README's example gives the puzzle that it shows" {
   rules = pushing()
   goal = tiles().goal("??????\n??*@??\n???*??\n??????\n??????", incidental: "@")
-  puzzle = generate(rules, goal, Options { min_moves: 15, max_moves: 20 }, 1)
+  options = Options { min_moves: 15, max_moves: 20, fill_pockets: each(false, true) }
+  puzzle = generate(rules, goal, options, 1)
   expect puzzle.start.draw(tile => tile.symbol) == "###.@#\n##o.$.\n###o..\n#...$#\n###..#"
   expect puzzle.solution.map(step => rules.moves[step.move].direction.name).join(" ")
     == "left down down right right up left left down down down right up up right up left up left down"
