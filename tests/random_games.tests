@@ -3,6 +3,7 @@
 
 import backward { Cell, Cost, Goal, Grid, Options, Patch, Point, Rules }
 import random { Rng }
+import ../src/model { without_pockets }
 
 // Piece 0 is no piece.
 data Square { ground: Int, piece: Int }
@@ -111,7 +112,7 @@ fn random_game(edit rng: Rng, costs: [Cost] = [1, 1, 1]) -> Game {
 }
 
 // Returns false if the game that the seed invents gives no puzzle.
-fn check_random_game(seed: Int, keep_unproved: Bool) -> Bool {
+fn check_random_game(seed: Int, keep_unproved: Bool, fill_pockets: Bool = false) -> Bool {
   var rng = random.new(seed)
   Game { drawings, rules, goal } = random_game(edit rng)
   options = Options {
@@ -122,6 +123,7 @@ fn check_random_game(seed: Int, keep_unproved: Bool) -> Bool {
     keep_unproved,
     max_attempts: 3,
     breadth: rng.between(1, 10),
+    fill_pockets,
   }
 
   puzzle = backward.generate(rules, goal, options, seed) catch _ { return false }
@@ -150,6 +152,12 @@ fn check_random_game(seed: Int, keep_unproved: Bool) -> Bool {
 
 test "the model agrees on any invented game" (seed: Int) {
   for keep_unproved in [true, false] { _ = check_random_game(seed, keep_unproved) }
+}
+
+test "the model agrees on any invented game whose pockets are filled" (seed: Int) {
+  for keep_unproved in [true, false] {
+    _ = check_random_game(seed, keep_unproved, fill_pockets: true)
+  }
 }
 
 test "most invented games give a puzzle" {
@@ -303,4 +311,46 @@ test "each cell that's fixed could have blocked a move on some way to the goal" 
 
 test "invented games fix several cells each" {
   expect List.filled_by(30, seed => check_fixed_cells(seed)).sum() > 90
+}
+
+// Counts the cells of pockets that were filled, and those that stayed.
+data PocketCells { filled: Int = 0, fixed: Int = 0 }
+
+fn check_pockets(seed: Int) -> PocketCells {
+  var rng = random.new(seed)
+  Game { rules, goal, .. } = random_game(edit rng)
+
+  // With these options, every call keeps its first candidate, so they all have the same draft.
+  options = Options { min_moves: 1, max_moves: 5, max_boards: 1, max_attempts: 1, breadth: 2 }
+  walled = backward.generate(rules, goal, options, seed) catch _ { return PocketCells {} }
+  open = backward.generate(rules, goal, Options { ..options, obstacle_percent: 0 }, seed)
+  mixed = Options { ..options, obstacle_percent: rng.between(0, 100) }
+  off = backward.generate(rules, goal, mixed, seed).start
+  on = backward.generate(rules, goal, Options { ..mixed, fill_pockets: true }, seed).start
+
+  picture =
+    off.draw(square => if square == floor { '.' } else if square == wall { '#' } else { 'o' })
+  symbols = without_pockets(picture).replace("\n", "")
+  var expected = copy off, counts = PocketCells {}
+  for index, square in off.cells {
+    if square != floor or symbols[index] != '#' { continue }
+    if walled.start.cells[index] == open.start.cells[index] {
+      counts.fixed += 1
+    } else {
+      expected.put(off.point_of(index), wall)
+      counts.filled += 1
+    }
+  }
+
+  expect on == expected
+  counts
+}
+
+test "filling pockets changes just the cells of pockets that no move needed" (seed: Int) {
+  _ = check_pockets(seed)
+}
+
+test "invented games have both spare and fixed floor in their pockets" {
+  counts = List.filled_by(400, seed => check_pockets(seed))
+  expect counts.sum(cells => cells.filled) >= 10 and counts.sum(cells => cells.fixed) >= 10
 }
