@@ -33,7 +33,7 @@ test "floor beside a target or a piece isn't a pocket" (seed: Int) {
   expect start_of("*@.#?*?#?", true, seed) == "o$@#.*.##"
 }
 
-// test/large.sh runs larger ones, in a program that's built for speed.
+// test/pockets.sh times this, and runs a larger one.
 test "a pocket may be nearly all of a large board" {
   solved = "*@.#" + "?".repeat(196) + "\n####" + "?".repeat(196) + "\n{"?".repeat(200)}".repeat(198)
   expect start_of(solved, true, each(0..3))
