@@ -2,7 +2,8 @@
 // proofs, and users can't import it.
 
 import ./backward { Cell, Goal, Grid, Options, Point, Rules, Step }
-import ./src/draft { Draft, is_fill_of }
+import ./src/draft { Draft }
+import ./src/generator { is_start_of }
 import ./src/goal { has_empty_homes }
 import ./src/growth { has_only_needed_cells }
 import ./src/search { has_more_boards }
@@ -143,7 +144,8 @@ pub proof fn terrain_is_kept<C: Cell>(
   }
 }
 
-// Each cell of a puzzle was given by the goal, needed by a move, or left for the fill.
+// Each cell of a puzzle was given by the goal, needed by a move, or left for the fill. Of those
+// left for the fill, `fill_pockets` changes just the ones that are in a pocket.
 pub proof fn cells_are_only_fixed_for_moves<C: Cell>(
   rules: Rules<C>,
   goal: Goal<C>,
@@ -152,8 +154,7 @@ pub proof fn cells_are_only_fixed_for_moves<C: Cell>(
 ) {
   claim if backward.generate(rules, goal, options, seed) returns puzzle {
     any draft: Draft<C> {
-      has_only_needed_cells(rules, goal, draft)
-        and is_fill_of(rules, options.obstacle_percent, puzzle.start, draft)
+      has_only_needed_cells(rules, goal, draft) and is_start_of(rules, options, puzzle.start, draft)
     }
   }
 }

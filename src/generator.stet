@@ -6,7 +6,7 @@ import ./goal { Goal, has_empty_homes }
 import ./grid { Grid, Point }
 import ./growth { Aim, grow, has_only_needed_cells }
 import ./patch { Cell }
-import ./pockets { fill_pockets }
+import ./pockets { fill_pockets, is_pocket_fill_of }
 import ./rules { Rules, Step }
 import ./search {
   Verdict, find_shortcut, has_more_boards, has_no_early_win, needs_at_least, solves,
@@ -122,8 +122,7 @@ pub fn generate<C: Cell>(rules: Rules<C>, goal: Goal<C>, options: Options, seed:
   // The fill got every cell that no move needed.
   claim if succeeds {
     any draft: Draft<C> {
-      has_only_needed_cells(rules, goal, draft)
-        and is_fill_of(rules, options.obstacle_percent, result.start, draft)
+      has_only_needed_cells(rules, goal, draft) and is_start_of(rules, options, result.start, draft)
     }
   }
 
@@ -214,6 +213,23 @@ pub fn generate<C: Cell>(rules: Rules<C>, goal: Goal<C>, options: Options, seed:
   }
 
   fail discarded
+}
+
+// The start is a fill of the draft. Its pockets are then filled, just if the options ask for that.
+pub spec fn is_start_of<C: Cell>(
+  rules: Rules<C>,
+  options: Options,
+  start: Grid<C>,
+  draft: Draft<C>,
+) -> Bool {
+  if not options.fill_pockets {
+    return is_fill_of(rules, options.obstacle_percent, start, draft)
+  }
+
+  any filled: Grid<C> {
+    is_fill_of(rules, options.obstacle_percent, filled, draft)
+      and is_pocket_fill_of(rules, draft, start, filled)
+  }
 }
 
 // The puzzle says just what a search of its start finds, when given the cost that was grown.
