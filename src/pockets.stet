@@ -15,7 +15,6 @@ pub fn fill_pockets<C: Cell>(rules: Rules<C>, draft: Draft<C>, edit board: Grid<
 
   pockets = find_pockets(rules, board)
   for index, is_pocket in pockets.cells {
-    invariant board.width == (old board).width and board.height == (old board).height
     invariant every at: Point {
       is_done = pockets.index_of(at) is some(position) and position < index
       if is_done and pockets.get(at) == true and draft.get(at) is some(none) {
