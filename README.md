@@ -83,6 +83,23 @@ To count pushes and not steps, make walks free. To have both crates take part, a
 10 pushes in 32 steps, shortest
 ```
 
+### Filling pockets
+A lower `obstacle_percent` gives a more open board, but may leave pockets of floor that are walled in on all sides. `fill_pockets` turns them into obstacles. Here's the first example with these options, and then with `fill_pockets: true` as well:
+```stet
+  options = Options { min_moves: 15, max_moves: 20, obstacle_percent: 60 }
+```
+```text
+off       on
+..#.@#    ###.@#
+##o.$.    ##o.$.
+#..o..    #..o..
+....$#    ....$#
+#.#..#    #.#..#
+```
+A pocket is a group of bare floor cells of any size, joined by their sides, with only bare obstacles or the board's edge all round it. Corners don't count. Floor that's joined to a piece, or to other terrain such as a target, isn't a pocket.
+
+Fixed terrain never changes, so floor that your goal drew, or that a move needed, stays even in a pocket. The rest of that pocket is filled. If you want a walled-in cell of your goal to be filled, draw it as `?`.
+
 ## Describing a game
 - **Moves.** Draw a patch facing right. `rules.add` rotates it four ways, or just those in `directions`. It may have several lines, and `?` marks a square that it ignores. A slide takes one patch for each length, with the obstacle that stops it, as in `"@..#"` to `"..@#"`. Beyond the board's edge is all obstacle.
 - **Costs.** `rules.add` takes a `cost` from 0 to 1,000, which is 1 by default, and `rules.moves` has each move's. Moves that share a name may differ in cost. `puzzle.cost` is the sum over the solution's steps. `min_moves`, `max_moves`, `at_least(n)` and `moves_saved` all count cost, and `shortest` means that no solution costs less. One of equal cost may have fewer steps. A move of cost 0 is free, and a start that free moves alone can win is too easy.
@@ -105,6 +122,7 @@ To count pushes and not steps, make walks free. To have both crates take part, a
 | `max_attempts` | 100 | How many candidates to try. After that, `generate` fails with `NoPuzzle`, which counts why they were discarded. |
 | `breadth` | 100 | How many positions backward play follows at each distance from the goal, which it measures in cost. |
 | `min_away` | 0 | The least number of homes that are empty at the start. `keep_unproved` doesn't waive it. |
+| `fill_pockets` | false | Whether floor that's walled in on all sides becomes obstacles, at any `obstacle_percent`. |
 
 At each distance, free moves may add up to 10 times `breadth` more positions, or one for each cell if that's more.
 
@@ -128,6 +146,8 @@ For example, the crates demo's goal with 30 to 50 moves and `obstacle_percent` 3
 ### Saved seeds
 Before `keep_unproved` was added, a puzzle with a bound under `min_moves` was kept. Such a seed now gives another puzzle, or fails. To get its puzzle back, set `keep_unproved: true`, and leave the other options as they were, including `max_boards`. Every other seed gives the same puzzle as before. Costs and `min_away` change no puzzle, report or failure, so long as every cost is 1 and `min_away` is 0.
 
+`fill_pockets` draws no chances, so a saved Sokoban seed comes back with the same solution, cost and report, and only its pockets changed. If your game has a move that reaches past an obstacle or round a corner, such as a hop, a pocket can matter to play. The search looks at the filled board, so that seed may give another report, another puzzle, or none.
+
 ### Times
 A demo's puzzle takes about a tenth of a second. Large ones take seconds, and vary a lot with the seed and the machine. These are for Sokoban with four crates, on seeds 0 to 19, all of which gave a puzzle:
 
@@ -140,6 +160,8 @@ A demo's puzzle takes about a tenth of a second. Large ones take seconds, and va
 | `away`: 60 to 100 steps, `min_away` 4 | 20 by 20 | 22 s | 2.2 s | 73 s | 60 MB |
 
 The last is slow because four loose crates make many shortcuts and many boards, so most candidates are too easy or unproved. To time yours, run `stet build demo/timing.stet -o tmp/timing`, and then `tmp/timing SIDE SEEDS REQUEST`.
+
+For each candidate, `fill_pockets` adds under a millisecond at 200 by 200, and about 10 ms at 1,000 by 1,000. demo/pockets.stet times it.
 
 ## What's proved
 These hold for any cell type, rules, goal, options and seed. They assume that your cell's own methods, such as `terrain`, return, and that memory doesn't run out.
@@ -154,10 +176,11 @@ Of `backward.generate`, in backward.stet, proved.stet and src/generator.stet:
 - The search only gives up, with `at_least(n)`, if play can reach more than `max_boards` different boards for a cost of at most n. `boards_seen` is then `max_boards`.
 - The verdict, `boards_seen` and `moves_saved` are what a search of the start gives, and any shortcut that it finds is the solution. So a puzzle that it finds too easy is never returned.
 - However the puzzle is played, it has the size of `goal.arrangement`, and the terrain of the cells that are decided there.
-- Every other cell was either filled or needed by a move. A filled cell is floor or an obstacle: always floor if `obstacle_percent` is 0, and always an obstacle if it's 100. A needed cell held up a move, which lacked only undecided cells to be undone, at a position from which play can reach `goal.arrangement` itself. The move could change that cell, or be blocked by some terrain there, and the cell has terrain that suits it.
+- Every other cell was either filled or needed by a move. A filled cell is floor or an obstacle: always floor if `obstacle_percent` is 0, and always an obstacle if it's 100. With `fill_pockets`, and only then, the filled cells that lie in a pocket go on to become obstacles. A needed cell held up a move, which lacked only undecided cells to be undone, at a position from which play can reach `goal.arrangement` itself. The move could change that cell, or be blocked by some terrain there, and the cell has terrain that suits it.
 
 Of the parts:
 - Undoing a move, fixing more cells, filling the rest and playing forward each keep all terrain that's already fixed.
+- Filling pockets changes no cell that's outside a pocket. It makes each cell of a pocket an obstacle, unless the goal or a move had fixed that cell, which then stays as it is.
 - Fixing cells for a move touches only those that it needs: it could change them, or some terrain there would block it.
 - A step is allowed just when each square of its patch lists the cell that's under it. It changes those cells as the patch says, and no others.
 - A goal is met just when each point that was given to `want` has one of its cells.
@@ -166,6 +189,7 @@ Of the parts:
 - That pictures become the right patches, rotations and goals. The proofs take those as the definition of your game. They're compared with separate models of Sokoban, sliding and randomly invented games.
 - That `generate` finds puzzles where there are some. The proofs would let it discard every candidate, even one that's proved hard enough or that `keep_unproved` should keep.
 - That saved seeds give the same puzzles as before. A few are written out in the tests.
+- That turning `fill_pockets` on leaves a seed's other cells as they were with it off, and a Sokoban seed's solution, cost and report. The proofs are about one call, and don't compare two.
 - That a move has the cost that it was added with, and that a solution never comes back to a board.
 - That growth finds starts with enough empty homes, and that a `min_away` above the number of homes fails at once.
 - That growth stops fixing cells once its line is long enough. The proofs would let it go on, and fix cells for every move that backward play can reach.

@@ -52,6 +52,13 @@ test "a saved Sokoban level comes back with only its pockets changed" {
   expect drawn(on).count("#") - drawn(off).count("#") == [1, 0, 1, 0, 0, 0, 1, 1, 0, 1][seed]
 }
 
+test "the README's board is as it shows, with the option off and on" {
+  goal = tiles().goal("??????\n??*@??\n???*??\n??????\n??????", incidental: "@")
+  (fill_pockets, top_row) = each((false, "..#.@#"), (true, "###.@#"))
+  options = Options { min_moves: 15, max_moves: 20, obstacle_percent: 60, fill_pockets }
+  expect drawn(generate(pushing(), goal, options, 1)) == "{top_row}\n##o.$.\n#..o..\n....$#\n#.#..#"
+}
+
 test "floor that the goal drew stays, whether or not a win depends on it" (seed: Int) {
   expect start_of("*@.#.??", true, seed) == "o$@#.##"
 
