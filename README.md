@@ -164,26 +164,36 @@ The last is slow because four loose crates make many shortcuts and many boards, 
 For each candidate, `fill_pockets` adds under a millisecond at 200 by 200, and about 10 ms at 1,000 by 1,000. demo/pockets.stet times it.
 
 ## What's proved
-These hold for any cell type, rules, goal, options and seed. They assume that your cell's own methods, such as `terrain`, return, and that memory doesn't run out.
+These hold for any cell type, rules, goal, options and seed. They assume that your cell's own methods, such as `terrain`, return, and that memory doesn't run out. The claims on `generate` are in backward.stet, proved.stet and src/generator.stet.
 
-Of `backward.generate`, in backward.stet, proved.stet and src/generator.stet:
-- It finishes without a panic, and its result depends only on its arguments. If it fails, `NoPuzzle`'s four counts add up to `max_attempts`.
-- Playing the solution forward reaches the goal. `puzzle.cost` is the sum of its steps' costs, and is from `min_moves` to `max_moves`. The goal isn't met at the start, or before the last step.
+**The call**
+- `generate` ends without a panic, and the same arguments give the same result. Nothing proves that it ends soon, or that it finds a puzzle.
+- If it fails, `NoPuzzle`'s four counts add up to `max_attempts`.
+
+**The solution**
+- Playing it reaches the goal. The goal isn't met at the start, or before the last step.
+- `puzzle.cost` is the sum of its steps' costs, and is from `min_moves` to `max_moves`.
 - No solution costs less than `min_moves`, unless `keep_unproved` is on and `only_shortest` is off.
-- If the verdict is `shortest`, no solution costs less. If it's `at_least(n)`, none costs less than n.
-- The start has at least `min_away` empty homes. Each is a different point, with a piece on the solved board, where the start has a cell that no winning board has.
-- The verdict is only `at_least(n)` if `only_shortest` is off, and n is at least `min_moves` or `keep_unproved` is on.
-- The search only gives up, with `at_least(n)`, if play can reach more than `max_boards` different boards for a cost of at most n. `boards_seen` is then `max_boards`.
-- The verdict, `boards_seen` and `moves_saved` are what a search of the start gives, and any shortcut that it finds is the solution. So a puzzle that it finds too easy is never returned.
-- However the puzzle is played, it has the size of `goal.arrangement`, and the terrain of the cells that are decided there.
-- Every other cell was either filled or needed by a move. A filled cell is floor or an obstacle: always floor if `obstacle_percent` is 0, and always an obstacle if it's 100. With `fill_pockets`, and only then, the filled cells that lie in a pocket go on to become obstacles. A needed cell held up a move, which lacked only undecided cells to be undone, at a position from which play can reach `goal.arrangement` itself. The move could change that cell, or be blocked by some terrain there, and the cell has terrain that suits it.
 
-Of the parts:
-- Undoing a move, fixing more cells, filling the rest and playing forward each keep all terrain that's already fixed.
-- Filling pockets changes no cell that's outside a pocket. It makes each cell of a pocket an obstacle, unless the goal or a move had fixed that cell, which then stays as it is.
-- Fixing cells for a move touches only those that it needs: it could change them, or some terrain there would block it.
-- A step is allowed just when each square of its patch lists the cell that's under it. It changes those cells as the patch says, and no others.
-- A goal is met just when each point that was given to `want` has one of its cells.
+**The report**
+- If the verdict is `shortest`, no solution costs less than `puzzle.cost`. If it's `at_least(n)`, none costs less than n.
+- With `only_shortest`, the verdict is always `shortest`. Without `keep_unproved`, n is never under `min_moves`.
+- You only get `at_least(n)` if play can reach more than `max_boards` different boards for a cost of n or less. `boards_seen` is then `max_boards`.
+- The report comes from a search of the very board that you get. If that search finds a shortcut, the shortcut is your solution. So you never get a puzzle that it found too easy.
+
+**The board**
+- It has the size of `goal.arrangement`, and the terrain that's decided there, however you play.
+- The start has at least `min_away` empty homes.
+- Each cell that the goal left undecided was either fixed for a move, or left spare.
+- A cell is only fixed if a move needs it, and gets terrain that suits that move. The move is one that backward play could have undone, but for undecided cells. It needn't be in your solution.
+- A spare cell becomes floor or an obstacle: always floor if `obstacle_percent` is 0, and always an obstacle if it's 100.
+- `fill_pockets` then turns each spare cell of a pocket into an obstacle, and changes no other cell. So a pocket keeps any floor that the goal drew or a move fixed.
+
+**The parts, each taken alone**
+- Terrain that's already fixed is kept by undoing a move, fixing more cells, filling the rest and playing forward.
+- A move only fixes the cells that it needs: those that it could change, and those where some terrain would block it.
+- A step is allowed just when each square of its patch lists the cell that's under it. Beyond the edge, that's an obstacle that can't change. The step changes those cells as the patch says, and no others.
+- A goal is met just when each point that was given to `want` has one of the cells that were given with it.
 
 ## What's only tested
 - That pictures become the right patches, rotations and goals. The proofs take those as the definition of your game. They're compared with separate models of Sokoban, sliding and randomly invented games.
