@@ -38,3 +38,39 @@ backward.generate(rules, goal, Options { min_moves: 5, max_moves: 10 }, seed: 0)
 - 3,240 random small Sokoban goals, some with a hop, against a separate solver and flood fill, each with `fill_pockets` off and on. They mixed costs from 0 to 1,000, extreme seeds and all the options. Solutions, costs, verdicts and empty homes agreed. Without the hop, the option changed only the undecided cells of pockets.
 - 2,480 fully drawn rooms, each asked for the hardest puzzle that an exact search found in it. All but 24 gave one.
 - Ice mazes up to 100 by 100, peg solitaire, two keepers, an empty goal, no moves, CR LF, emoji as symbols, and 2^56 for `max_moves`, `breadth`, `max_boards` and `max_attempts`.
+
+## 2027-01-08, at d1eb696
+This review looked at games other than plain Sokoban, at costs, and at saved seeds. I found no panic, and no puzzle or report that's wrong for the goal as the package reads it. I found two more requests that take minutes. Rules are the README's Sokoban, options are the defaults unless given, and `/` separates rows. Times are from `stet build`, with up to four calls at once on four cores.
+
+### Bugs
+**1. Adding a hole that fills, as the README suggests, turns a demo's puzzle into minutes of work that mostly fail.** In demo/crates.stet, add a tile `hole` whose terrain is `:floor`, add `('H', [:hole])` to the legend, and add this move. Keep the demo's 7 by 6 goal, and its 30 to 50 moves.
+```stet
+rules.add("fill", legend.patch("@$H", ".@."))
+```
+- **Right answer:** a puzzle within seconds. They exist: the demo's own puzzles have no hole, so each is just as hard under these rules. The README says to make "a hole that fills" a piece. It warns of games in which most pieces are incidental, but this goal has three crates that count and one incidental keeper, and the warning doesn't mention minutes.
+- **What it did:** seed 0 failed with `too_easy: 100` after 165 s, running alone. Seed 1 gave a puzzle after 91 s, and seed 2 failed after 147 s. Without the move, each takes under 0.2 s. With `breadth` 1,000, seed 0 gave a puzzle after 502 s.
+
+Other moves that use up a piece do the same. These have a 6 by 6 goal with just `+` at (3, 3), so nothing in it is incidental, and they have no push. `c`, `k` and `D` are a coin, a key and a door on floor, and `K` is a keeper with a key.
+
+| Moves | Limits | Result |
+|-|-|-|
+| walk | 15 to 20 | seeds 0 to 2 give a puzzle in under 30 ms |
+| walk, and `@c` to `.@` | 15 to 20 | seeds 0 to 2 fail with `too_easy: 100`, in 16 to 20 s |
+| walk for `@` and `K`, `@k` to `.K`, and `KD` to `.@` | 20 to 30 | seed 0 fails with `too_easy: 100`, in 87 s |
+
+**2. Limits that the costs can't meet take over five minutes to refuse.** On a 20 by 20 goal, want `*` at (10, 10), and place the keeper at (11, 10). Give a push `cost: 100`, and ask for 30 to 50 with seed 0, as a maker would who added costs and forgot to raise the limits.
+- **Right answer:** `NoPuzzle` within seconds, since even one push costs more than `max_moves`. The README only warns of a slow failure for `min_away`.
+- **What it did:** it failed with `stuck: 100` after 327 s. With walks at 3, pushes at 5 and both limits 7, it took 329 s. This is like the last review's bug 2, but here the goal is a good one.
+
+### For the owner to decide
+- **Drawing floor in a goal silently makes it matter where an incidental keeper ends up.** Change the README's first example to the goal `....../..*@../...*../....../......`, and 5 to 8 moves with seed 0. It gives `....../..o.../...*../..$.../..@...` as 8 moves and `shortest`, though two pushes up put both crates home. The other six walk the keeper back, since a win needs each drawn `.` to be bare. With 15 to 20 moves, 15 of seeds 0 to 19 have every crate home in under 15. `incidental: "@."` cures it. The comment on `Legend.goal` gives this rule, but the README doesn't, and its example says that a win doesn't depend on where the keeper ends up.
+- **A goal can't say that no piece is left on its undecided cells,** so "take every coin" and "leave one peg" can't be grown there. With `pp.` to `..p`, one peg in the middle of an undecided 5 by 5 goal, and 3 to 6 moves, seed 0 has seven pegs and wins in three jumps, leaving four.
+- **The 15-puzzle fails for 20 to 30 moves,** with `unproved: 100` after 57 s on seed 0. The default search only proves about 15 moves. `keep_unproved` gives a puzzle in 0.4 s, as the README advises.
+- **A tiny puzzle is slow on a very large board.** One crate with the keeper beside it, and 10 to 15 moves, took 3 s at 300 by 300, and 32 s and 430 MB at 1,000 by 1,000.
+
+### What else I tried
+- Saved seeds, against builds from before `fill_pockets`, costs and `keep_unproved`. On 5,000 random small goals in ten games, of which 1,953 gave a puzzle, every start, solution, report and failure was as the README promises.
+- Pulls, double pushes, belts, plain mazes, Atomix, Ricochet Robots, ice that costs its distance, and 6 and 12 crates. All gave puzzles within seconds. Klotski gave them in 4 s and 22 s.
+- Walk and push costs of 1 and 1,000, 10 and 11, 100 and 141, 5 and 1, and free pushes, up to 20 by 20. All gave puzzles in under 8 s.
+- `min_away` with homes in corners, in a solid block, and far apart. Those up to 20 by 20 gave puzzles within 16 s, and four far homes at 40 by 40 took 20 to 60 s.
+- The README's 3 failures in 20 seeds at `obstacle_percent` 30, and keeping starts in a `Set`. Both are as it says.
