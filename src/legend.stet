@@ -9,6 +9,7 @@ const blank: Char = '?'
 
 // Says which cells each symbol stands for.
 pub type Legend<C: Cell> { meanings: Map<Char, List<C>> }
+  claim every symbol, cells in @meanings { cells.is_empty() == (symbol == blank) }
 
 pub type SymbolError = unknown(Char) | taken(Char) | meaningless(Char)
 
@@ -27,6 +28,9 @@ pub fn Legend.new(entries: [(Char, List<C>)]) -> Legend<C> fails SymbolError {
   var meanings = Map<Char, List<C>>()
   meanings[blank] = []
   for (symbol, cells) in entries {
+    invariant meanings.has(blank)
+    invariant every known, meaning in meanings { meaning.is_empty() == (known == blank) }
+
     if meanings.has(symbol) { fail :taken(symbol) }
     if cells.is_empty() { fail :meaningless(symbol) }
     meanings[symbol] = cells
@@ -45,12 +49,26 @@ pub fn Legend.patch(self, before: Str, after: Str) -> Patch<C>
 // win has to match every symbol, apart from those that are listed in `incidental`.
 pub fn Legend.goal(self, picture: Str, incidental: Str = "") -> Goal<C>
     fails SymbolError | UnevenRow {
+  claim if succeeds and symbols_in(picture) returns symbols {
+    every board: Grid<C> {
+      result.is_met(board) == every index, symbol in symbols.cells {
+        @is_matched(symbol, board.get(symbols.point_of(index)), incidental.char_list())
+      }
+    }
+  }
+
   symbols = symbols_in(picture)
   unwanted = incidental.char_list()
   @check_known(unwanted)
 
   var goal = Goal<C>.new(symbols.width, symbols.height)
   for index, cells in @look_up(symbols).cells {
+    invariant every board: Grid<C> {
+      goal.is_met(board) == every done in 0..index {
+        @is_matched(symbols.cells[done], board.get(symbols.point_of(done)), unwanted)
+      }
+    }
+
     first = cells.first() else continue
     at = symbols.point_of(index)
     {
@@ -76,4 +94,20 @@ fn Legend.check_known(self, symbols: [Char]) {
   for symbol in symbols {
     if not @meanings.has(symbol) { fail SymbolError.unknown(symbol) }
   }
+}
+
+// Whether what's found on a square will do for a win, if the goal has this symbol there.
+spec fn Legend.is_matched(self, symbol: Char, found: C?, incidental: [Char]) -> Bool {
+  if symbol == blank or incidental.has(symbol) { return true }
+  cell = found else return false
+  @stands_for(symbol, cell)
+    or (@stands_for(symbol, cell.terrain()) and @is_incidental(cell, incidental))
+}
+
+spec fn Legend.is_incidental(self, cell: C, incidental: [Char]) -> Bool {
+  any symbol in incidental { @stands_for(symbol, cell) }
+}
+
+spec fn Legend.stands_for(self, symbol: Char, cell: C) -> Bool {
+  @meanings.get(symbol) is some(cells) and cells.has(cell)
 }
