@@ -14,10 +14,11 @@ Should `fill_pockets` also wall up floor that's already fixed? Its ticket says t
 8. Unless I set `keep_unproved`, no puzzle that I'm given can be solved for less than `min_moves`.
 9. The search gives up only once it holds as many boards as I allowed.
 10. Every puzzle starts with at least `min_away` empty homes.
-11. If every cost is 1, `min_away` is 0 and `fill_pockets` is off, I get exactly the puzzle and report, or the failure, that I got before there were costs.
+11. Outside the cases that the README lists under "Saved seeds", I get exactly the puzzle and report, or the failure, that I got from earlier versions.
 12. A solution never comes back to a board that it has been on.
 13. The options and the board's size limit a call's time and memory, however many boards free moves reach.
 14. Filling pockets changes no cell that's outside a pocket.
+15. In a goal that I draw, an incidental piece standing on a bare cell never spoils a win.
 
 ## Other rules
 - If the search runs out of room with a bound under `min_moves`, the candidate is discarded as `unproved`, unless `keep_unproved` is set. With a bound of `min_moves` or more, it's kept. `only_shortest` discards both kinds, whatever `keep_unproved` says.

@@ -105,9 +105,10 @@ Fixed terrain never changes, so floor that your goal drew, or that a move needed
 - **Costs.** `rules.add` takes a `cost` from 0 to 1,000, which is 1 by default, and `rules.moves` has each move's. Moves that share a name may differ in cost. `puzzle.cost` is the sum over the solution's steps. `min_moves`, `max_moves`, `at_least(n)` and `moves_saved` all count cost, and `shortest` means that no solution costs less. One of equal cost may have fewer steps. A move of cost 0 is free, and a start that free moves alone can win is too easy.
 - **Symbols** may stand for several cells. A cell that both pictures allow on a square stays as it is. Any other cell of "before" turns into the cell of "after" that has the same terrain, and blocks the move if there's none. Moves can't change terrain, so make a door that opens, or a hole that fills, a piece.
 - **Goals.** Put every piece on the solved board, since undecided cells only become terrain. A symbol there is the first of its cells, and a win accepts any of them.
+- **Incidental pieces** may end up anywhere. A win ignores the squares whose symbols you list in `incidental`. And wherever it accepts a bare cell, it accepts that terrain with an incidental piece on it, which is any cell that one of those symbols stands for. So list the keeper on each terrain, as `@` does above. Other pieces spoil a win on a bare cell that you drew, unless its symbol is incidental too.
 - **Homes.** A home is a point that a win depends on, and that has a piece on the solved board. Incidental pieces and bare terrain make none. A home is empty if the start has none of the cells that the goal accepts there, so a crate on another crate's target fills it.
 - **More terrain.** A move can fix a cell as something like sand if you list that in `Rules.new`'s `other_terrain`.
-- **Without text,** use `Patch.new`, and `Goal.new` with `want` and `place`.
+- **Without text,** use `Patch.new`, and `Goal.new` with `want` and `place`. A win then accepts just the cells that you give to `want`, and a piece that you `place` is incidental.
 - **To play a puzzle,** use `rules.legal_steps`, `rules.apply`, `rules.play` and `goal.is_met`. A `Step` has a move's index in `rules.moves`, and the point where the first piece of its "before" picture stands.
 
 ## Options
@@ -144,6 +145,11 @@ Growth heads straight for each filled home, so homes that are far apart usually 
 For example, the crates demo's goal with 30 to 50 moves and `obstacle_percent` 30 fails for 3 of seeds 0 to 19, mostly as `too_easy`. All 20 give a puzzle with `obstacle_percent` 60, or with `max_attempts` 400.
 
 ### Saved seeds
+A seed that you saved from an earlier version may give another result if:
+- your goal is a picture, and its wins changed when incidental pieces were allowed on its bare cells
+
+Otherwise it gives the same puzzle and report, or the same failure, apart from what follows.
+
 Before `keep_unproved` was added, a puzzle with a bound under `min_moves` was kept. Such a seed now gives another puzzle, or fails. To get its puzzle back, set `keep_unproved: true`, and leave the other options as they were, including `max_boards`. Every other seed gives the same puzzle as before. Costs and `min_away` change no puzzle, report or failure, so long as every cost is 1 and `min_away` is 0.
 
 `fill_pockets` draws no chances, so a saved Sokoban seed comes back with the same solution, cost and report, and only its pockets changed. If your game has a move that reaches past an obstacle or round a corner, such as a hop, a pocket can matter to play. The search looks at the filled board, so that seed may give another report, another puzzle, or none.
@@ -194,9 +200,10 @@ These hold for any cell type, rules, goal, options and seed. They assume that yo
 - A move only fixes the cells that it needs: those that it could change, and those where some terrain would block it.
 - A step is allowed just when each square of its patch lists the cell that's under it. Beyond the edge, that's an obstacle that can't change. The step changes those cells as the patch says, and no others.
 - A goal is met just when each point that was given to `want` has one of the cells that were given with it.
+- A goal that's read from a picture is met just when each square that's neither `?` nor incidental has one of its symbol's cells, or has an incidental piece on terrain that's one of them. So an incidental piece on a bare cell never spoils a win.
 
 ## What's only tested
-- That pictures become the right patches, rotations and goals. The proofs take those as the definition of your game. They're compared with separate models of Sokoban, sliding and randomly invented games.
+- That pictures become the right patches, rotations and solved boards. The proofs take those as the definition of your game. They're compared with separate models of Sokoban, sliding and randomly invented games.
 - That `generate` finds puzzles where there are some. The proofs would let it discard every candidate, even one that's proved hard enough or that `keep_unproved` should keep.
 - That saved seeds give the same puzzles as before. A few are written out in the tests.
 - That turning `fill_pockets` on leaves a seed's other cells as they were with it off, and a Sokoban seed's solution, cost and report. The proofs are about one call, and don't compare two.

@@ -3,10 +3,9 @@ import ./draft { fill }
 import ./samples { Tile, pushing, scattered, sliding, tiles }
 import ./grid { Point }
 
-fn grown(rules: Rules<Tile>, picture: Str, max_moves: Size) -> (Text, Int) {
+fn grown(rules: Rules<Tile>, picture: Str, max_moves: Size, incidental: Str = "@") -> (Text, Int) {
   var rng = random.new(0)
-  line =
-    grow(rules, tiles().goal(picture, incidental: "@"), Aim { max_moves, breadth: 10 }, edit rng)
+  line = grow(rules, tiles().goal(picture, incidental), Aim { max_moves, breadth: 10 }, edit rng)
   (line.start.draw(tile => tile?.symbol else '?'), line.solution.size)
 }
 
@@ -39,7 +38,7 @@ test "walking about on a solved board isn't counted" {
 test "a move that takes its piece off the board can be undone" {
   var rules = Rules<Tile>.new(:floor, :wall)
   rules.add("leave", tiles().patch("@o", ".o"))
-  expect grown(rules, "?.o", 5) == ("?@o", 1)
+  expect grown(rules, "?.o", 5, incidental: "") == ("?@o", 1)
 }
 
 test "a line solves its start however the rest is filled, and only with its last step" {

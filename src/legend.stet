@@ -46,7 +46,8 @@ pub fn Legend.patch(self, before: Str, after: Str) -> Patch<C>
 }
 
 // Reads a solved board, on which ? is undecided and any other symbol is the first of its cells. A
-// win has to match every symbol, apart from those that are listed in `incidental`.
+// win has to match every symbol, apart from those that are listed in `incidental`. Their pieces may
+// end up anywhere, so wherever a win accepts a bare cell, it accepts one of them on that terrain.
 pub fn Legend.goal(self, picture: Str, incidental: Str = "") -> Goal<C>
     fails SymbolError | UnevenRow {
   claim if succeeds and symbols_in(picture) returns symbols {
@@ -72,13 +73,33 @@ pub fn Legend.goal(self, picture: Str, incidental: Str = "") -> Goal<C>
     first = cells.first() else continue
     at = symbols.point_of(index)
     {
-      if unwanted.has(symbols.cells[index]) { goal.place(at, first) } else { goal.want(at, cells) }
+      if unwanted.has(symbols.cells[index]) {
+        goal.place(at, first)
+      } else {
+        goal.want(at, @with_incidental(cells, unwanted))
+      }
     } catch _ {
       panic("each square of the picture is on the board, and is decided once")
     }
   }
 
   goal
+}
+
+// Returns the cells, and then each that an incidental symbol stands for, if its terrain is among
+// them.
+fn Legend.with_incidental(self, cells: [C], incidental: [Char]) -> List<C> {
+  claim every cell: C {
+    result.has(cell)
+      == (cells.has(cell) or (cells.has(cell.terrain()) and @is_incidental(cell, incidental)))
+  }
+
+  var accepted = copy cells
+  for symbol in incidental {
+    accepted.extend(@meanings[symbol].filter(cell => cells.has(cell.terrain())))
+  }
+
+  accepted
 }
 
 fn symbols_in(picture: Str) -> Grid<Char> {
