@@ -1,8 +1,5 @@
 # Notes
 
-## Open question
-Should `fill_pockets` also wall up floor that's already fixed? Its ticket says that every cell of a pocket becomes an obstacle, but rule 2 says that fixed terrain never changes. They clash when a pocket has floor that the goal drew, or that a move needed, such as the place where a hop over a wall lands. Filling that could also break rule 1. So for now that floor stays, and the rest of its pocket is filled: the goal `*@.#.??` starts as `o$@#.##`.
-
 ## Rules that must always hold
 1. Playing the solution that I'm given always reaches my goal.
 2. A cell's terrain never changes once it's fixed: not by a move, an undo or the final fill.
@@ -41,5 +38,5 @@ Should `fill_pockets` also wall up floor that's already fixed? Its ticket says t
 - When cells have to be fixed, each name of a move gets the same chance, once enough homes are empty. So give the variants of one move, such as a slide's lengths, one name.
 - Rotating a patch moves its squares, and doesn't change its cells. Patches are never mirrored.
 - A patch is refused if it changes nothing, or if no square of its "before" picture has to hold a piece.
-- A pocket is a group of bare floor cells, of any size and joined by their sides, with only bare obstacles or the board's edge beside it on the start. With `fill_pockets`, each of its cells that was left for the fill becomes an obstacle, at any `obstacle_percent`.
+- A pocket is a group of bare floor cells, of any size and joined by their sides, with only bare obstacles or the board's edge beside it on the start. With `fill_pockets`, each of its cells that was left for the fill becomes an obstacle, at any `obstacle_percent`. Floor that the goal drew, or that a move needed, stays.
 - Filling pockets draws no chances, and comes before the search, so the report is about the board that I get. A Sokoban seed keeps its solution, cost and report. If a move can reach past an obstacle or round a corner, they may change, and so may the candidate that's kept.
