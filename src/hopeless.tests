@@ -1,0 +1,44 @@
+// Requests that plainly have no puzzle, and some like them that do.
+
+import ./generator { NoPuzzle, Options, Puzzle, generate }
+import ./goal { Goal }
+import ./grid { Point }
+import ./samples { Tile, pushing }
+
+fn large_goal(crate: (Int, Int), keeper: (Int, Int), walls: [(Int, Int)] = []) -> Goal<Tile> {
+  var goal = Goal<Tile>.new(20, 20)
+  goal.want(Point { x: crate.0, y: crate.1 }, [:crate_on_target])
+  goal.place(Point { x: keeper.0, y: keeper.1 }, :keeper)
+  for (x, y) in walls { goal.want(Point { x, y }, [:wall]) }
+  goal
+}
+
+// Draws the start without the rows and columns of wall that surround it.
+fn cropped(puzzle: Puzzle<Tile>) -> Text {
+  open = puzzle.start.points_where(tile => tile is not :wall)
+  (columns, rows) = (open.map(at => at.x).sorted(), open.map(at => at.y))
+  lines = puzzle.start.draw(tile => tile.symbol).lines().map(line => copy line)
+  lines[rows[0]..rows[rows.size - 1] + 1]
+    .map(line => line[columns[0]..columns[columns.size - 1] + 1])
+    .join("/")
+}
+
+const five_to_ten = Options { min_moves: 5, max_moves: 10 }
+
+test "a crate that's walled in is refused at once, but too few homes come first" {
+  goal = large_goal(crate: (0, 0), keeper: (5, 5), walls: [(1, 0), (0, 1)])
+  (min_away, counts) = each((0, NoPuzzle { stuck: 100 }), (2, NoPuzzle { at_home: 100 }))
+  expect generate(pushing(), goal, Options { ..five_to_ten, min_away }, 0) fails NoPuzzle(found)
+    and found == counts
+}
+
+test "a crate with one way out gives the puzzles that it always has" {
+  goal = large_goal(crate: (0, 0), keeper: (0, 1), walls: [(1, 0)])
+  expect List.filled_by(5, seed => cropped(generate(pushing(), goal, five_to_ten, seed))) == [
+    "o##/.##/.##/.##/.##/..#/.##/.$@/..#/.##",
+    "o#/.#/../.#/.#/.#/.#/../$#/.#/.#/@#",
+    "o#######/..######/...$...@/..######/.#######",
+    "o##/@##/.$./...",
+    "o##/.##/$##/.##/..#/.##/.##/.../.#./##@",
+  ]
+}
