@@ -1,7 +1,7 @@
 // Invents odd games, with wildcards, captures and holes in their patches, and compares the package
 // with a model that lays the original pictures on the board.
 
-import backward { Cell, Cost, Goal, Grid, Options, Patch, Point, Rules }
+import backward { Cell, Cost, Goal, Grid, NoPuzzle, Options, Patch, Point, Rules }
 import random { Rng }
 import ../src/model { without_pockets }
 
@@ -353,4 +353,73 @@ test "filling pockets changes just the cells of pockets that no move needed" (se
 test "invented games have both spare and fixed floor in their pockets" {
   counts = List.filled_by(400, seed => check_pockets(seed))
   expect counts.sum(cells => cells.filled) >= 10 and counts.sum(cells => cells.fixed) >= 10
+}
+
+// A small goal with one or two homes, and some walls, sand and bare floor that may hem them in.
+fn cramped_goal(edit rng: Rng) -> Goal<Square> {
+  var goal = Goal<Square>.new(rng.between(2, 4), rng.between(2, 3))
+  for index, at in rng.sample(goal.arrangement.points_where(_ => true), rng.between(1, 4)) {
+    match if index == 0 { 0 } else { rng.below(7) } {
+      0 => goal.want(at, standing(rng.between(1, 2)))
+      1 => goal.want(at, [floor] + standing(2))
+      2 => goal.want(at, [wall])
+      3 => goal.place(at, Square { ..sand, piece: 2 })
+      else => goal.place(at, wall)
+    }
+  }
+
+  goal
+}
+
+// Returns each board that's solved but for the squares under a drawing, which hold any cells that
+// it allows and that the goal's terrain does too.
+fn boards_under(drawing: Drawing, goal: Goal<Square>, placement: Placement) -> List<Grid<Square>> {
+  var boards: List<Grid<Square>> = [goal.arrangement.map(given => given else floor)]
+  for index, allowed in drawing.before.cells {
+    at = placement.point_of(index)
+    given = goal.arrangement.get(at) else continue
+    if allowed.is_empty() { continue }
+    squares = allowed.filter(square => given is none or given?.ground == square.ground)
+    boards = boards.flat_map(board => squares.map(square => {
+      var changed = copy board
+      changed.put(at, square)
+      changed
+    }))
+  }
+
+  boards
+}
+
+fn could_be_winning(drawing: Drawing, goal: Goal<Square>) -> Bool {
+  placements(goal.arrangement.width, goal.arrangement.height).any(placement => {
+    boards_under(drawing, goal, placement).any(board => {
+      not goal.is_met(board) and stamp(drawing, board, placement) is some(end) and goal.is_met(end)
+    })
+  })
+}
+
+// Returns false if the game that the seed invents has a move that could be the winning one.
+fn check_unwinnable_game(seed: Int) -> Bool {
+  var rng = random.new(seed)
+  costs = List.filled_by(3, _ => Cost(rng.below(6)))
+  Game { drawings, rules, .. } = random_game(edit rng, costs)
+  goal = cramped_goal(edit rng)
+
+  // A call that made its attempts would never end.
+  options = Options { min_moves: 1, max_moves: rng.between(1, 4), max_attempts: 1 << 56 }
+  for index, drawing in drawings {
+    if costs[index] <= options.max_moves and could_be_winning(drawing, goal) { return false }
+  }
+
+  expect backward.generate(rules, goal, options, seed) fails NoPuzzle(counts)
+    and counts == NoPuzzle { stuck: 1 << 56 }
+  true
+}
+
+test "if no move within max_moves could be the winning one, no attempt is made" (seed: Int) {
+  _ = check_unwinnable_game(seed)
+}
+
+test "many invented games have no winning move" {
+  expect List.filled_by(200, seed => check_unwinnable_game(seed)).count(has_none => has_none) >= 50
 }
