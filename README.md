@@ -140,6 +140,8 @@ Each discarded candidate costs another attempt. `NoPuzzle`'s counts say what to 
 - **Mostly `stuck`.** Give the goal more undecided cells, lower `min_moves`, or raise `breadth`. Check that the moves' costs can add up to something within the limits.
 - **Mostly `at_home`.** Lower `min_away`. Or raise `max_moves`, since emptying each home costs something, and so does getting there unless walks are free. Or leave undecided cells around the homes, so that their pieces can be pulled off. If the call fails at once, `min_away` is more than the goal's number of homes.
 
+A call fails at once, with every attempt `stuck`, if no move that costs `max_moves` or less could be the winning one, given the goal's terrain and the board's edge. A crate that's walled in does that. A `min_away` above the number of homes comes first, as `at_home`. Other hopeless requests may be slow to fail, since each attempt can use up the whole board.
+
 Growth heads straight for each filled home, so homes that are far apart usually work if walks are free. They may fail if the goal's own walls force a long detour, or if the walks between them cost more than `max_moves` allows. A `min_away` that no start can meet is slow to fail, at over a second for each attempt on a 20 by 20 board, so try a new goal with a low `max_attempts`.
 
 For example, the crates demo's goal with 30 to 50 moves and `obstacle_percent` 30 fails for 3 of seeds 0 to 19, mostly as `too_easy`. All 20 give a puzzle with `obstacle_percent` 60, or with `max_attempts` 400.
@@ -175,6 +177,7 @@ These hold for any cell type, rules, goal, options and seed. They assume that yo
 **The call**
 - `generate` ends without a panic, and the same arguments give the same result. Nothing proves that it ends soon, or that it finds a puzzle.
 - If it fails, `NoPuzzle`'s four counts add up to `max_attempts`.
+- The check for a winning move finds every step within `max_moves` that wins on some board with the goal's terrain.
 
 **The solution**
 - Playing it reaches the goal. The goal isn't met at the start, or before the last step.
@@ -205,6 +208,7 @@ These hold for any cell type, rules, goal, options and seed. They assume that yo
 ## What's only tested
 - That pictures become the right patches, rotations and solved boards. The proofs take those as the definition of your game. They're compared with separate models of Sokoban, sliding and randomly invented games.
 - That `generate` finds puzzles where there are some. The proofs would let it discard every candidate, even one that's proved hard enough or that `keep_unproved` should keep.
+- That a request with no winning move fails at once.
 - That saved seeds give the same puzzles as before. A few are written out in the tests.
 - That turning `fill_pockets` on leaves a seed's other cells as they were with it off, and a Sokoban seed's solution, cost and report. The proofs are about one call, and don't compare two.
 - That a move has the cost that it was added with, and that a solution never comes back to a board.

@@ -2,6 +2,7 @@
 
 import random
 import ./draft { Draft, Percent, fill, is_fill_of }
+import ./ending { winning_steps }
 import ./goal { Goal, has_empty_homes }
 import ./grid { Grid, Point }
 import ./growth { Aim, grow, has_only_needed_cells }
@@ -71,7 +72,7 @@ pub data SearchReport {
 
 // Every candidate was discarded. Each field counts those that were discarded for one reason.
 pub data NoPuzzle {
-  // Backward play never reached a cost from `min_moves` to `max_moves`.
+  // Backward play never reached a cost from `min_moves` to `max_moves`, or plainly couldn't.
   stuck: Int = 0,
   // The search found a solution that costs less than `min_moves`.
   too_easy: Int = 0,
@@ -168,6 +169,11 @@ pub fn generate<C: Cell>(rules: Rules<C>, goal: Goal<C>, options: Options, seed:
   }
 
   if options.min_away > goal.homes().size { fail NoPuzzle { at_home: options.max_attempts } }
+
+  // Growth would use up the whole board in each attempt, before it found that it was stuck.
+  if winning_steps(rules, goal, options.max_moves).is_empty() {
+    fail NoPuzzle { stuck: options.max_attempts }
+  }
 
   aim = Aim {
     min_moves: options.min_moves,

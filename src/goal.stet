@@ -82,6 +82,16 @@ internal fn Goal.is_met_by_draft(self, draft: Grid<C?>) -> Bool {
   @wants.all(want => draft.get(want.at) is some(some(cell)) and want.any_of.has(cell))
 }
 
+// Returns the cells that a win accepts at each point that it depends on.
+internal fn Goal.accepted(self) -> Map<Point, List<C>> {
+  claim every at, _ in result { @arrangement.has(at) }
+  claim every board: Grid<C> {
+    @is_met(board) == every at, cells in result { board.get(at) is some(cell) and cells.has(cell) }
+  }
+
+  Map.of(@wants, want => (want.at, want.any_of))
+}
+
 internal fn Goal.homes(self) -> List<Point> {
   @wants.filter(want => want.is_home()).map(want => want.at)
 }
