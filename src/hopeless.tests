@@ -42,3 +42,24 @@ test "a crate with one way out gives the puzzles that it always has" {
     "o##/.##/$##/.##/..#/.##/.##/.../.#./##@",
   ]
 }
+
+test "limits that the costs can't meet are refused at once, but too few homes come first" {
+  goal = large_goal(crate: (10, 10), keeper: (11, 10))
+  (rules, min_moves, max_moves) = each((pushing(push: 100), 30, 50), (pushing(3, 5), 7, 7))
+  (min_away, counts) = each((0, NoPuzzle { stuck: 100 }), (2, NoPuzzle { at_home: 100 }))
+  expect generate(rules, goal, Options { min_moves, max_moves, min_away }, 0) fails NoPuzzle(found)
+    and found == counts
+}
+
+test "limits that the costs can just meet give the puzzles that they always have" {
+  goal = large_goal(crate: (10, 10), keeper: (11, 10))
+  (rules, min_moves, max_moves, starts) = each(
+    (pushing(push: 100), 30, 100, ["o$@", "o$@", "o.#/$../@##", "o$@", "o$@/#.#"]),
+    (pushing(3, 5), 8, 8, ["o$.@", "##@/o$.", "o$./..@/.##", "o$./##@", "o$.@/#.##"]),
+  )
+
+  for seed, start in starts {
+    puzzle = generate(rules, goal, Options { min_moves, max_moves }, seed)
+    expect cropped(puzzle) == start and puzzle.cost == max_moves
+  }
+}
