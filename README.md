@@ -137,10 +137,14 @@ If the search finds a shortcut, that becomes the solution, and `search.moves_sav
 Each discarded candidate costs another attempt. `NoPuzzle`'s counts say what to change:
 - **Mostly `unproved`.** Raise `max_boards`, which takes more memory, or turn off `only_shortest`. If the board is too large to prove, set `keep_unproved`. You then get the first candidate that wasn't found too easy, and it may cost far less than `min_moves`.
 - **Mostly `too_easy`.** Raise `obstacle_percent`, since open floor makes shortcuts, or lower `min_moves`. Both tend to make a slow call faster too. Or raise `max_attempts`, and wait longer.
-- **Mostly `stuck`.** Give the goal more undecided cells, lower `min_moves`, or raise `breadth`. Check that the moves' costs can add up to something within the limits.
+- **Mostly `stuck`.** Give the goal more undecided cells, lower `min_moves`, or raise `breadth`. If the call fails at once, see below.
 - **Mostly `at_home`.** Lower `min_away`. Or raise `max_moves`, since emptying each home costs something, and so does getting there unless walks are free. Or leave undecided cells around the homes, so that their pieces can be pulled off. If the call fails at once, `min_away` is more than the goal's number of homes.
 
-A call fails at once, with every attempt `stuck`, if no move that costs `max_moves` or less could be the winning one, given the goal's terrain and the board's edge. A crate that's walled in does that. A `min_away` above the number of homes comes first, as `at_home`. Other hopeless requests may be slow to fail, since each attempt can use up the whole board.
+A call fails at once, with every attempt `stuck`, if:
+- no move that costs `max_moves` or less could be the winning one, given the goal's terrain and the board's edge, as when the only crate is walled in
+- or no sum of the moves' costs lies within the limits.
+
+A `min_away` above the number of homes comes first, as `at_home`. Other hopeless requests may be slow to fail, since each attempt can use up the whole board.
 
 Growth heads straight for each filled home, so homes that are far apart usually work if walks are free. They may fail if the goal's own walls force a long detour, or if the walks between them cost more than `max_moves` allows. A `min_away` that no start can meet is slow to fail, at over a second for each attempt on a 20 by 20 board, so try a new goal with a low `max_attempts`.
 
@@ -177,7 +181,7 @@ These hold for any cell type, rules, goal, options and seed. They assume that yo
 **The call**
 - `generate` ends without a panic, and the same arguments give the same result. Nothing proves that it ends soon, or that it finds a puzzle.
 - If it fails, `NoPuzzle`'s four counts add up to `max_attempts`.
-- The check for a winning move finds every step within `max_moves` that wins on some board with the goal's terrain.
+- The two checks that make it fail at once as `stuck` overlook nothing. One finds every step within `max_moves` that wins on some board with the goal's terrain. The other only says no if no steps at all have a cost within the limits.
 
 **The solution**
 - Playing it reaches the goal. The goal isn't met at the start, or before the last step.
@@ -208,7 +212,7 @@ These hold for any cell type, rules, goal, options and seed. They assume that yo
 ## What's only tested
 - That pictures become the right patches, rotations and solved boards. The proofs take those as the definition of your game. They're compared with separate models of Sokoban, sliding and randomly invented games.
 - That `generate` finds puzzles where there are some. The proofs would let it discard every candidate, even one that's proved hard enough or that `keep_unproved` should keep.
-- That a request with no winning move fails at once.
+- That a request with no winning move, or no sum of costs within its limits, fails at once.
 - That saved seeds give the same puzzles as before. A few are written out in the tests.
 - That turning `fill_pockets` on leaves a seed's other cells as they were with it off, and a Sokoban seed's solution, cost and report. The proofs are about one call, and don't compare two.
 - That a move has the cost that it was added with, and that a solution never comes back to a board.

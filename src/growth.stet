@@ -17,6 +17,7 @@ import ./patch { Cell, Spot, has_piece }
 import ./pursuit { Pursuit, gap_to }
 import ./rules { Rules, Step, lies_on, max_cost, point_under }
 import ./search { has_no_early_win, solves }
+import ./sums { cost_unit }
 import ./trail { PathId, Trail, empty_path, keeps_paths }
 
 part proofs/growth
@@ -85,6 +86,8 @@ pub fn grow<C: Cell>(rules: Rules<C>, goal: Goal<C>, aim: Aim, edit rng: Rng) ->
   claim has_only_needed_cells(rules, goal, result.start)
 
   var best = Line<C> { start: goal.arrangement, solution: [], cost: 0 }
+
+  // If growth aimed for a cost that's no multiple of this, it would use up the board.
   unit = cost_unit(rules, aim.max_moves) else return best
   distances = aim.max_moves / unit
   pursuit = Pursuit.new(if aim.min_away > 0 { goal.homes() } else { [] }, edit rng)
@@ -149,20 +152,6 @@ fn Grower.away(self, draft: Draft<C>) -> Size {
 // homes, and then length.
 fn Grower.rank(self, start: Draft<C>, cost: Size) -> (Bool, Size, Size) {
   (cost >= @aim.min_moves, @away(start), cost)
-}
-
-// Returns the largest number that every line's cost is a multiple of, or none if every line is
-// free. If growth aimed for a cost that's no such multiple, it would go on until the board was used
-// up.
-fn cost_unit<C: Cell>(rules: Rules<C>, max_moves: Size) -> Size? {
-  claim if result is some(unit) { 1 <= unit <= max_moves }
-
-  var unit = 0
-  for move in rules.moves {
-    if move.cost <= max_moves { unit = unit.gcd(move.cost) }
-  }
-
-  if unit == 0 { none } else { unit }
 }
 
 // Many drafts may meet the goal, and any of them ends the game. So distance is counted from all

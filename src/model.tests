@@ -163,7 +163,9 @@ pub fn has_sum_within(costs: [Int], least: Int, most: Int) -> Bool {
   last = paid.last() else return false
   var totals = Set<Int>.of([0])
   for cost in paid[..paid.size - 1] {
-    for total in totals.keys() { totals.extend(List.filled_by(last, count => total + count * cost)) }
+    for total in totals.keys() {
+      totals.extend(List.filled_by(last, count => total + count * cost))
+    }
   }
 
   totals.any(total => total <= most and total + (most - total) / last * last >= least)
