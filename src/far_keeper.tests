@@ -1,5 +1,6 @@
 // Goals whose incidental pieces are far from every home.
 
+import random { Rng }
 import ./generator { Options, Puzzle, generate }
 import ./goal { Goal }
 import ./grid { Point }
@@ -8,11 +9,49 @@ import ./samples { Tile, pushing }
 fn open_cells(puzzle: Puzzle<Tile>) -> Int { puzzle.start.cells.count(tile => tile is not :wall) }
 
 test "a short puzzle doesn't sprawl though the keeper is far from the crate" {
-  (side, crate, walk, min_moves, max_moves) =
+  (size, crate, walk, min_moves, max_moves) =
     each((50, 25, 1, 5, 10), (50, 25, 0, 3, 5), (40, 37, 1, 5, 10))
-  var goal = Goal<Tile>.new(side, side)
+  var goal = Goal<Tile>.new(size, size)
   goal.want(Point { x: crate, y: crate }, [:crate_on_target])
   goal.place(Point { x: 0, y: 0 }, :keeper)
   puzzle = generate(pushing(walk), goal, Options { min_moves, max_moves }, each(0..10))
   expect open_cells(puzzle) < 200
+}
+
+const side = 24
+
+// The keeper is near the top, and one or two crates are near the bottom. There may be a wall
+// between them with one gap, a nearer crate that's walled in, and floor by the keeper that has to
+// end bare.
+fn far_goal(edit rng: Rng) -> Goal<Tile> {
+  var goal = Goal<Tile>.new(side, side)
+  keeper = Point { x: rng.below(side), y: rng.below(3) }
+  goal.place(keeper, :keeper)
+  for x in rng.sample(List.filled_by(side, x => x), rng.between(1, 2)) {
+    goal.want(Point { x, y: rng.between(17, 20) }, [:crate_on_target])
+  }
+
+  if rng.below(2) == 0 {
+    gap = rng.below(side)
+    for x in 0..side {
+      if x != gap { goal.place(Point { x, y: 13 }, :wall) }
+    }
+  }
+
+  if rng.below(2) == 0 {
+    goal.want(Point { x: 0, y: 9 }, [:crate_on_target])
+    for (x, y) in [(0, 8), (1, 9), (0, 10)] { goal.place(Point { x, y }, :wall) }
+  }
+
+  if rng.below(2) == 0 { goal.want(Point { ..keeper, y: 3 }, [:floor, :keeper]) }
+  goal
+}
+
+// The way to a crate is at most three sides long, and 8 moves need fewer cells than one more.
+test "wherever a far keeper is, growth opens little more than its way to a crate" {
+  seed = each(0..40)
+  var rng = random.new(seed)
+  (rules, goal) = (pushing(), far_goal(edit rng))
+  options = Options { min_moves: 4, max_moves: 8 }
+  expect open_cells(generate(rules, goal, options, seed)) <= 4 * side
 }
