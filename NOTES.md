@@ -30,12 +30,13 @@
 - Growth stops 10 rounds after its line has all that I asked for, and has no room under `max_moves` for the dearest move. So with mixed costs, a puzzle may stop short of `max_moves` on a board that has room.
 - At each distance, free moves add at most 10 times `breadth` positions to backward play, or one for each cell if that's more.
 - Until a position has `min_away` empty homes, growth fixes the cells nearest to a filled home, whatever the move's name. It gives a home up after more than 20 rounds in a row come no nearer to emptying it.
+- If no incidental piece is within five cells of a home, and `min_away` is 0, growth first fixes the cells that are nearest to a step that could fill a home, whatever the move's name. It measures that from side to side, round the goal's obstacles and homes.
 - Growth measures distance in cost, from the winning positions that it knows of. When it comes to another, it measures again, but at most 100 times for each move that it fixes cells for.
 - A step costs what its move does, from 0 to 1,000, and 1 by default. `min_moves`, `max_moves`, `at_least(n)` and `moves_saved` count cost.
 - A start that free moves alone can win is too easy. Boards that they reach count toward `max_boards`.
 - A home is a point that a win depends on, and that has a piece on the solved board. It's empty if the start has none of the cells that the goal accepts there.
 - A candidate is `stuck` if backward play never reached a cost within the limits, and `at_home` if it did, but never with enough empty homes. If `min_away` is more than the number of homes, every attempt is `at_home`, and none is made.
-- When cells have to be fixed, each name of a move gets the same chance, once enough homes are empty. So give the variants of one move, such as a slide's lengths, one name.
+- When cells have to be fixed, each name of a move gets the same chance, unless growth is heading for a home. So give the variants of one move, such as a slide's lengths, one name.
 - Rotating a patch moves its squares, and doesn't change its cells. Patches are never mirrored.
 - A patch is refused if it changes nothing, or if no square of its "before" picture has to hold a piece.
 - A pocket is a group of bare floor cells, of any size and joined by their sides, with only bare obstacles or the board's edge beside it on the start. With `fill_pockets`, each of its cells that was left for the fill becomes an obstacle, at any `obstacle_percent`. Floor that the goal drew, or that a move needed, stays.

@@ -129,6 +129,8 @@ At each distance, free moves may add up to 10 times `breadth` more positions, or
 
 Backward play also keeps up to `max_moves` times `breadth` winning positions, or one for each cell if that's more. That's enough for one incidental piece. If you have several, and `NoPuzzle` says that the candidates were stuck, raise `breadth`, or put those pieces near the ones that a win depends on.
 
+If no incidental piece is within five cells of a home, growth first leads one there, round any obstacles that the goal drew. The corridor that it takes stays in the puzzle, so put the keeper near a crate if you don't want one.
+
 Games in which most pieces are incidental, such as a keeper that has to reach an exit past loose crates, grow poorly. Their lines pass close to wins that backward play never saw, so most candidates turn out to be too easy.
 
 If the search finds a shortcut, that becomes the solution, and `search.moves_saved` says what it saved. If it runs out of room, the verdict is `at_least(n)`, and with free moves n may be 0. If n is under `min_moves`, the candidate may be too easy, so it's discarded and counted in `NoPuzzle`'s `unproved`.
@@ -153,6 +155,7 @@ For example, the crates demo's goal with 30 to 50 moves and `obstacle_percent` 3
 ### Saved seeds
 A seed that you saved from an earlier version may give another result if:
 - your goal is a picture, and its wins changed when incidental pieces were allowed on its bare cells
+- or your goal has incidental pieces, but none within five cells of a home, counting across plus down.
 
 Otherwise it gives the same puzzle and report, or the same failure, apart from what follows.
 
@@ -217,6 +220,7 @@ These hold for any cell type, rules, goal, options and seed. They assume that yo
 - That turning `fill_pockets` on leaves a seed's other cells as they were with it off, and a Sokoban seed's solution, cost and report. The proofs are about one call, and don't compare two.
 - That a move has the cost that it was added with, and that a solution never comes back to a board.
 - That growth finds starts with enough empty homes, and that a `min_away` above the number of homes fails at once.
+- That a keeper that's far from the homes is led to one without opening much else.
 - That growth stops fixing cells once its line is long enough. The proofs would let it go on, and fix cells for every move that backward play can reach.
 - That `boards_seen` is how many boards the search really held. The proofs would let it stop as soon as it knew that those within a cost of n wouldn't fit.
 - That `moves_saved` is measured from the line that was grown, and that `NoPuzzle` gives the right reasons and advice.

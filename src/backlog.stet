@@ -7,8 +7,8 @@ import ./rules { Step }
 pub data Priority {
   // How many homes were empty where the step was held up, up to `min_away`.
   away: Size,
-  // If those were enough, this is that position's distance from the goal. Otherwise it's minus the
-  // gap between the step and a filled home.
+  // If those were enough, this is that position's distance from the goal, or the `Approach`'s
+  // score if that's 0. Otherwise it's minus the gap between the step and a filled home.
   score: Int,
   // The index of that home, among those that growth is pursuing.
   home: Size = 0,
@@ -46,14 +46,15 @@ pub fn Backlog.add(edit self, name: Str, priority: Priority, step: Step) {
 
 pub fn Backlog.highest(self) -> Priority? { @queues.map((_, queue) => queue.priority).max() }
 
-// Returns each name's steps. But until some come from a position with `min_away` empty homes, it
-// only returns those of the highest priority.
+// Returns each name's steps. But while growth is heading for a home, it only returns those of the
+// highest priority.
 pub fn Backlog.choices(self, min_away: Size) -> List<List<Step>> {
   claim every steps in result {
     not steps.is_empty() and every step in steps { @has(step) }
   }
 
   highest = @highest() else return []
-  chosen = @queues.values().filter(queue => highest.away >= min_away or queue.priority == highest)
+  is_steered = highest.away < min_away or highest.score < 0
+  chosen = @queues.values().filter(queue => not is_steered or queue.priority == highest)
   chosen.map(queue => queue.steps)
 }

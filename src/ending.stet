@@ -15,6 +15,10 @@ type Ending<C: Cell> { rules: read Rules<C>, solved: read Draft<C>, accepted: Ma
 // no account of which pieces the game has, or whether they could get there.
 pub fn winning_steps<C: Cell>(rules: Rules<C>, goal: Goal<C>, budget: Size) -> List<Step> {
   claim never panics
+  claim every step in result {
+    step.move < rules.moves.size and goal.arrangement.has(step.at)
+  }
+
   claim every board: Grid<C> {
     every step: Step {
       if is_winning(rules, goal, board, step) and rules.step_cost(step) <= budget {
@@ -47,7 +51,7 @@ pub fn winning_steps<C: Cell>(rules: Rules<C>, goal: Goal<C>, budget: Size) -> L
 fn Ending.anchors_of(self, patch: Patch<C>) -> List<Point> {
   proved require every at, _ in @accepted { @solved.has(at) }
   claim never panics
-  claim @lists_anchors(patch, patch.spots, result)
+  claim @lists_anchors(patch, patch.spots, result) and every at in result { @solved.has(at) }
 
   var anchors = List<Point>()
   for done, spot in patch.spots {

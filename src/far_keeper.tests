@@ -55,3 +55,26 @@ test "wherever a far keeper is, growth opens little more than its way to a crate
   options = Options { min_moves: 4, max_moves: 8 }
   expect open_cells(generate(rules, goal, options, seed)) <= 4 * side
 }
+
+// If growth also fixed cells to pull the loose crates about, there would be too many wins to
+// follow.
+test "loose crates beside a far keeper don't distract growth" {
+  var goal = Goal<Tile>.new(side, side)
+  goal.want(Point { x: 18, y: 18 }, [:crate_on_target])
+  goal.place(Point { x: 0, y: 0 }, :keeper)
+  for (x, y) in [(1, 0), (0, 2), (3, 3)] { goal.place(Point { x, y }, :crate) }
+
+  options = Options { min_moves: 5, max_moves: 10 }
+  expect open_cells(generate(pushing(), goal, options, each(0..5))) <= 2 * side
+}
+
+// These counts are from before growth was steered.
+test "a keeper that's five cells from a home gives the puzzles that it always has" {
+  (x, y, counts) = each((4, 5, [19, 10, 13]), (12, 7, [31, 40, 86]))
+  var goal = Goal<Tile>.new(15, 15)
+  goal.want(Point { x: 7, y: 7 }, [:crate_on_target])
+  goal.place(Point { x, y }, :keeper)
+
+  options = Options { min_moves: 5, max_moves: 10 }
+  expect List.filled_by(3, seed => open_cells(generate(pushing(), goal, options, seed))) == counts
+}

@@ -93,6 +93,8 @@ internal fn Goal.accepted(self) -> Map<Point, List<C>> {
 }
 
 internal fn Goal.homes(self) -> List<Point> {
+  claim every at in result { @arrangement.has(at) }
+
   @wants.filter(want => want.is_home()).map(want => want.at)
 }
 

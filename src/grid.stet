@@ -7,6 +7,11 @@ pub fn Point.plus(self, other: Point) -> Point { Point { x: @x + other.x, y: @y 
 
 pub fn Point.minus(self, other: Point) -> Point { Point { x: @x - other.x, y: @y - other.y } }
 
+pub fn sides_of(at: Point) -> [Point; 4] {
+  Point { x, y } = at
+  [Point { x: x + 1, y }, Point { x, y: y + 1 }, Point { x: x - 1, y }, Point { x, y: y - 1 }]
+}
+
 Point is Shown {
   fn text(self) -> Text { "({@x}, {@y})" }
 }

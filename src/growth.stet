@@ -5,6 +5,7 @@
 // the cells for one more move, as far out as it can.
 
 import random { Rng }
+import ./approach { Approach }
 import ./backlog { Backlog, Priority }
 import ./draft {
   Draft, completes, could_leave, fix_cells_for, has_cells_for, has_terrain_for, is_held_up,
@@ -74,6 +75,7 @@ type Grower<C: Cell> {
   aim: Aim,
   distances: Size,
   pursuit: Pursuit,
+  approach: Approach,
 } where distances >= 1
 
 // Returns the best line that it can grow, as `rank` orders them. Length and distance are measured
@@ -91,7 +93,17 @@ pub fn grow<C: Cell>(rules: Rules<C>, goal: Goal<C>, aim: Aim, edit rng: Rng) ->
   unit = cost_unit(rules, aim.max_moves) else return best
   distances = aim.max_moves / unit
   pursuit = Pursuit.new(if aim.min_away > 0 { goal.homes() } else { [] }, edit rng)
-  var grower = Grower<C> { rules, goal, solved: goal.arrangement, aim, distances, pursuit }
+  approach = Approach.new(rules, goal, aim.max_moves)
+  var grower = Grower<C> {
+    rules,
+    goal,
+    solved: goal.arrangement,
+    aim,
+    distances,
+    pursuit,
+    approach,
+  }
+
   var long_enough = distances * unit, closing_rounds = 0
   while best.cost < long_enough or grower.away(best.start) < grower.aim.min_away {
     // The solved board has the goal's cells, and otherwise only those that a move needed.
@@ -361,7 +373,8 @@ fn Grower.add_waiting(self, edit backlog: Backlog, steps: [Step], draft: Draft<C
   away = @away(draft)
   if away >= @aim.min_away {
     for step in steps {
-      backlog.add(@rules.moves[step.move].name, Priority { away, score: distance }, step)
+      score = if distance > 0 { distance } else { @approach.score(step.at) }
+      backlog.add(@rules.moves[step.move].name, Priority { away, score }, step)
     }
 
     return

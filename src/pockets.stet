@@ -1,7 +1,7 @@
 // Finds the floor that's walled in on all sides, and turns it into obstacles.
 
 import ./draft { Draft }
-import ./grid { Grid, Point }
+import ./grid { Grid, Point, sides_of }
 import ./patch { Cell }
 import ./rules { Rules }
 
@@ -64,11 +64,6 @@ fn find_pockets<C: Cell>(rules: Rules<C>, board: Grid<C>) -> Grid<Bool> {
   }
 
   pockets
-}
-
-fn sides_of(at: Point) -> [Point; 4] {
-  Point { x, y } = at
-  [Point { x: x + 1, y }, Point { x, y: y + 1 }, Point { x: x - 1, y }, Point { x, y: y - 1 }]
 }
 
 // The board is `before`, with an obstacle on each cell of a pocket that the draft left undecided.
