@@ -31,6 +31,7 @@ Tile is Cell {
 fn tiles() -> Legend<Tile> {
   Legend<Tile>.new([
     ('.', [:floor, :target]),
+    ('x', [:floor, :target, :coin]),
     ('@', [:keeper, :keeper_on_target]),
     ('+', [:keeper_on_target]),
     ('K', [:key_holder, :key_holder_on_target]),
@@ -97,4 +98,35 @@ test "coins, and keys with doors, have a part in a fair share of puzzles" {
 test "peg solitaire, in which every move uses up a piece, gives puzzles" {
   options = Options { min_moves: 3, max_moves: 6 }
   expect count_with("jump", game(["jump pp. ..p"]), lone(:peg, 5), options, 20) == 20
+}
+
+// Invents a move in which the keeper takes a coin from any square near it, and steps forward or
+// stays put.
+test "any move that takes a piece has a part in a fair share of puzzles" {
+  (steps_forward, prey) = (each(true, false), each(1..6))
+  var before = "@?????".char_list(), after = "@?????".char_list()
+  if steps_forward {
+    before[1] = '.'
+    after[0] = '.'
+  }
+
+  before[prey] = 'c'
+  after[prey] = '.'
+  if steps_forward { after[1] = '@' }
+
+  var rules = game([walk])
+  rules.add("take", tiles().patch(two_rows(before), two_rows(after)))
+  options = Options { min_moves: 12, max_moves: 18 }
+  expect count_with("take", rules, lone(:keeper_on_target, 7), options, 20) >= 5
+}
+
+fn two_rows(symbols: [Char]) -> Text {
+  symbols.chunks(3).map(row => row.map(symbol => "{symbol}").join("")).join("\n")
+}
+
+test "a walk that takes any coin in its way gives puzzles that have coins" {
+  (rules, goal) = (game(["walk @x .@"]), lone(:keeper_on_target, 6))
+  options = Options { min_moves: 15, max_moves: 20 }
+  starts = List.filled_by(20, seed => backward.generate(rules, goal, options, seed).start)
+  expect starts.count(start => start.cells.has(:coin)) >= 5
 }
