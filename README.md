@@ -104,6 +104,7 @@ Fixed terrain never changes, so floor that your goal drew, or that a move needed
 - **Moves.** Draw a patch facing right. `rules.add` rotates it four ways, or just those in `directions`. It may have several lines, and `?` marks a square that it ignores. A slide takes one patch for each length, with the obstacle that stops it, as in `"@..#"` to `"..@#"`. Beyond the board's edge is all obstacle.
 - **Costs.** `rules.add` takes a `cost` from 0 to 1,000, which is 1 by default, and `rules.moves` has each move's. Moves that share a name may differ in cost. `puzzle.cost` is the sum over the solution's steps. `min_moves`, `max_moves`, `at_least(n)` and `moves_saved` all count cost, and `shortest` means that no solution costs less. One of equal cost may have fewer steps. A move of cost 0 is free, and a start that free moves alone can win is too easy.
 - **Symbols** may stand for several cells. A cell that both pictures allow on a square stays as it is. Any other cell of "before" turns into the cell of "after" that has the same terrain, and blocks the move if there's none. Moves can't change terrain, so make a door that opens, or a hole that fills, a piece.
+- **Moves that use up a piece,** such as `"@$H"` to `".@."` for a hole or `"@c"` to `".@"` for a coin, bring their own pieces, so the goal needn't have any. A puzzle is grown without those moves, and they're then worked in along its solution. So some puzzles have none, and a player may be able to go round them. If the limits can't be met that way, as in peg solitaire, the puzzle is grown with them from the start, which can be far slower.
 - **Goals.** Put every piece on the solved board, since undecided cells only become terrain. A symbol there is the first of its cells, and a win accepts any of them.
 - **Incidental pieces** may end up anywhere. A win ignores the squares whose symbols you list in `incidental`. And wherever it accepts a bare cell, it accepts that terrain with an incidental piece on it, which is any cell that one of those symbols stands for. So list the keeper on each terrain, as `@` does above. Other pieces spoil a win on a bare cell that you drew, unless its symbol is incidental too.
 - **Homes.** A home is a point that a win depends on, and that has a piece on the solved board. Incidental pieces and bare terrain make none. A home is empty if the start has none of the cells that the goal accepts there, so a crate on another crate's target fills it.
@@ -155,6 +156,7 @@ For example, the crates demo's goal with 30 to 50 moves and `obstacle_percent` 3
 ### Saved seeds
 A seed that you saved from an earlier version may give another result if:
 - your goal is a picture, and its wins changed when incidental pieces were allowed on its bare cells
+- your game has a move that leaves fewer pieces than it found
 - or your goal has incidental pieces, but none within five cells of a home, counting across plus down.
 
 Otherwise it gives the same puzzle and report, or the same failure, apart from what follows.
@@ -220,6 +222,7 @@ These hold for any cell type, rules, goal, options and seed. They assume that yo
 - That turning `fill_pockets` on leaves a seed's other cells as they were with it off, and a Sokoban seed's solution, cost and report. The proofs are about one call, and don't compare two.
 - That a move has the cost that it was added with, and that a solution never comes back to a board.
 - That growth finds starts with enough empty homes, and that a `min_away` above the number of homes fails at once.
+- That a move that uses up a piece has a part in a fair share of puzzles.
 - That a keeper that's far from the homes is led to one without opening much else.
 - That growth stops fixing cells once its line is long enough. The proofs would let it go on, and fix cells for every move that backward play can reach.
 - That `boards_seen` is how many boards the search really held. The proofs would let it stop as soon as it knew that those within a cost of n wouldn't fit.

@@ -40,8 +40,15 @@ pub fn readiness<C: Cell>(rules: Rules<C>, draft: Draft<C>, step: Step) -> Readi
 }
 
 // Returns a draft from which the step leads to this one, or none if the step isn't ready. Where
-// several cells could have been there before, it picks one.
-pub fn undo<C: Cell>(rules: Rules<C>, draft: Draft<C>, step: Step, edit rng: Rng) -> Draft<C>? {
+// several cells could have been there before, it picks one, and with `prefers_bare` it only picks a
+// piece if it has to.
+pub fn undo<C: Cell>(
+  rules: Rules<C>,
+  draft: Draft<C>,
+  step: Step,
+  edit rng: Rng,
+  prefers_bare: Bool = false,
+) -> Draft<C>? {
   proved require is_in_range(rules, step)
   claim never panics
   claim if could_leave(rules, draft, step) and not is_held_up(rules, draft, step) {
@@ -67,7 +74,14 @@ pub fn undo<C: Cell>(rules: Rules<C>, draft: Draft<C>, step: Step, edit rng: Rng
     match draft.get(at) {
       none => if not rules.may_overhang(spot) { return none }
       some(none) => if not rules.may_stay_undecided(spot) { return none }
-      some(some(cell)) => earlier.put(at, try rng.choice(spot.origins(cell)))
+      some(some(cell)) => {
+        var origins = spot.origins(cell)
+        if prefers_bare and not origins.all(has_piece) {
+          origins.retain(origin => not has_piece(origin))
+        }
+
+        earlier.put(at, try rng.choice(origins))
+      }
     }
   }
 

@@ -5,11 +5,26 @@ import ./goal { Goal }
 import ./grid { Grid, Point }
 import ./patch { Cell, Change, Patch, Spot }
 import ./rules { Rules, Step, lies_on, point_under }
+import ./sums { can_cost }
 
 part proofs/ending
 
 // `accepted` has the cells that a win accepts at each point that it depends on.
 type Ending<C: Cell> { rules: read Rules<C>, solved: read Draft<C>, accepted: Map<Point, List<C>> }
+
+// Whether no move could be the winning one, or no sum of the costs is within the limits. Growth
+// would use up the whole board before it found that out.
+pub fn is_hopeless<C: Cell>(
+  rules: Rules<C>,
+  goal: Goal<C>,
+  min_moves: Size,
+  max_moves: Size,
+) -> Bool {
+  proved require min_moves >= 1
+  claim never panics
+
+  winning_steps(rules, goal, max_moves).is_empty() or not can_cost(rules, min_moves, max_moves)
+}
 
 // Returns the steps that cost at most `budget`, and that could turn some board into a win. It takes
 // no account of which pieces the game has, or whether they could get there.

@@ -2,7 +2,7 @@
 
 import random
 import ./draft { Draft, Percent, fill, is_fill_of }
-import ./ending { winning_steps }
+import ./ending { is_hopeless }
 import ./goal { Goal, has_empty_homes }
 import ./grid { Grid, Point }
 import ./growth { Aim, grow, has_only_needed_cells }
@@ -12,7 +12,6 @@ import ./rules { Rules, Step }
 import ./search {
   Verdict, find_shortcut, has_more_boards, has_no_early_win, needs_at_least, solves,
 }
-import ./sums { can_cost }
 
 pub type Count = Size where it >= 1
 
@@ -170,10 +169,7 @@ pub fn generate<C: Cell>(rules: Rules<C>, goal: Goal<C>, options: Options, seed:
   }
 
   if options.min_away > goal.homes().size { fail NoPuzzle { at_home: options.max_attempts } }
-
-  // Growth would use up the whole board in each attempt, before it found that it was stuck.
-  if winning_steps(rules, goal, options.max_moves).is_empty()
-      or not can_cost(rules, options.min_moves, options.max_moves) {
+  if is_hopeless(rules, goal, options.min_moves, options.max_moves) {
     fail NoPuzzle { stuck: options.max_attempts }
   }
 

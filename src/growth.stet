@@ -12,16 +12,17 @@ import ./draft {
   is_in_range, keeps_cells, keeps_terrain, leads_to, needs_cell, only_adds_terrain, readiness,
   undecided_count, undo,
 }
+import ./ending { is_hopeless }
 import ./goal { Goal }
 import ./grid { Grid, Point }
 import ./patch { Cell, Spot, has_piece }
 import ./pursuit { Pursuit, gap_to }
-import ./rules { Rules, Step, lies_on, max_cost, point_under }
+import ./rules { Rules, Step, has_same_terrain, lies_on, max_cost, point_under }
 import ./search { has_no_early_win, solves }
 import ./sums { cost_unit }
 import ./trail { PathId, Trail, empty_path, keeps_paths }
 
-part proofs/growth
+part retrace, proofs/growth, proofs/retrace
 
 // Each recount searches from every win again. A game may have thousands of wins that only turn up
 // one at a time, and recounting for them all would take time in proportion to their square.
@@ -36,9 +37,17 @@ const free_room_per_breadth = 10
 // move.
 const max_closing_rounds = 10
 
+// On a tight board, most lines may fall short by chance. So this many have to, before growth takes
+// it that a game needs its moves that use up a piece, which are far slower to grow with.
+const max_sparing_lines = 20
+
 // What a line should have. `breadth` is how many positions to follow at each distance.
 pub data Aim { min_moves: Size = 1, max_moves: Size, min_away: Size = 0, breadth: Size }
-  where breadth >= 1
+  where min_moves >= 1, breadth >= 1
+
+fn Aim.is_met_by<C: Cell>(self, goal: Goal<C>, line: Line<C>) -> Bool {
+  line.cost >= @min_moves and goal.empty_homes(line.start) >= @min_away
+}
 
 // A starting position, the steps that lead from it to the goal, and what they cost.
 pub data Line<C: Cell> { start: Draft<C>, solution: List<Step>, cost: Size }
@@ -67,7 +76,7 @@ type Progress<C: Cell> {
 type Undo<C: Cell> { step: Step, earlier: Draft<C> }
 
 // `solved` is the goal's arrangement, with the cells that have been fixed so far. `distances` is
-// how many different costs a line could have, apart from 0.
+// how many different costs a line could have, apart from 0. `is_sparing` is for `undo_each`.
 type Grower<C: Cell> {
   rules: read Rules<C>,
   goal: read Goal<C>,
@@ -76,15 +85,44 @@ type Grower<C: Cell> {
   distances: Size,
   pursuit: Pursuit,
   approach: Approach,
+  is_sparing: Bool,
 } where distances >= 1
+
+// Returns a line that has all that's asked for, or else the nearest to it that growth found.
+//
+// Undoing a move that uses up a piece adds one, which backward play could do nearly anywhere. Those
+// positions would crowd out the rest, and most would be no further from a win, since a player can
+// leave the piece be. So if a game can do without such moves, they're only worked in afterward.
+pub fn grow<C: Cell>(rules: Rules<C>, goal: Goal<C>, aim: Aim, edit rng: Rng) -> Line<C> {
+  claim never panics
+  claim result.is_valid(rules, goal, aim.max_moves)
+  claim has_only_needed_cells(rules, goal, result.start)
+
+  if rules.can_pile_up_pieces()
+      and not is_hopeless(rules.without_using_up(), goal, aim.min_moves, aim.max_moves) {
+    for _ in 0..max_sparing_lines {
+      line = grow_in_rounds(rules, goal, aim, edit rng, is_sparing: true)
+      if not aim.is_met_by(goal, line) { continue }
+      retraced = retrace(rules, goal, aim, line, edit rng)
+      proof same_terrain_is_needed(rules, goal, line.start, retraced.start)
+      return retraced
+    }
+  }
+
+  grow_in_rounds(rules, goal, aim, edit rng, is_sparing: false)
+}
 
 // Returns the best line that it can grow, as `rank` orders them. Length and distance are measured
 // in cost, and no line costs more than `max_moves`.
-pub fn grow<C: Cell>(rules: Rules<C>, goal: Goal<C>, aim: Aim, edit rng: Rng) -> Line<C> {
+fn grow_in_rounds<C: Cell>(
+  rules: Rules<C>,
+  goal: Goal<C>,
+  aim: Aim,
+  edit rng: Rng,
+  is_sparing: Bool,
+) -> Line<C> {
   claim never panics
-  claim always_solves(rules, goal, result.start, result.solution)
-  claim keeps_terrain(goal.arrangement, result.start)
-  claim result.cost == rules.cost_of(result.solution) and result.cost <= aim.max_moves
+  claim result.is_valid(rules, goal, aim.max_moves)
   claim has_only_needed_cells(rules, goal, result.start)
 
   var best = Line<C> { start: goal.arrangement, solution: [], cost: 0 }
@@ -102,6 +140,7 @@ pub fn grow<C: Cell>(rules: Rules<C>, goal: Goal<C>, aim: Aim, edit rng: Rng) ->
     distances,
     pursuit,
     approach,
+    is_sparing,
   }
 
   var long_enough = distances * unit, closing_rounds = 0
@@ -217,7 +256,7 @@ fn Grower.add_wins(self, edit wins: Set<Draft<C>>, first: Draft<C>, edit rng: Rn
 
     win = copy wins.key_at(position)
     var ignored = List<Step>()
-    for undone in undo_each(@rules, win, max_cost, edit ignored, edit rng) {
+    for undone in undo_each(@rules, win, max_cost, edit ignored, edit rng, @is_sparing) {
       proof undo_finds_win(self, undone, win, [])
       if @goal.is_met_by_draft(undone.earlier) { wins.add(undone.earlier) }
     }
@@ -329,7 +368,7 @@ fn Grower.expand(
   spec to_goal = progress.trail.steps_on(visit.path).reversed()
   proof held_up_steps_wait(self, visit.draft, to_goal)
   var waiting = List<Step>()
-  undos = undo_each(@rules, visit.draft, budget, edit waiting, edit rng)
+  undos = undo_each(@rules, visit.draft, budget, edit waiting, edit rng, @is_sparing)
   @add_waiting(edit progress.backlog, waiting, visit.draft, visit.distance)
   for undone in take undos {
     invariant @is_sound(progress, visit.distance)
@@ -426,13 +465,15 @@ fn Grower.choose_layer(
 }
 
 // Of the steps that cost at most `budget`, undoes each that's ready, and adds those that need more
-// cells to `waiting`.
+// cells to `waiting`. With `is_sparing`, it leaves out the moves that always use up a piece, and
+// undoes the others without adding one where it can.
 fn undo_each<C: Cell>(
   rules: Rules<C>,
   draft: Draft<C>,
   budget: Int,
   edit waiting: List<Step>,
   edit rng: Rng,
+  is_sparing: Bool,
 ) -> List<Undo<C>> {
   claim never panics
   claim every undone in result { undone.undoes(rules, draft) }
@@ -444,12 +485,14 @@ fn undo_each<C: Cell>(
 
   var undos = List<Undo<C>>()
   for step in candidate_steps(rules, draft) {
-    if rules.moves[step.move].cost > budget { continue }
+    move = rules.moves[step.move]
+    if move.cost > budget or (is_sparing and move.patch.must_use_up_piece()) { continue }
     match readiness(rules, draft, step) {
       :impossible => {}
       :needs_cells => waiting.push(step)
       :ready => {
-        earlier = undo(rules, draft, step, edit rng) else panic("a ready step can be undone")
+        earlier =
+          undo(rules, draft, step, edit rng, is_sparing) else panic("a ready step can be undone")
         undos.push(Undo { step, earlier })
       }
     }
@@ -494,6 +537,13 @@ fn candidate_steps<C: Cell>(rules: Rules<C>, draft: Draft<C>) -> List<Step> {
   }
 
   steps
+}
+
+spec fn Line.is_valid(self, rules: Rules<C>, goal: Goal<C>, max_moves: Int) -> Bool {
+  always_solves(rules, goal, @start, @solution)
+    and keeps_terrain(goal.arrangement, @start)
+    and @cost == rules.cost_of(@solution)
+    and @cost <= max_moves
 }
 
 // The last step reaches the goal and no earlier one does, whatever the undecided cells become.

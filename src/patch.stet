@@ -56,6 +56,26 @@ fn Spot.needs_piece(self) -> Bool { @changes.all(change => has_piece(change.befo
 
 internal fn Spot.leaves_piece(self) -> Bool { @changes.all(change => has_piece(change.after)) }
 
+fn Change.takes_piece(self) -> Bool { has_piece(@before) and not has_piece(@after) }
+
+fn Change.puts_piece(self) -> Bool { has_piece(@after) and not has_piece(@before) }
+
+// Whether the patch leaves fewer pieces than it found, on some board.
+internal fn Patch.may_use_up_piece(self) -> Bool {
+  @spots.count(spot => spot.changes.any(change => change.takes_piece()))
+    > @spots.count(spot => spot.changes.all(change => change.puts_piece()))
+}
+
+// Whether it does so on every board.
+internal fn Patch.must_use_up_piece(self) -> Bool {
+  @spots.count(spot => spot.changes.all(change => change.takes_piece()))
+    > @spots.count(spot => spot.changes.any(change => change.puts_piece()))
+}
+
+internal fn Patch.can_change(self, cell: C) -> Bool {
+  @spots.any(spot => spot.outcome(cell) is some(after) and after != cell)
+}
+
 // Each point is a place in the patch's pictures.
 pub type PatchError =
   | different_sizes

@@ -13,6 +13,7 @@ type Tile =
   | crate
   | crate_on_target
   | hole
+  | filled_hole
   | coin
   | key
   | door
@@ -38,6 +39,7 @@ fn tiles() -> Legend<Tile> {
     ('$', [:crate, :crate_on_target]),
     ('*', [:crate_on_target]),
     ('H', [:hole]),
+    ('F', [:filled_hole]),
     ('c', [:coin]),
     ('k', [:key]),
     ('D', [:door]),
@@ -129,4 +131,20 @@ test "a walk that takes any coin in its way gives puzzles that have coins" {
   options = Options { min_moves: 15, max_moves: 20 }
   starts = List.filled_by(20, seed => backward.generate(rules, goal, options, seed).start)
   expect starts.count(start => start.cells.has(:coin)) >= 5
+}
+
+test "a move that merges two pieces, or packs one to carry it, has a part in most puzzles" {
+  (rules, picture) = each(
+    (game([walk, push, "merge @$H .@F"]), "??????\n??F@??\n???*??\n??????\n??????"),
+    (game([walk, "walk K. .K", "merge @$ .K", "drop K. @$"]), "??????\n??*@??\n???*??\n??????"),
+  )
+
+  options = Options { min_moves: 12, max_moves: 20 }
+  expect count_with("merge", rules, tiles().goal(picture, incidental: "@"), options, 10) >= 8
+}
+
+// No cell of this room is over four walks from the target, but a win needs its floor to be bare.
+test "a puzzle may be hard only because its coins have to be taken" {
+  (rules, goal) = (game([walk, "take @c .@"]), tiles().goal("....\n.+..\n....\n...."))
+  expect count_with("take", rules, goal, Options { min_moves: 8, max_moves: 12 }, 10) == 10
 }

@@ -151,16 +151,33 @@ proof fn undo_extends_line<C: Cell>(
 
   if grower.goal.is_met_by_draft(undone.earlier) { return }
   undo_is_reached(grower.rules, grower.goal, undone, draft)
+  undo_extends_solution(grower.rules, grower.goal, grower.solved, undone, draft, steps)
+}
+
+proof fn undo_extends_solution<C: Cell>(
+  rules: Rules<C>,
+  goal: Goal<C>,
+  solved: Draft<C>,
+  undone: Undo<C>,
+  draft: Draft<C>,
+  steps: [Step],
+) {
+  require goal.is_met_by_draft(solved), keeps_terrain(solved, draft)
+  require always_solves(rules, goal, draft, steps)
+  require undone.undoes(rules, draft), not goal.is_met_by_draft(undone.earlier)
+  claim always_solves(rules, goal, undone.earlier, [undone.step] + steps)
+  claim keeps_terrain(draft, undone.earlier) and keeps_terrain(undone.earlier, draft)
+
   prove every board: Grid<C> {
-    if completes(grower.rules, board, undone.earlier) {
-      solves(grower.rules, grower.goal, board, [undone.step] + steps)
-        and has_no_early_win(grower.rules, grower.goal, board, [undone.step] + steps)
+    if completes(rules, board, undone.earlier) {
+      solves(rules, goal, board, [undone.step] + steps)
+        and has_no_early_win(rules, goal, board, [undone.step] + steps)
     }
   } by {
     // Every cell that the goal looks at is decided, so the board is no more a win than the draft.
-    prove not grower.goal.is_met(board)
-    play_first_step(grower.rules, board, undone.step, steps)
-    step_adds_no_early_win(grower.rules, grower.goal, board, undone.step, steps)
+    prove not goal.is_met(board)
+    play_first_step(rules, board, undone.step, steps)
+    step_adds_no_early_win(rules, goal, board, undone.step, steps)
   }
 }
 
@@ -197,18 +214,32 @@ proof fn need_lasts<C: Cell>(
   claim any need: Need<C> { need.explains(rules, goal, later, at) }
 }
 
+proof fn same_terrain_is_needed<C: Cell>(
+  rules: Rules<C>,
+  goal: Goal<C>,
+  draft: Draft<C>,
+  other: Draft<C>,
+) {
+  require has_only_needed_cells(rules, goal, draft),
+    keeps_terrain(draft, other),
+    keeps_terrain(other, draft)
+  claim has_only_needed_cells(rules, goal, other)
+
+  prove every at: Point {
+    if goal.arrangement.get(at) is some(none) and other.get(at) is some(some(_)) {
+      any need: Need<C> { need.explains(rules, goal, other, at) }
+    }
+  } by {
+    need_lasts(rules, goal, draft, other, at)
+  }
+}
+
 proof fn line_has_needed_cells<C: Cell>(grower: Grower<C>, start: Draft<C>, steps: [Step]) {
   require grower.is_line(start, steps),
     has_only_needed_cells(grower.rules, grower.goal, grower.solved)
   claim has_only_needed_cells(grower.rules, grower.goal, start)
 
-  prove every at: Point {
-    if grower.goal.arrangement.get(at) is some(none) and start.get(at) is some(some(_)) {
-      any need: Need<C> { need.explains(grower.rules, grower.goal, start, at) }
-    }
-  } by {
-    need_lasts(grower.rules, grower.goal, grower.solved, start, at)
-  }
+  same_terrain_is_needed(grower.rules, grower.goal, grower.solved, start)
 }
 
 proof fn fixed_cells_are_needed<C: Cell>(grower: Grower<C>, step: Step, later: Draft<C>) {

@@ -1,0 +1,197 @@
+// Works the moves that use up a piece into a line that was grown without them. The new pieces go on
+// the line's own route, so the player meets each on the way.
+
+part of growth
+
+// The chance, in sixths, that a step adds a piece if it can. Each line draws its own, so that some
+// stay as they were grown, in case the added pieces make a game easier.
+const max_eagerness = 3
+
+// `boards` has the old line's board before each of its `steps`, and `first_uses` has the first step
+// whose patch covers each point. `line` is the new line so far, and `seen` has its positions.
+type Tracer<C: Cell> {
+  rules: read Rules<C>,
+  goal: read Goal<C>,
+  max_moves: Size,
+  steps: [Step],
+  boards: List<Grid<C>>,
+  first_uses: Map<Point, Size>,
+  line: Line<C>,
+  seen: Set<Draft<C>>,
+} where boards.size > steps.size
+
+// Plays backward along a line again, and now and then undoes a move that uses up a piece, in place
+// of one of its steps or just before it. Returns as much of the new line as has all that's asked
+// for, or else the old one.
+fn retrace<C: Cell>(
+  rules: Rules<C>,
+  goal: Goal<C>,
+  aim: Aim,
+  grown: Line<C>,
+  edit rng: Rng,
+) -> Line<C> {
+  proved require grown.is_valid(rules, goal, aim.max_moves)
+  claim never panics
+  claim result.is_valid(rules, goal, aim.max_moves) and keeps_terrain(grown.start, result.start)
+  claim keeps_terrain(result.start, grown.start)
+
+  start = grown.start.map(decided => decided else rules.floor)
+  prove completes(rules, start, grown.start)
+  boards = boards_along(rules, start, grown.solution)
+  win = decided_part(boards[grown.solution.size], grown.start)
+  proof end_is_win(rules, goal, boards[grown.solution.size], win)
+  var tracer = Tracer<C> {
+    rules,
+    goal,
+    max_moves: aim.max_moves,
+    steps: grown.solution,
+    boards,
+    first_uses: first_uses(rules, grown.solution),
+    line: Line { start: win, solution: [], cost: 0 },
+    seen: Set(),
+  }
+
+  var best = copy grown
+  eagerness = rng.between(0, max_eagerness)
+  for index in reverse 0..grown.solution.size {
+    invariant tracer.line.is_valid(rules, goal, aim.max_moves)
+      and keeps_terrain(grown.start, tracer.line.start)
+      and keeps_terrain(tracer.line.start, grown.start)
+    invariant best.is_valid(rules, goal, aim.max_moves)
+      and keeps_terrain(grown.start, best.start)
+      and keeps_terrain(best.start, grown.start)
+
+    is_eager = rng.below(6) < eagerness
+    if not (is_eager and tracer.step_back(index, edit rng, adds_piece: true)) {
+      if not tracer.step_back(index, edit rng, adds_piece: false) { break }
+      if is_eager { _ = tracer.step_back(index, edit rng, adds_piece: true) }
+    }
+
+    if aim.is_met_by(goal, tracer.line) { best = tracer.line }
+  }
+
+  best
+}
+
+// Undoes a step that leads back to the old line's board at this index, and that adds a piece or
+// doesn't, as asked. Returns false if there's none.
+fn Tracer.step_back(edit self, index: Size, edit rng: Rng, adds_piece: Bool) -> Bool {
+  proved require index < @steps.size, @line.is_valid(@rules, @goal, @max_moves)
+  claim never panics
+  claim @line.is_valid(@rules, @goal, @max_moves)
+  claim keeps_terrain((old @line).start, @line.start)
+    and keeps_terrain(@line.start, (old @line).start)
+
+  var ignored = List<Step>(), choices = List<Undo<C>>()
+  (draft, budget) = (@line.start, @max_moves - @line.cost)
+  pieces = piece_count(draft)
+  undos = undo_each(@rules, draft, budget, edit ignored, edit rng, is_sparing: not adds_piece)
+  for undone in undos {
+    invariant every choice in choices {
+      undos.has(choice) and not @goal.is_met_by_draft(choice.earlier)
+    }
+
+    if @goal.is_met_by_draft(undone.earlier) or @seen.has(undone.earlier) { continue }
+    if (piece_count(undone.earlier) > pieces) == adds_piece and @keeps_to_line(undone, index) {
+      choices.push(undone)
+    }
+  }
+
+  undone = rng.choice(choices) else return false
+  proof undo_extends_solution(@rules, @goal, @goal.arrangement, undone, @line.start, @line.solution)
+  @seen.add(undone.earlier)
+  @line = Line {
+    start: undone.earlier,
+    solution: [undone.step] + @line.solution,
+    cost: @line.cost + @rules.moves[undone.step.move].cost,
+  }
+
+  true
+}
+
+// Whether an undo leaves each of the old line's pieces where it was, and any others clear of its
+// earlier steps. The piece that's about to move may differ, as a keeper does who has a key.
+fn Tracer.keeps_to_line(self, undone: Undo<C>, index: Size) -> Bool {
+  proved require index < @steps.size
+  claim never panics
+
+  board = @boards[index]
+  for position, cell in board.cells {
+    at = board.point_of(position)
+    some(some(found)) = undone.earlier.get(at) else continue
+    if found == cell or (at == undone.step.at and at == @steps[index].at) { continue }
+    if has_piece(cell) or (@first_uses.get(at) is some(first) and first < index) { return false }
+  }
+
+  true
+}
+
+// Returns the start, and the board after each step.
+fn boards_along<C: Cell>(rules: Rules<C>, start: Grid<C>, steps: [Step]) -> List<Grid<C>> {
+  proved require rules.played(start, steps) is not none
+  claim never panics
+  claim result.size == steps.size + 1 and rules.played(start, steps) == result[steps.size]
+  claim has_same_terrain(start, result[steps.size])
+    and every step in steps { is_in_range(rules, step) }
+
+  var boards: List<Grid<C>> = [start]
+  for done, step in steps {
+    invariant boards.size == done + 1 and rules.played(start, steps[..done]) == boards[done]
+    invariant has_same_terrain(start, boards[done])
+    invariant every i in 0..done { is_in_range(rules, steps[i]) }
+
+    proof first_steps_can_be_played(rules, start, steps, done + 1)
+    boards.push(rules.apply(boards[done], step) else panic("the steps can be played"))
+  }
+
+  boards
+}
+
+// Returns the board's cells at the points that the draft has decided.
+fn decided_part<C: Cell>(board: Grid<C>, draft: Draft<C>) -> Draft<C> {
+  proved require board.width == draft.width and board.height == draft.height
+  claim never panics
+  claim result.width == draft.width and result.height == draft.height
+  claim every at: Point {
+    if draft.get(at) is some(some(_)) {
+      result.get(at) is some(found) and found == board.get(at)
+    } else {
+      result.get(at) == draft.get(at)
+    }
+  }
+
+  var decided = copy draft
+  for index, given in draft.cells {
+    invariant every at: Point {
+      is_done = draft.index_of(at) is some(position) and position < index
+      if is_done and draft.get(at) is some(some(_)) {
+        decided.get(at) is some(found) and found == board.get(at)
+      } else {
+        decided.get(at) == draft.get(at)
+      }
+    }
+
+    at = draft.point_of(index)
+    if given is not none { decided.put(at, board.get(at)) }
+  }
+
+  decided
+}
+
+fn first_uses<C: Cell>(rules: Rules<C>, steps: [Step]) -> Map<Point, Size> {
+  proved require every step in steps { is_in_range(rules, step) }
+  claim never panics
+
+  var uses = Map<Point, Size>()
+  for index, step in steps {
+    for spot in rules.moves[step.move].patch.spots {
+      _ = uses.get_or_insert(step.at.plus(spot.offset), index)
+    }
+  }
+
+  uses
+}
+
+fn piece_count<C: Cell>(draft: Draft<C>) -> Size {
+  draft.cells.count(decided => decided is some(cell) and has_piece(cell))
+}
