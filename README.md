@@ -178,6 +178,8 @@ A demo's puzzle takes about a tenth of a second. Large ones take seconds, and va
 
 The last is slow because four loose crates make many shortcuts and many boards, so most candidates are too easy or unproved. To time yours, run `stet build demo/timing.stet -o tmp/timing`, and then `tmp/timing SIDE SEEDS REQUEST`.
 
+With the keeper in a corner and one crate in the middle, 5 to 10 moves take 0.15 s at 50 by 50, 2 s at 100 by 100 and 24 s at 200 by 200. A call that fails at once takes a few milliseconds at 1,000 by 1,000. demo/awkward.stet times these.
+
 For each candidate, `fill_pockets` adds under a millisecond at 200 by 200, and about 10 ms at 1,000 by 1,000. demo/pockets.stet times it.
 
 ## What's proved
