@@ -33,7 +33,7 @@
 - If no incidental piece is within five cells of a home, and `min_away` is 0, growth first fixes the cells that are nearest to a step that could fill a home, whatever the move's name. It measures that from side to side, round the goal's obstacles and homes.
 - If a move can leave fewer pieces than it found, each attempt grows up to 20 lines without using up a piece, and works such moves into the first that has all that I asked for. If none has, it grows one with every move, and that line decides whether the candidate is `stuck` or `at_home`.
 - A move that only merges pieces is grown like any other. That's one that leaves a piece which no move that uses up pieces can change, such as a filled hole.
-- A start may have a piece that only a move that uses one up can lead from, such as a keeper who already has a key.
+- A puzzle with keys and doors may start with a keeper who already has a key.
 - Growth measures distance in cost, from the winning positions that it knows of. When it comes to another, it measures again, but at most 100 times for each move that it fixes cells for.
 - A step costs what its move does, from 0 to 1,000, and 1 by default. `min_moves`, `max_moves`, `at_least(n)` and `moves_saved` count cost.
 - A start that free moves alone can win is too easy. Boards that they reach count toward `max_boards`.

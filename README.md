@@ -147,7 +147,7 @@ A call fails at once, with every attempt `stuck`, if:
 - no move that costs `max_moves` or less could be the winning one, given the goal's terrain and the board's edge, as when the only crate is walled in
 - or no sum of the moves' costs lies within the limits.
 
-A `min_away` above the number of homes comes first, as `at_home`. Other hopeless requests may be slow to fail, since each attempt can use up the whole board.
+A `min_away` above the number of homes comes first, as `at_home`. Other hopeless requests may be slow to fail, since each attempt can use up the whole board, and may do so many times over if a move uses up a piece.
 
 Growth heads straight for each filled home, so homes that are far apart usually work if walks are free. They may fail if the goal's own walls force a long detour, or if the walks between them cost more than `max_moves` allows. A `min_away` that no start can meet is slow to fail, at over a second for each attempt on a 20 by 20 board, so try a new goal with a low `max_attempts`.
 
@@ -161,7 +161,7 @@ A seed that you saved from an earlier version may give another result if:
 
 Otherwise it gives the same puzzle and report, or the same failure, apart from what follows.
 
-Before `keep_unproved` was added, a puzzle with a bound under `min_moves` was kept. Such a seed now gives another puzzle, or fails. To get its puzzle back, set `keep_unproved: true`, and leave the other options as they were, including `max_boards`. Every other seed gives the same puzzle as before. Costs and `min_away` change no puzzle, report or failure, so long as every cost is 1 and `min_away` is 0.
+Before `keep_unproved` was added, a puzzle with a bound under `min_moves` was kept. Such a seed now gives another puzzle, or fails. To get its puzzle back, set `keep_unproved: true`, and leave the other options as they were, including `max_boards`. Costs and `min_away` change no puzzle, report or failure, so long as every cost is 1 and `min_away` is 0.
 
 `fill_pockets` draws no chances, so a saved Sokoban seed comes back with the same solution, cost and report, and only its pockets changed. If your game has a move that reaches past an obstacle or round a corner, such as a hop, a pocket can matter to play. The search looks at the filled board, so that seed may give another report, another puzzle, or none.
 
