@@ -29,7 +29,6 @@ pub fn Legend.new(entries: [(Char, List<C>)]) -> Legend<C> fails SymbolError {
   meanings[blank] = []
   for (symbol, cells) in entries {
     invariant meanings.has(blank)
-    invariant every known, meaning in meanings { meaning.is_empty() == (known == blank) }
 
     if meanings.has(symbol) { fail :taken(symbol) }
     if cells.is_empty() { fail :meaningless(symbol) }

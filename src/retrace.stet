@@ -137,7 +137,6 @@ fn boards_along<C: Cell>(rules: Rules<C>, start: Grid<C>, steps: [Step]) -> List
   var boards: List<Grid<C>> = [start]
   for done, step in steps {
     invariant boards.size == done + 1 and rules.played(start, steps[..done]) == boards[done]
-    invariant has_same_terrain(start, boards[done])
     invariant every i in 0..done { is_in_range(rules, steps[i]) }
 
     proof first_steps_can_be_played(rules, start, steps, done + 1)

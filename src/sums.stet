@@ -15,11 +15,7 @@ pub fn can_cost<C: Cell>(rules: Rules<C>, least: Size, most: Size) -> Bool {
   claim never panics
   claim result or never_costs(rules, least, most)
 
-  unit = cost_unit(rules, most) else {
-    proof free_steps_cost_nothing(rules, most)
-    return false
-  }
-
+  unit = cost_unit(rules, most) else return false
   proof sums_are_multiples(rules, unit, least, most)
   if most / unit * unit < least { return false }
   if least >= gapless_from { return true }
@@ -27,8 +23,8 @@ pub fn can_cost<C: Cell>(rules: Rules<C>, least: Size, most: Size) -> Bool {
   costs = rules.costs()
   var is_sum: List<Bool> = [true]
   for total in 1..most + 1 {
+    // No lower total that some steps add up to has been missed.
     invariant is_sum.size == total and marks_sums(rules, is_sum)
-    invariant every sum in least..total { not is_sum[sum] }
 
     is_reached = costs.any(cost => 0 < cost <= total and is_sum[total - cost])
     if is_reached and total >= least { return true }

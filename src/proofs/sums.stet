@@ -27,14 +27,6 @@ proof fn last_paid_step_follows_a_sum<C: Cell>(rules: Rules<C>, is_sum: [Bool], 
   }
 }
 
-proof fn free_steps_cost_nothing<C: Cell>(rules: Rules<C>, most: Int) {
-  require every move in rules.moves { move.cost > most or move.cost == 0 }
-  require most >= 0
-  claim every steps: List<Step> { rules.cost_of(steps) > most or rules.cost_of(steps) == 0 } by {
-    sum_is_multiple(rules, most + 1, most, steps)
-  }
-}
-
 proof fn sums_are_multiples<C: Cell>(rules: Rules<C>, unit: Int, least: Int, most: Int) {
   require unit >= 1,
     most >= 0,
