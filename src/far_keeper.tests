@@ -4,7 +4,7 @@ import random { Rng }
 import ./generator { Options, Puzzle, generate }
 import ./goal { Goal }
 import ./grid { Point }
-import ./samples { Tile, pushing }
+import ./samples { Tile, board, pushing, tiles }
 
 fn open_cells(puzzle: Puzzle<Tile>) -> Int { puzzle.start.cells.count(tile => tile is not :wall) }
 
@@ -77,4 +77,11 @@ test "a keeper that's five cells from a home gives the puzzles that it always ha
 
   options = Options { min_moves: 5, max_moves: 10 }
   expect List.filled_by(3, seed => open_cells(generate(pushing(), goal, options, seed))) == counts
+}
+
+test "a saved seed keeps its puzzle if the keeper is six cells from a home, and so is led there" {
+  goal = tiles().goal("@???????\n?????*??\n????????\n????????", incidental: "@")
+  puzzle = generate(pushing(), goal, Options { min_moves: 5, max_moves: 8 }, 0)
+  expect puzzle.start == board("...#####\n.$@..o##\n########\n########")
+  expect puzzle.cost == 8 and puzzle.search.verdict is :shortest
 }

@@ -1,3 +1,5 @@
+import sim
+import tasks
 import ./model { Game, could_follow_a_push, fewest_moves, positions_within }
 import ./samples { Tile, pushing, scattered, sliding, tiles }
 
@@ -337,6 +339,21 @@ test "the defaults are those in the README" {
     min_away: 0,
     fill_pockets: false,
   }
+}
+
+fn options_of(min_moves: Int, max_moves: Int, obstacle_percent: Int, breadth: Int) -> Options {
+  Options { min_moves, max_moves, obstacle_percent, breadth }
+}
+
+test "an option outside its range panics as the Options is built" {
+  expect options_of(5, 5, 100, 1).min_moves == 5
+
+  (min_moves, max_moves, percent, breadth) =
+    each((6, 5, 100, 1), (0, 5, 100, 1), (5, 5, 101, 1), (5, 5, 100, 0))
+  sim.allow_panics(1)
+  expect tasks.isolated(
+    () => options_of(min_moves, max_moves, percent, breadth)
+  ) fails tasks.StopReport { .. }
 }
 
 // If this changes on purpose, update the README. Makers' saved seeds will give other puzzles too.

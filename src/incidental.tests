@@ -3,6 +3,7 @@
 import ./generator { NoPuzzle, Options, generate }
 import ./goal { Goal }
 import ./grid { Point }
+import ./legend { Legend }
 import ./model { fewest_moves }
 import ./samples { Tile, board, pushing, tiles }
 
@@ -22,6 +23,22 @@ test "an incidental piece may stand on drawn floor, and no other piece may" {
   (incidental, wins) = each(("@", 3), ("", 1))
   goal = tiles().goal("*@..", incidental)
   for index, played in boards { expect goal.is_met(played) == (index < wins) }
+}
+
+test "an incidental piece may stand on a drawn target, if its symbol lists it there" {
+  goal = tiles().goal("*@o.", incidental: "@")
+  expect goal.is_met(board("*.o@")) and goal.is_met(board("*.+."))
+  expect not goal.is_met(board("+.o$"))
+
+  only_on_floor = Legend<Tile>.new([
+    ('.', [:floor, :target]),
+    ('o', [:target]),
+    ('@', [:keeper]),
+    ('*', [:crate_on_target]),
+  ])
+  narrow = only_on_floor.goal("*@o.", incidental: "@")
+  expect narrow.is_met(board("*.o@"))
+  expect not narrow.is_met(board("*.+.")) and not narrow.is_met(board("+.o$"))
 }
 
 test "a goal that's built point by point accepts just the cells that it was given" {

@@ -1,23 +1,24 @@
 // Games with a move that leaves fewer pieces than it found.
 
-import backward { Cell, Goal, Legend, Options, Point, Rules }
+import backward { Cell, Cost, Goal, Legend, Options, Point, Puzzle, Rules, SearchReport }
 
-type Tile =
-  | floor
-  | wall
-  | target
-  | keeper
-  | keeper_on_target
-  | key_holder
-  | key_holder_on_target
-  | crate
-  | crate_on_target
-  | hole
-  | filled_hole
-  | coin
-  | key
-  | door
-  | peg
+table Tile             | symbol: Char {
+  floor                | '.'
+  wall                 | '#'
+  target               | 'o'
+  keeper               | '@'
+  keeper_on_target     | '+'
+  key_holder           | 'K'
+  key_holder_on_target | 'L'
+  crate                | '$'
+  crate_on_target      | '*'
+  hole                 | 'H'
+  filled_hole          | 'F'
+  coin                 | 'c'
+  key                  | 'k'
+  door                 | 'D'
+  peg                  | 'p'
+}
 
 Tile is Cell {
   fn terrain(self) -> Tile {
@@ -47,12 +48,13 @@ fn tiles() -> Legend<Tile> {
   ])
 }
 
-// Each move is its name, its picture before and its picture after, with spaces between.
-fn game(moves: [Str]) -> Rules<Tile> {
+// Each move is its name, its picture before and its picture after, with spaces between. It
+// costs 1, unless `costs` has a number for each.
+fn game(moves: [Str], costs: [Cost] = []) -> Rules<Tile> {
   var rules = Rules<Tile>.new(:floor, :wall)
-  for move in moves {
+  for index, move in moves {
     [name, before, after] = move.split(' ').list() else panic("a move has three parts")
-    rules.add(name, tiles().patch(before, after))
+    rules.add(name, tiles().patch(before, after), cost: costs.get(index) else 1)
   }
 
   rules
@@ -60,12 +62,18 @@ fn game(moves: [Str]) -> Rules<Tile> {
 
 const walk = "walk @. .@"
 const push = "push @$. .@$"
+const fill = "fill @$H .@."
+const keys_and_doors = [walk, "walk K. .K", "take @k .K", "open KD .@"]
 
 // An undecided square board, with one piece in the middle.
 fn lone(piece: Tile, side: Size) -> Goal<Tile> {
   var goal = Goal<Tile>.new(side, side)
   goal.want(Point { x: side / 2, y: side / 2 }, [piece])
   goal
+}
+
+fn count_steps(name: Str, rules: Rules<Tile>, puzzle: Puzzle<Tile>) -> Int {
+  puzzle.solution.count(step => rules.moves[step.move].name == name)
 }
 
 // Each of the first `seeds` seeds has to give a puzzle. Counts the solutions that have the move.
@@ -77,21 +85,18 @@ fn count_with(
   seeds: Size,
 ) -> Int {
   puzzles = List.filled_by(seeds, seed => backward.generate(rules, goal, options, seed))
-  puzzles.count(puzzle => puzzle.solution.any(step => rules.moves[step.move].name == name))
+  puzzles.count(puzzle => count_steps(name, rules, puzzle) > 0)
 }
 
 test "the crates demo gives puzzles with a hole that fills, and a fair share fill one" {
   set_time_limit(120s)
-  rules = game([walk, push, "fill @$H .@."])
+  rules = game([walk, push, fill])
   goal = tiles().goal("???????\n????*??\n??*@???\n???????\n???*???\n???????", incidental: "@")
   expect count_with("fill", rules, goal, Options { min_moves: 30, max_moves: 50 }, 20) >= 5
 }
 
 test "coins, and keys with doors, have a part in a fair share of puzzles" {
-  (rules, name) = each(
-    (game([walk, "take @c .@"]), "take"),
-    (game([walk, "walk K. .K", "take @k .K", "open KD .@"]), "open"),
-  )
+  (rules, name) = each((game([walk, "take @c .@"]), "take"), (game(keys_and_doors), "open"))
 
   options = Options { min_moves: 15, max_moves: 20 }
   expect count_with(name, rules, lone(:keeper_on_target, 6), options, 20) >= 5
@@ -147,4 +152,57 @@ test "a move that merges two pieces, or packs one to carry it, has a part in mos
 test "a puzzle may be hard only because its coins have to be taken" {
   (rules, goal) = (game([walk, "take @c .@"]), tiles().goal("....\n.+..\n....\n...."))
   expect count_with("take", rules, goal, Options { min_moves: 8, max_moves: 12 }, 10) == 10
+}
+
+test "a solution never comes back to a board, though a move that uses up a piece is worked in" {
+  rules = game(["carry K. .K", "drop K. .@", "take @c @.", "lift @. .K"])
+  options = Options {
+    min_moves: 3,
+    max_moves: 6,
+    max_boards: 1,
+    max_attempts: 1,
+    keep_unproved: true,
+  }
+
+  puzzle = backward.generate(rules, tiles().goal("???\n?+?\n???"), options, each(0..20))
+  var board = copy puzzle.start, visited = Set.of([puzzle.start])
+  for step in puzzle.solution {
+    board = rules.apply(board, step) else panic("the step isn't allowed")
+    expect visited.add(board)
+  }
+}
+
+test "a saved seed keeps its puzzle with a hole that fills" {
+  rules = game([walk, push, fill])
+  goal = tiles().goal("???????\n????*??\n??*@???\n???????\n???*???\n???????", incidental: "@")
+  puzzle = backward.generate(rules, goal, Options { min_moves: 30, max_moves: 50 }, 0)
+  expect puzzle.start.draw(tile => tile.symbol)
+    == "####...\n.@$H*..\n..o..$.\n###.#..\n###o#$#\n###...#"
+  expect puzzle.cost == 32 and count_steps("fill", rules, puzzle) == 1
+  expect puzzle.search == SearchReport { verdict: :shortest, moves_saved: 18, boards_seen: 33_154 }
+}
+
+test "a saved seed keeps its puzzle with a hole, costs, empty homes and filled pockets" {
+  rules = game([walk, push, fill], costs: [0, 1, 2])
+  goal = tiles().goal("??????\n??*@??\n???*??\n??????\n??????", incidental: "@")
+  options = Options {
+    min_moves: 8,
+    max_moves: 12,
+    min_away: 2,
+    obstacle_percent: 60,
+    fill_pockets: true,
+  }
+
+  puzzle = backward.generate(rules, goal, options, 0)
+  expect puzzle.start.draw(tile => tile.symbol) == "###..#\n##o...\n...+$H\n...$$$\n#.#..H"
+  expect puzzle.cost == 9 and puzzle.solution.size == 15 and puzzle.search.verdict is :shortest
+  expect count_steps("push", rules, puzzle) == 5 and count_steps("fill", rules, puzzle) == 2
+}
+
+test "a saved seed keeps its puzzle with keys and doors" {
+  (rules, goal) = (game(keys_and_doors), lone(:keeper_on_target, 6))
+  puzzle = backward.generate(rules, goal, Options { min_moves: 15, max_moves: 20 }, 2)
+  expect puzzle.start.draw(tile => tile.symbol) == "####.@\n##...#\n.k.###\n..#o..\n.###..\n.D.kD."
+  expect puzzle.cost == 17 and puzzle.search.verdict is :shortest
+  expect count_steps("take", rules, puzzle) == 2 and count_steps("open", rules, puzzle) == 2
 }
