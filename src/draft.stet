@@ -55,16 +55,14 @@ pub fn undo<C: Cell>(
     result is not none
   }
 
-  claim if result is some(before) {
-    keeps_terrain(draft, before) and keeps_terrain(before, draft)
-  }
+  claim if result is some(before) { shares_terrain(draft, before) }
 
   claim if result is some(before) { leads_to(rules, before, step, draft) }
 
   var earlier = copy draft
   spots = rules.moves[step.move].patch.spots
   for done, spot in spots {
-    invariant keeps_terrain(draft, earlier) and keeps_terrain(earlier, draft)
+    invariant shares_terrain(draft, earlier)
     invariant every i in 0..done { is_undone(rules, spots[i], step.at, earlier, draft) }
     invariant every other: Point {
       covers(spots[..done], step.at, other) or earlier.get(other) == draft.get(other)
@@ -287,6 +285,11 @@ pub spec fn keeps_terrain<C: Cell>(draft: Draft<C>, other: Draft<C>) -> Bool {
       other.get(at) is some(some(kept)) and kept.terrain() == cell.terrain()
     }
   }
+}
+
+// The drafts have decided the same cells, and differ only in their pieces.
+pub spec fn shares_terrain<C: Cell>(draft: Draft<C>, other: Draft<C>) -> Bool {
+  keeps_terrain(draft, other) and keeps_terrain(other, draft)
 }
 
 // The step leads from one draft to the other, whatever their undecided cells become.

@@ -10,7 +10,7 @@ import ./backlog { Backlog, Priority }
 import ./draft {
   Draft, completes, could_leave, fix_cells_for, has_cells_for, has_terrain_for, is_held_up,
   is_in_range, keeps_cells, keeps_terrain, leads_to, needs_cell, only_adds_terrain, readiness,
-  undecided_count, undo,
+  shares_terrain, undecided_count, undo,
 }
 import ./ending { is_hopeless }
 import ./goal { Goal }

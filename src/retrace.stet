@@ -32,8 +32,7 @@ fn retrace<C: Cell>(
 ) -> Line<C> {
   proved require grown.is_valid(rules, goal, aim.max_moves)
   claim never panics
-  claim result.is_valid(rules, goal, aim.max_moves) and keeps_terrain(grown.start, result.start)
-  claim keeps_terrain(result.start, grown.start)
+  claim result.is_valid(rules, goal, aim.max_moves) and shares_terrain(grown.start, result.start)
 
   start = grown.start.map(decided => decided else rules.floor)
   prove completes(rules, start, grown.start)
@@ -55,11 +54,8 @@ fn retrace<C: Cell>(
   eagerness = rng.between(0, max_eagerness)
   for index in reverse 0..grown.solution.size {
     invariant tracer.line.is_valid(rules, goal, aim.max_moves)
-      and keeps_terrain(grown.start, tracer.line.start)
-      and keeps_terrain(tracer.line.start, grown.start)
-    invariant best.is_valid(rules, goal, aim.max_moves)
-      and keeps_terrain(grown.start, best.start)
-      and keeps_terrain(best.start, grown.start)
+      and shares_terrain(grown.start, tracer.line.start)
+    invariant best.is_valid(rules, goal, aim.max_moves) and shares_terrain(grown.start, best.start)
 
     is_eager = rng.below(6) < eagerness
     if not (is_eager and tracer.step_back(index, edit rng, adds_piece: true)) {
@@ -79,8 +75,7 @@ fn Tracer.step_back(edit self, index: Size, edit rng: Rng, adds_piece: Bool) -> 
   proved require index < @steps.size, @line.is_valid(@rules, @goal, @max_moves)
   claim never panics
   claim @line.is_valid(@rules, @goal, @max_moves)
-  claim keeps_terrain((old @line).start, @line.start)
-    and keeps_terrain(@line.start, (old @line).start)
+  claim shares_terrain((old @line).start, @line.start)
 
   var ignored = List<Step>(), choices = List<Undo<C>>()
   (draft, budget) = (@line.start, @max_moves - @line.cost)

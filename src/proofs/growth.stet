@@ -5,8 +5,7 @@ part of growth
 spec fn Grower.is_line(self, start: Draft<C>, steps: [Step]) -> Bool {
   opaque
   @goal.is_met_by_draft(@solved)
-    and keeps_terrain(@solved, start)
-    and keeps_terrain(start, @solved)
+    and shares_terrain(@solved, start)
     and is_reached_backward(@rules, @goal, start)
     and always_solves(@rules, @goal, start, steps)
 }
@@ -64,9 +63,7 @@ spec fn Grower.has_backlog(self, backlog: Backlog) -> Bool {
 
 spec fn Undo.undoes(self, rules: Rules<C>, draft: Draft<C>) -> Bool {
   opaque
-  keeps_terrain(draft, @earlier)
-    and keeps_terrain(@earlier, draft)
-    and leads_to(rules, @earlier, @step, draft)
+  shares_terrain(draft, @earlier) and leads_to(rules, @earlier, @step, draft)
 }
 
 proof fn play_first_step<C: Cell>(rules: Rules<C>, board: Grid<C>, first: Step, rest: [Step]) {
@@ -166,7 +163,7 @@ proof fn undo_extends_solution<C: Cell>(
   require always_solves(rules, goal, draft, steps)
   require undone.undoes(rules, draft), not goal.is_met_by_draft(undone.earlier)
   claim always_solves(rules, goal, undone.earlier, [undone.step] + steps)
-  claim keeps_terrain(draft, undone.earlier) and keeps_terrain(undone.earlier, draft)
+  claim shares_terrain(draft, undone.earlier)
 
   prove every board: Grid<C> {
     if completes(rules, board, undone.earlier) {
@@ -220,9 +217,7 @@ proof fn same_terrain_is_needed<C: Cell>(
   draft: Draft<C>,
   other: Draft<C>,
 ) {
-  require has_only_needed_cells(rules, goal, draft),
-    keeps_terrain(draft, other),
-    keeps_terrain(other, draft)
+  require has_only_needed_cells(rules, goal, draft), shares_terrain(draft, other)
   claim has_only_needed_cells(rules, goal, other)
 
   prove every at: Point {
