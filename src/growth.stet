@@ -8,19 +8,19 @@ import random { Rng }
 import ./approach { Approach }
 import ./backlog { Backlog, Priority }
 import ./draft {
-  Draft, completes, could_leave, fix_cells_for, has_cells_for, has_terrain_for, is_held_up,
-  is_in_range, keeps_cells, keeps_terrain, leads_to, needs_cell, only_adds_terrain, readiness,
-  shares_terrain, undecided_count, undo,
+  Draft, completes, fix_cells_for, has_cells_for, has_terrain_for, is_held_up, is_in_range,
+  keeps_cells, keeps_terrain, needs_cell, only_adds_terrain, shares_terrain, undecided_count,
 }
 import ./ending { is_hopeless }
 import ./goal { Goal }
 import ./grid { Grid, Point }
-import ./patch { Cell, Spot, has_piece }
+import ./patch { Cell, has_piece }
 import ./pursuit { Pursuit, gap_to }
-import ./rules { Rules, Step, has_same_terrain, lies_on, max_cost, point_under }
+import ./rules { Rules, Step, has_same_terrain, max_cost }
 import ./search { has_no_early_win, solves }
 import ./sums { cost_unit }
 import ./trail { PathId, Trail, empty_path, keeps_paths }
+import ./undos { Undo, undo_each }
 
 part retrace, proofs/growth, proofs/retrace
 
@@ -72,8 +72,6 @@ type Progress<C: Cell> {
   best: Visit<C>,
   backlog: Backlog,
 }
-
-type Undo<C: Cell> { step: Step, earlier: Draft<C> }
 
 // `solved` is the goal's arrangement, with the cells that have been fixed so far. `distances` is
 // how many different costs a line could have, apart from 0. `is_sparing` is for `undo_each`.
@@ -462,81 +460,6 @@ fn Grower.choose_layer(
 
   layer.truncate(@aim.breadth)
   layer
-}
-
-// Of the steps that cost at most `budget`, undoes each that's ready, and adds those that need more
-// cells to `waiting`. With `is_sparing`, it leaves out the moves that always use up a piece, and
-// undoes the others without adding one where it can.
-fn undo_each<C: Cell>(
-  rules: Rules<C>,
-  draft: Draft<C>,
-  budget: Int,
-  edit waiting: List<Step>,
-  edit rng: Rng,
-  is_sparing: Bool,
-) -> List<Undo<C>> {
-  claim never panics
-  claim every undone in result { undone.undoes(rules, draft) }
-  claim every undone in result {
-    undone.step.move < rules.moves.size and rules.step_cost(undone.step) <= budget
-  }
-
-  claim every step in waiting { (old waiting).has(step) or is_held_up(rules, draft, step) }
-
-  var undos = List<Undo<C>>()
-  for step in candidate_steps(rules, draft) {
-    move = rules.moves[step.move]
-    if move.cost > budget or (is_sparing and move.patch.must_use_up_piece()) { continue }
-    match readiness(rules, draft, step) {
-      :impossible => {}
-      :needs_cells => waiting.push(step)
-      :ready => {
-        earlier =
-          undo(rules, draft, step, edit rng, is_sparing) else panic("a ready step can be undone")
-        undos.push(Undo { step, earlier })
-      }
-    }
-  }
-
-  undos
-}
-
-// Returns a list that has every step that could have led to a draft. A move that always leaves a
-// piece behind only has to be tried beside the pieces.
-fn candidate_steps<C: Cell>(rules: Rules<C>, draft: Draft<C>) -> List<Step> {
-  claim never panics
-  claim every step in result { is_in_range(rules, step) }
-  claim every step: Step {
-    if could_leave(rules, draft, step) { result.has(step) }
-  }
-
-  pieces = draft.points_where(decided => decided is some(cell) and has_piece(cell))
-  var steps = List<Step>()
-  for index, move in rules.moves {
-    // No step of an earlier move was left out.
-    invariant lists_steps_of(rules, draft, index, steps)
-
-    if move.patch.spots.first_where(spot => spot.leaves_piece()) is some(landing) {
-      for done, piece in pieces {
-        invariant lists_steps_onto(pieces[..done], landing, index, steps)
-
-        steps.push(Step { move: index, at: piece.minus(landing.offset) })
-      }
-
-      proof steps_land_on_pieces(rules, draft, index, landing, pieces, steps)
-    } else {
-      points = draft.points_where(_ => true)
-      for done, at in points {
-        invariant every i in 0..done { steps.has(Step { move: index, at: points[i] }) }
-
-        steps.push(Step { move: index, at })
-      }
-
-      proof steps_start_on_board(rules, draft, index, points, steps)
-    }
-  }
-
-  steps
 }
 
 spec fn Line.is_valid(self, rules: Rules<C>, goal: Goal<C>, max_moves: Int) -> Bool {
