@@ -14,15 +14,16 @@ import ./draft {
 import ./ending { is_hopeless }
 import ./goal { Goal }
 import ./grid { Grid, Point }
-import ./patch { Cell, has_piece }
+import ./line { Aim, Line, always_solves, play_first_step, undo_extends_solution }
+import ./patch { Cell }
 import ./pursuit { Pursuit, gap_to }
-import ./rules { Rules, Step, has_same_terrain, max_cost }
-import ./search { has_no_early_win, solves }
+import ./retrace { retrace }
+import ./rules { Rules, Step, max_cost }
 import ./sums { cost_unit }
 import ./trail { PathId, Trail, empty_path, keeps_paths }
 import ./undos { Undo, undo_each }
 
-part retrace, proofs/growth, proofs/retrace
+part proofs/growth
 
 // Each recount searches from every win again. A game may have thousands of wins that only turn up
 // one at a time, and recounting for them all would take time in proportion to their square.
@@ -40,17 +41,6 @@ const max_closing_rounds = 10
 // On a tight board, most lines may fall short by chance. So this many have to, before growth takes
 // it that a game needs its moves that use up a piece, which are far slower to grow with.
 const max_sparing_lines = 20
-
-// What a line should have. `breadth` is how many positions to follow at each distance.
-pub data Aim { min_moves: Size = 1, max_moves: Size, min_away: Size = 0, breadth: Size }
-  where min_moves >= 1, breadth >= 1
-
-fn Aim.is_met_by<C: Cell>(self, goal: Goal<C>, line: Line<C>) -> Bool {
-  line.cost >= @min_moves and goal.empty_homes(line.start) >= @min_away
-}
-
-// A starting position, the steps that lead from it to the goal, and what they cost.
-pub data Line<C: Cell> { start: Draft<C>, solution: List<Step>, cost: Size }
 
 // The best line that a round found, and the steps that undecided cells held up.
 type Round<C: Cell> { line: Line<C>, backlog: Backlog }
@@ -460,27 +450,6 @@ fn Grower.choose_layer(
 
   layer.truncate(@aim.breadth)
   layer
-}
-
-spec fn Line.is_valid(self, rules: Rules<C>, goal: Goal<C>, max_moves: Int) -> Bool {
-  always_solves(rules, goal, @start, @solution)
-    and keeps_terrain(goal.arrangement, @start)
-    and @cost == rules.cost_of(@solution)
-    and @cost <= max_moves
-}
-
-// The last step reaches the goal and no earlier one does, whatever the undecided cells become.
-pub spec fn always_solves<C: Cell>(
-  rules: Rules<C>,
-  goal: Goal<C>,
-  start: Draft<C>,
-  steps: [Step],
-) -> Bool {
-  every board: Grid<C> {
-    if completes(rules, board, start) {
-      solves(rules, goal, board, steps) and has_no_early_win(rules, goal, board, steps)
-    }
-  }
 }
 
 // Some steps lead from the draft to the very board that the goal shows, with terrain in its

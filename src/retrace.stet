@@ -1,7 +1,16 @@
 // Works the moves that use up a piece into a line that was grown without them. The new pieces go on
 // the line's own route, so the player meets each on the way.
 
-part of growth
+import random { Rng }
+import ./draft { Draft, completes, is_in_range, keeps_terrain, shares_terrain }
+import ./goal { Goal }
+import ./grid { Grid, Point }
+import ./line { Aim, Line, always_solves, undo_extends_solution }
+import ./patch { Cell, has_piece }
+import ./rules { Rules, Step, has_same_terrain }
+import ./undos { Undo, undo_each }
+
+part proofs/retrace
 
 // The chance, in sixths, that a step adds a piece if it can. Each line draws its own, so that some
 // stay as they were grown, in case the added pieces make a game easier.
@@ -23,7 +32,7 @@ type Tracer<C: Cell> {
 // Plays backward along a line again, and now and then undoes a move that uses up a piece, in place
 // of one of its steps or just before it. Returns as much of the new line as has all that's asked
 // for, or else the old one.
-fn retrace<C: Cell>(
+pub fn retrace<C: Cell>(
   rules: Rules<C>,
   goal: Goal<C>,
   aim: Aim,

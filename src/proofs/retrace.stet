@@ -1,4 +1,4 @@
-part of growth
+part of retrace
 
 proof fn first_steps_can_be_played<C: Cell>(
   rules: Rules<C>,
