@@ -5,8 +5,6 @@
 // the cells for one more move, as far out as it can.
 
 import random { Rng }
-import ./approach { Approach }
-import ./backlog { Backlog, Priority }
 import ./draft {
   Draft, completes, fix_cells_for, has_cells_for, has_terrain_for, is_held_up, is_in_range,
   keeps_cells, keeps_terrain, needs_cell, only_adds_terrain, shares_terrain, undecided_count,
@@ -16,9 +14,9 @@ import ./goal { Goal }
 import ./grid { Grid, Point }
 import ./line { Aim, Line, always_solves, play_first_step, undo_extends_solution }
 import ./patch { Cell }
-import ./pursuit { Pursuit, gap_to }
 import ./retrace { retrace }
 import ./rules { Rules, Step, max_cost }
+import ./steering { Backlog, Steering }
 import ./sums { cost_unit }
 import ./trail { PathId, Trail, empty_path, keeps_paths }
 import ./undos { Undo, undo_each }
@@ -71,8 +69,7 @@ type Grower<C: Cell> {
   solved: Draft<C>,
   aim: Aim,
   distances: Size,
-  pursuit: Pursuit,
-  approach: Approach,
+  steering: Steering<C>,
   is_sparing: Bool,
 } where distances >= 1
 
@@ -100,8 +97,8 @@ pub fn grow<C: Cell>(rules: Rules<C>, goal: Goal<C>, aim: Aim, edit rng: Rng) ->
   grow_in_rounds(rules, goal, aim, edit rng, is_sparing: false)
 }
 
-// Returns the best line that it can grow, as `rank` orders them. Length and distance are measured
-// in cost, and no line costs more than `max_moves`.
+// Returns the best line that it can grow, as `Steering.rank` orders them. Length and distance are
+// measured in cost, and no line costs more than `max_moves`.
 fn grow_in_rounds<C: Cell>(
   rules: Rules<C>,
   goal: Goal<C>,
@@ -118,21 +115,20 @@ fn grow_in_rounds<C: Cell>(
   // If growth aimed for a cost that's no multiple of this, it would use up the board.
   unit = cost_unit(rules, aim.max_moves) else return best
   distances = aim.max_moves / unit
-  pursuit = Pursuit.new(if aim.min_away > 0 { goal.homes() } else { [] }, edit rng)
-  approach = Approach.new(rules, goal, aim.max_moves)
+  steering = Steering.new(rules, goal, aim, edit rng)
   var grower = Grower<C> {
     rules,
     goal,
     solved: goal.arrangement,
     aim,
     distances,
-    pursuit,
-    approach,
+    steering,
     is_sparing,
   }
 
   var long_enough = distances * unit, closing_rounds = 0
-  while best.cost < long_enough or grower.away(best.start) < grower.aim.min_away {
+  while best.cost < long_enough
+      or grower.steering.away(best.start) < grower.steering.away_wanted() {
     // The solved board has the goal's cells, and otherwise only those that a move needed.
     invariant only_adds_terrain(rules, goal.arrangement, grower.solved)
       and has_only_needed_cells(rules, goal, grower.solved)
@@ -142,7 +138,8 @@ fn grow_in_rounds<C: Cell>(
     proof line_has_needed_cells(grower, round.line.start, round.line.solution)
 
     // New cells can open shortcuts, so the last round isn't always the best.
-    if grower.rank(round.line.start, round.line.cost) > grower.rank(best.start, best.cost) {
+    if grower.steering.rank(round.line.start, round.line.cost)
+        > grower.steering.rank(best.start, best.cost) {
       best = round.line
     }
 
@@ -151,25 +148,16 @@ fn grow_in_rounds<C: Cell>(
       closing_rounds += 1
     }
 
-    // Each name gets the same chance. Otherwise a move that's nearly always possible, such as a
-    // walk, would crowd out the rest, and grow one long corridor.
-    steps = rng.choice(round.backlog.choices(grower.aim.min_away)) else break
-    step = rng.choice(steps) else panic("a name is only listed if it has steps")
+    step = round.backlog.choose(edit rng) else break
     proof waiting_step_can_be_fixed(grower, step)
     spec before = grower
     fix_cells_for(rules, edit grower.solved, step, edit rng)
     proof fixed_cells_are_needed(before, step, grower.solved)
     proof waiting_step_fixes_a_cell(before, step, grower.solved)
 
-    if round.backlog.highest() is some(highest) and highest.away < grower.aim.min_away {
-      grower.pursuit.note_round(highest)
-    }
-
     // Once too many homes have been given up, all that's left to learn is whether it's stuck.
-    if grower.pursuit.homes.size < grower.aim.min_away {
-      grower.aim.min_away = 0
-      long_enough = min(long_enough, aim.min_moves)
-    }
+    grower.steering.note_round(round.backlog)
+    if grower.steering.has_given_up { long_enough = min(long_enough, aim.min_moves) }
   }
 
   best
@@ -177,20 +165,8 @@ fn grow_in_rounds<C: Cell>(
 
 // Whether a line has all that was asked for, and is within one move of `max_moves`.
 fn Grower.is_nearly_done(self, line: Line<C>) -> Bool {
-  line.cost >= @aim.min_moves
-    and @away(line.start) >= @aim.min_away
+  @aim.is_met_by(@goal, line)
     and @rules.moves.any(move => @aim.max_moves - line.cost < move.cost <= @aim.max_moves)
-}
-
-// Counts a draft's empty homes, up to as many as were asked for.
-fn Grower.away(self, draft: Draft<C>) -> Size {
-  if @aim.min_away == 0 { 0 } else { min(@goal.empty_homes(draft), @aim.min_away) }
-}
-
-// Reaching `min_moves` comes first, so that the best line shows whether any did. Then come empty
-// homes, and then length.
-fn Grower.rank(self, start: Draft<C>, cost: Size) -> (Bool, Size, Size) {
-  (cost >= @aim.min_moves, @away(start), cost)
 }
 
 // Many drafts may meet the goal, and any of them ends the game. So distance is counted from all
@@ -346,7 +322,8 @@ fn Grower.expand(
   claim @free_room_left(progress) + queue.size <= @free_room_left(old progress) + old queue.size
   claim if result is some(win) { @is_line(win, []) and may_recount }
 
-  if @rank(visit.draft, visit.distance) > @rank(progress.best.draft, progress.best.distance) {
+  if @steering.rank(visit.draft, visit.distance)
+      > @steering.rank(progress.best.draft, progress.best.distance) {
     progress.best = visit
   }
 
@@ -357,7 +334,7 @@ fn Grower.expand(
   proof held_up_steps_wait(self, visit.draft, to_goal)
   var waiting = List<Step>()
   undos = undo_each(@rules, visit.draft, budget, edit waiting, edit rng, @is_sparing)
-  @add_waiting(edit progress.backlog, waiting, visit.draft, visit.distance)
+  @steering.add_waiting(@rules, edit progress.backlog, waiting, visit.draft, visit.distance)
   for undone in take undos {
     invariant @is_sound(progress, visit.distance)
       and keeps_paths((old progress).trail, progress.trail)
@@ -388,35 +365,6 @@ fn Grower.expand(
   none
 }
 
-// Adds the steps that were held up at a draft to the backlog.
-fn Grower.add_waiting(self, edit backlog: Backlog, steps: [Step], draft: Draft<C>, distance: Size) {
-  proved require every step in steps { is_in_range(@rules, step) }
-  claim never panics
-  claim every step: Step {
-    if backlog.has(step) { steps.has(step) or (old backlog).has(step) }
-  }
-
-  if steps.is_empty() { return }
-  away = @away(draft)
-  if away >= @aim.min_away {
-    for step in steps {
-      score = if distance > 0 { distance } else { @approach.score(step.at) }
-      backlog.add(@rules.moves[step.move].name, Priority { away, score }, step)
-    }
-
-    return
-  }
-
-  for index, home in @pursuit.homes {
-    if not @goal.is_filled(draft, home) { continue }
-    for step in steps {
-      move = @rules.moves[step.move]
-      priority = Priority { away, score: -gap_to(home, move.patch, step.at), home: index }
-      backlog.add(move.name, priority, step)
-    }
-  }
-}
-
 // As with wins, there's always enough room for one piece to visit every cell.
 fn Grower.has_free_room(self, progress: Progress<C>) -> Bool {
   progress.free_count < max(free_room_per_breadth * @aim.breadth, @solved.cells.size)
@@ -442,9 +390,9 @@ fn Grower.choose_layer(
   }
 
   rng.shuffle(edit layer)
-  if @aim.min_away > 0 and layer.size > @aim.breadth {
+  if @steering.away_wanted() > 0 and layer.size > @aim.breadth {
     var rest = layer.split_off(@aim.breadth * 3 / 4)
-    rest.sort_by_int(visit => -@away(visit.draft))
+    rest.sort_by_int(visit => -@steering.away(visit.draft))
     layer.append(rest)
   }
 
