@@ -5,7 +5,7 @@ import ./backward { Cell, Goal, Grid, Options, Point, Rules, Step }
 import ./src/draft { Draft }
 import ./src/generator { is_start_of }
 import ./src/goal { has_empty_homes }
-import ./src/growth { has_only_needed_cells }
+import ./src/needs { has_only_needed_cells }
 import ./src/search { has_more_boards }
 
 // Playing the solution reaches the goal.

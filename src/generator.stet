@@ -5,8 +5,9 @@ import ./draft { Draft, Percent, fill, is_fill_of }
 import ./ending { is_hopeless }
 import ./goal { Goal, has_empty_homes }
 import ./grid { Grid, Point }
-import ./growth { grow, has_only_needed_cells }
+import ./growth { grow }
 import ./line { Aim }
+import ./needs { has_only_needed_cells }
 import ./patch { Cell }
 import ./pockets { fill_pockets, is_pocket_fill_of }
 import ./rules { Rules, Step }

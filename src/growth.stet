@@ -5,21 +5,22 @@
 // the cells for one more move, as far out as it can.
 
 import random { Rng }
-import ./draft {
-  Draft, completes, fix_cells_for, has_cells_for, has_terrain_for, is_held_up, is_in_range,
-  keeps_cells, keeps_terrain, needs_cell, only_adds_terrain, shares_terrain, undecided_count,
-}
+import ./draft { Draft, fix_cells_for, only_adds_terrain, undecided_count }
 import ./ending { is_hopeless }
 import ./goal { Goal }
-import ./grid { Grid, Point }
-import ./line { Aim, Line, always_solves, play_first_step, undo_extends_solution }
+import ./line { Aim, Line }
+import ./needs {
+  fixed_cells_are_needed, has_only_needed_cells, held_up_steps_wait, is_line, is_waiting,
+  line_has_needed_cells, same_terrain_is_needed, solved_board_is_line, undo_extends_line,
+  undo_finds_win, waiting_step_can_be_fixed, waiting_step_fixes_a_cell,
+}
 import ./patch { Cell }
 import ./retrace { retrace }
 import ./rules { Rules, Step, max_cost }
 import ./steering { Backlog, Steering }
 import ./sums { cost_unit }
 import ./trail { PathId, Trail, empty_path, keeps_paths }
-import ./undos { Undo, undo_each }
+import ./undos { undo_each }
 
 part proofs/growth
 
@@ -135,7 +136,7 @@ fn grow_in_rounds<C: Cell>(
     decreases undecided_count(grower.solved)
 
     round = grower.play_round(edit rng)
-    proof line_has_needed_cells(grower, round.line.start, round.line.solution)
+    proof line_has_needed_cells(rules, goal, grower.solved, round.line.start, round.line.solution)
 
     // New cells can open shortcuts, so the last round isn't always the best.
     if grower.steering.rank(round.line.start, round.line.cost)
@@ -149,11 +150,11 @@ fn grow_in_rounds<C: Cell>(
     }
 
     step = round.backlog.choose(edit rng) else break
-    proof waiting_step_can_be_fixed(grower, step)
-    spec before = grower
+    proof waiting_step_can_be_fixed(rules, goal, grower.solved, step)
+    spec before = grower.solved
     fix_cells_for(rules, edit grower.solved, step, edit rng)
-    proof fixed_cells_are_needed(before, step, grower.solved)
-    proof waiting_step_fixes_a_cell(before, step, grower.solved)
+    proof fixed_cells_are_needed(rules, goal, before, step, grower.solved)
+    proof waiting_step_fixes_a_cell(rules, goal, before, step, grower.solved)
 
     // Once too many homes have been given up, all that's left to learn is whether it's stuck.
     grower.steering.note_round(round.backlog)
@@ -183,7 +184,7 @@ fn Grower.play_round(self, edit rng: Rng) -> Round<C> {
   tested claim Grower.rewind.calls.size <= 101
 
   var wins = Set<Draft<C>>(), recounts = 0
-  proof solved_board_is_line(self)
+  proof solved_board_is_line(@rules, @goal, @solved)
   @add_wins(edit wins, @solved, edit rng)
   loop {
     decreases max_recounts - recounts
@@ -221,7 +222,7 @@ fn Grower.add_wins(self, edit wins: Set<Draft<C>>, first: Draft<C>, edit rng: Rn
     win = copy wins.key_at(position)
     var ignored = List<Step>()
     for undone in undo_each(@rules, win, max_cost, edit ignored, edit rng, @is_sparing) {
-      proof undo_finds_win(self, undone, win, [])
+      proof undo_finds_win(@rules, @goal, @solved, undone, win, [])
       if @goal.is_met_by_draft(undone.earlier) { wins.add(undone.earlier) }
     }
 
@@ -331,7 +332,7 @@ fn Grower.expand(
   if @rules.moves.all(move => move.cost > budget) { return none }
 
   spec to_goal = progress.trail.steps_on(visit.path).reversed()
-  proof held_up_steps_wait(self, visit.draft, to_goal)
+  proof held_up_steps_wait(@rules, @goal, @solved, visit.draft, to_goal)
   var waiting = List<Step>()
   undos = undo_each(@rules, visit.draft, budget, edit waiting, edit rng, @is_sparing)
   @steering.add_waiting(@rules, edit progress.backlog, waiting, visit.draft, visit.distance)
@@ -340,8 +341,8 @@ fn Grower.expand(
       and keeps_paths((old progress).trail, progress.trail)
     invariant @are_lines(queue.items(), progress.trail, visit.distance)
 
-    proof undo_extends_line(self, undone, visit.draft, to_goal)
-    proof undo_finds_win(self, undone, visit.draft, to_goal)
+    proof undo_extends_line(@rules, @goal, @solved, undone, visit.draft, to_goal)
+    proof undo_finds_win(@rules, @goal, @solved, undone, visit.draft, to_goal)
     if @goal.is_met_by_draft(undone.earlier) {
       if may_recount and not progress.seen.has(undone.earlier) { return undone.earlier }
       continue
@@ -398,52 +399,4 @@ fn Grower.choose_layer(
 
   layer.truncate(@aim.breadth)
   layer
-}
-
-// Some steps lead from the draft to the very board that the goal shows, with terrain in its
-// undecided cells.
-spec fn is_reached_backward<C: Cell>(rules: Rules<C>, goal: Goal<C>, draft: Draft<C>) -> Bool {
-  opaque
-  any route: Route { route.joins(rules, draft, goal.arrangement) }
-}
-
-// Unlike a plain list, this has no limit on its size, so another step always fits.
-spec data Route { steps: List<Step> }
-
-spec fn Route.joins<C: Cell>(self, rules: Rules<C>, first: Draft<C>, last: Draft<C>) -> Bool {
-  opaque
-  every board: Grid<C> {
-    if completes(rules, board, first) {
-      rules.played(board, @steps) is some(end) and completes(rules, end, last)
-    }
-  }
-}
-
-// Each cell that the goal left undecided still is, unless a move needed it.
-pub spec fn has_only_needed_cells<C: Cell>(
-  rules: Rules<C>,
-  goal: Goal<C>,
-  draft: Draft<C>,
-) -> Bool {
-  opaque
-  every at: Point {
-    if goal.arrangement.get(at) is some(none) and draft.get(at) is some(some(_)) {
-      any need: Need<C> { need.explains(rules, goal, draft, at) }
-    }
-  }
-}
-
-// A position, how to win from it, and a step that couldn't be undone there yet.
-spec data Need<C: Cell> { position: Draft<C>, to_goal: List<Step>, step: Step }
-
-// The point is one of those that held the step up, and the draft has all that the step waited for.
-spec fn Need.explains(self, rules: Rules<C>, goal: Goal<C>, draft: Draft<C>, at: Point) -> Bool {
-  is_reached_backward(rules, goal, @position)
-    and always_solves(rules, goal, @position, @to_goal)
-    and is_held_up(rules, @position, @step)
-    and needs_cell(rules, @step, at)
-    and @position.get(at) is some(none)
-    and keeps_terrain(goal.arrangement, @position)
-    and keeps_terrain(@position, draft)
-    and has_cells_for(rules, @position, @step, draft)
 }
