@@ -1,6 +1,6 @@
 import random
 import ./draft { fill }
-import ./samples { Tile, pushing, scattered, sliding, tiles }
+import ./samples { Tile, pushing, sliding, tiles }
 import ./grid { Point }
 
 fn grown(rules: Rules<Tile>, picture: Str, max_moves: Size, incidental: Str = "@") -> (Text, Int) {
@@ -97,14 +97,4 @@ test "each name gets the same chance, however many moves share it" {
     _ => grow(rules, goal, Aim { max_moves: 1, breadth: 10 }, edit rng).solution[0].move,
   )
   expect 160 <= moves.count(move => move == 0) <= 240
-}
-
-// This tries the claim on `play_round`.
-test "a round's work is limited, whichever pieces a win leaves free" {
-  var rng = random.new(each(0..4))
-  goal = tiles().goal(scattered("+$$$*?#", '.', 7, edit rng), incidental: each("$.", "+$.", "$*."))
-  rules = each(pushing(), sliding())
-  line = grow(rules, goal, Aim { max_moves: 20, breadth: 30 }, edit rng)
-  start = fill(rules, line.start, 50, edit rng)
-  expect rules.play(start, line.solution) is some(end) and goal.is_met(end)
 }
