@@ -21,8 +21,7 @@ import ./steering { Steering }
 import ./sums { cost_unit }
 
 // If costs differ widely, a line may take very many cheap steps to end at just `max_moves`. So
-// growth only goes on for this many rounds once its line will do, and has no room for the dearest
-// move.
+// growth only goes on for this many rounds once it's closing.
 const max_closing_rounds = 10
 
 // On a tight board, most lines may fall short by chance. So this many have to, before growth takes
@@ -53,8 +52,8 @@ pub fn grow<C: Cell>(rules: Rules<C>, goal: Goal<C>, aim: Aim, edit rng: Rng) ->
   grow_in_rounds(rules, goal, aim, edit rng, is_sparing: false)
 }
 
-// Returns the best line that it can grow, as `Steering.rank` orders them. Length and distance are
-// measured in cost, and no line costs more than `max_moves`.
+// Returns the best line that it can grow, as `Steering.rank` orders them. None costs more than
+// `max_moves`.
 fn grow_in_rounds<C: Cell>(
   rules: Rules<C>,
   goal: Goal<C>,
@@ -67,13 +66,12 @@ fn grow_in_rounds<C: Cell>(
   claim has_only_needed_cells(rules, goal, result.start)
 
   var best = Line<C> { start: goal.arrangement, solution: [], cost: 0 }
-
-  // If growth aimed for a cost that's no multiple of this, it would use up the board.
   unit = cost_unit(rules, aim.max_moves) else return best
   distances = aim.max_moves / unit
+  finish = Finish<C> { rules, goal, aim, unit }
   var solved = copy goal.arrangement, steering = Steering.new(rules, goal, aim, edit rng)
-  var long_enough = distances * unit, closing_rounds = 0
-  while best.cost < long_enough or steering.away(best.start) < steering.away_wanted() {
+  var closing_rounds = 0
+  while finish.stage_of(best, steering) is not :done {
     // The solved board has the goal's cells, and otherwise only those that a move needed.
     invariant only_adds_terrain(rules, goal.arrangement, solved)
       and has_only_needed_cells(rules, goal, solved)
@@ -88,7 +86,7 @@ fn grow_in_rounds<C: Cell>(
       best = round.line
     }
 
-    if is_nearly_done(rules, goal, aim, best) {
+    if finish.stage_of(best, steering) is not :growing {
       if closing_rounds == max_closing_rounds { break }
       closing_rounds += 1
     }
@@ -99,17 +97,28 @@ fn grow_in_rounds<C: Cell>(
     fix_cells_for(rules, edit solved, step, edit rng)
     proof fixed_cells_are_needed(rules, goal, before, step, solved)
     proof waiting_step_fixes_a_cell(rules, goal, before, step, solved)
-
-    // Once too many homes have been given up, all that's left to learn is whether it's stuck.
     steering.note_round(round.backlog)
-    if steering.has_given_up { long_enough = min(long_enough, aim.min_moves) }
   }
 
   best
 }
 
-// Whether a line has all that was asked for, and is within one move of `max_moves`.
-fn is_nearly_done<C: Cell>(rules: Rules<C>, goal: Goal<C>, aim: Aim, line: Line<C>) -> Bool {
-  aim.is_met_by(goal, line)
-    and rules.moves.any(move => aim.max_moves - line.cost < move.cost <= aim.max_moves)
+// Growth is closing once its line will do, and has no room under `max_moves` for the dearest move.
+type Stage = growing | closing | done
+
+// Says when growth should stop. Every line costs a multiple of `unit`, so if growth aimed for any
+// other cost, it would use up the board.
+type Finish<C: Cell> { rules: read Rules<C>, goal: read Goal<C>, aim: Aim, unit: Size }
+
+fn Finish.stage_of(self, best: Line<C>, steering: Steering<C>) -> Stage {
+  // Once too many homes have been given up, all that's left to learn is whether growth is stuck.
+  if steering.has_given_up {
+    return if best.cost >= @aim.min_moves { :done } else { :growing }
+  }
+
+  if not @aim.is_met_by(@goal, best) { return :growing }
+
+  room = @aim.max_moves - best.cost
+  if room < @unit { return :done }
+  if @rules.moves.any(move => room < move.cost <= @aim.max_moves) { :closing } else { :growing }
 }
