@@ -39,15 +39,17 @@ pub fn readiness<C: Cell>(rules: Rules<C>, draft: Draft<C>, step: Step) -> Readi
   if needs_cells { :needs_cells } else { :ready }
 }
 
-// Returns a draft from which the step leads to this one, or none if the step isn't ready. Where
-// several cells could have been there before, it picks one, and with `prefers_bare` it only picks a
-// piece if it has to.
+// Which cells an undo picks from, where several could have been there before. With `bare_first`, it
+// only picks a piece if it has to.
+pub type Origins = any_cell | bare_first
+
+// Returns a draft from which the step leads to this one, or none if the step isn't ready.
 pub fn undo<C: Cell>(
   rules: Rules<C>,
   draft: Draft<C>,
   step: Step,
   edit rng: Rng,
-  prefers_bare: Bool = false,
+  origins: Origins = :any_cell,
 ) -> Draft<C>? {
   proved require is_in_range(rules, step)
   claim never panics
@@ -73,12 +75,12 @@ pub fn undo<C: Cell>(
       none => if not rules.may_overhang(spot) { return none }
       some(none) => if not rules.may_stay_undecided(spot) { return none }
       some(some(cell)) => {
-        var origins = spot.origins(cell)
-        if prefers_bare and not origins.all(has_piece) {
-          origins.retain(origin => not has_piece(origin))
+        var choices = spot.origins(cell)
+        if origins is :bare_first and not choices.all(has_piece) {
+          choices.retain(origin => not has_piece(origin))
         }
 
-        earlier.put(at, try rng.choice(origins))
+        earlier.put(at, try rng.choice(choices))
       }
     }
   }

@@ -19,6 +19,8 @@ import ./round { Rewinder }
 import ./rules { Rules }
 import ./steering { Steering }
 import ./sums { cost_unit }
+import ./undos { Repertoire, every_undo }
+import ./using_up { can_pile_up_pieces, sparing_repertoire }
 
 // If costs differ widely, a line may take very many cheap steps to end at just `max_moves`. So
 // growth only goes on for this many rounds once it's closing.
@@ -29,27 +31,40 @@ const max_closing_rounds = 10
 const max_sparing_lines = 20
 
 // Returns a line that has all that's asked for, or else the nearest to it that growth found.
-//
-// Undoing a move that uses up a piece adds one, which backward play could do nearly anywhere. Those
-// positions would crowd out the rest, and most would be no further from a win, since a player can
-// leave the piece be. So if a game can do without such moves, they're only worked in afterward.
 pub fn grow<C: Cell>(rules: Rules<C>, goal: Goal<C>, aim: Aim, edit rng: Rng) -> Line<C> {
   claim never panics
   claim result.is_valid(rules, goal, aim.max_moves)
   claim has_only_needed_cells(rules, goal, result.start)
 
-  if rules.can_pile_up_pieces()
-      and not is_hopeless(rules.without_using_up(), goal, aim.min_moves, aim.max_moves) {
-    for _ in 0..max_sparing_lines {
-      line = grow_in_rounds(rules, goal, aim, edit rng, is_sparing: true)
-      if not aim.is_met_by(goal, line) { continue }
-      retraced = retrace(rules, goal, aim, line, edit rng)
-      proof same_terrain_is_needed(rules, goal, line.start, retraced.start)
-      return retraced
-    }
+  if can_pile_up_pieces(rules) and grow_sparingly(rules, goal, aim, edit rng) is some(line) {
+    return line
   }
 
-  grow_in_rounds(rules, goal, aim, edit rng, is_sparing: false)
+  grow_in_rounds(rules, goal, aim, every_undo, edit rng)
+}
+
+// Grows a line without using up a piece, and then works such moves in along it. Returns none if the
+// game seems to need them, to have all that's asked for.
+fn grow_sparingly<C: Cell>(rules: Rules<C>, goal: Goal<C>, aim: Aim, edit rng: Rng) -> Line<C>? {
+  claim never panics
+  claim if result is some(line) {
+    line.is_valid(rules, goal, aim.max_moves) and has_only_needed_cells(rules, goal, line.start)
+  }
+
+  sparing = sparing_repertoire(rules)
+  if is_hopeless(rules.without(sparing.left_out), goal, aim.min_moves, aim.max_moves) {
+    return none
+  }
+
+  for _ in 0..max_sparing_lines {
+    grown = grow_in_rounds(rules, goal, aim, sparing, edit rng)
+    if not aim.is_met_by(goal, grown) { continue }
+    retraced = retrace(rules, goal, aim, sparing, grown, edit rng)
+    proof same_terrain_is_needed(rules, goal, grown.start, retraced.start)
+    return retraced
+  }
+
+  none
 }
 
 // Returns the best line that it can grow, as `Steering.rank` orders them. None costs more than
@@ -58,8 +73,8 @@ fn grow_in_rounds<C: Cell>(
   rules: Rules<C>,
   goal: Goal<C>,
   aim: Aim,
+  repertoire: Repertoire,
   edit rng: Rng,
-  is_sparing: Bool,
 ) -> Line<C> {
   claim never panics
   claim result.is_valid(rules, goal, aim.max_moves)
@@ -77,7 +92,7 @@ fn grow_in_rounds<C: Cell>(
       and has_only_needed_cells(rules, goal, solved)
     decreases undecided_count(solved)
 
-    rewinder = Rewinder<C> { rules, goal, solved, aim, distances, steering, is_sparing }
+    rewinder = Rewinder<C> { rules, goal, solved, aim, distances, steering, repertoire }
     round = rewinder.play_round(edit rng)
     proof line_has_needed_cells(rules, goal, solved, round.line.start, round.line.solution)
 

@@ -8,7 +8,7 @@ import ./grid { Grid, Point }
 import ./line { Aim, Line, always_solves, undo_extends_solution }
 import ./patch { Cell, has_piece }
 import ./rules { Rules, Step, has_same_terrain }
-import ./undos { Undo, undo_each }
+import ./undos { Repertoire, Undo, every_undo, undo_each }
 
 part proofs/retrace
 
@@ -22,6 +22,7 @@ type Tracer<C: Cell> {
   rules: read Rules<C>,
   goal: read Goal<C>,
   max_moves: Size,
+  sparing: read Repertoire,
   steps: [Step],
   boards: List<Grid<C>>,
   first_uses: Map<Point, Size>,
@@ -36,6 +37,7 @@ pub fn retrace<C: Cell>(
   rules: Rules<C>,
   goal: Goal<C>,
   aim: Aim,
+  sparing: Repertoire,
   grown: Line<C>,
   edit rng: Rng,
 ) -> Line<C> {
@@ -52,6 +54,7 @@ pub fn retrace<C: Cell>(
     rules,
     goal,
     max_moves: aim.max_moves,
+    sparing,
     steps: grown.solution,
     boards,
     first_uses: first_uses(rules, grown.solution),
@@ -89,7 +92,8 @@ fn Tracer.step_back(edit self, index: Size, edit rng: Rng, adds_piece: Bool) -> 
   var ignored = List<Step>(), choices = List<Undo<C>>()
   (draft, budget) = (@line.start, @max_moves - @line.cost)
   pieces = piece_count(draft)
-  undos = undo_each(@rules, draft, budget, edit ignored, edit rng, is_sparing: not adds_piece)
+  repertoire = if adds_piece { every_undo } else { @sparing }
+  undos = undo_each(@rules, repertoire, draft, budget, edit ignored, edit rng)
   for undone in undos {
     invariant every choice in choices {
       undos.has(choice) and not @goal.is_met_by_draft(choice.earlier)

@@ -11,7 +11,7 @@ import ./patch { Cell }
 import ./rules { Rules, Step, max_cost }
 import ./steering { Backlog, Steering }
 import ./trail { PathId, Trail, empty_path, keeps_paths }
-import ./undos { undo_each }
+import ./undos { Repertoire, undo_each }
 
 part proofs/round
 
@@ -24,7 +24,7 @@ const max_recounts = 100
 const free_room_per_breadth = 10
 
 // `solved` is the goal's arrangement, with the cells that have been fixed so far. `distances` is
-// how many different costs a line could have, apart from 0. `is_sparing` is for `undo_each`.
+// how many different costs a line could have, apart from 0.
 pub data Rewinder<C: Cell> {
   rules: read Rules<C>,
   goal: read Goal<C>,
@@ -32,7 +32,7 @@ pub data Rewinder<C: Cell> {
   aim: Aim,
   distances: Size,
   steering: read Steering<C>,
-  is_sparing: Bool,
+  repertoire: read Repertoire,
 } where distances >= 1
 
 // The best line that a round found, and the steps that undecided cells held up.
@@ -107,7 +107,7 @@ fn Rewinder.add_wins(self, edit wins: Set<Draft<C>>, first: Draft<C>, edit rng: 
 
     win = copy wins.key_at(position)
     var ignored = List<Step>()
-    for undone in undo_each(@rules, win, max_cost, edit ignored, edit rng, @is_sparing) {
+    for undone in undo_each(@rules, @repertoire, win, max_cost, edit ignored, edit rng) {
       proof undo_finds_win(@rules, @goal, @solved, undone, win, [])
       if @goal.is_met_by_draft(undone.earlier) { wins.add(undone.earlier) }
     }
@@ -220,7 +220,7 @@ fn Rewinder.expand(
   spec to_goal = progress.trail.steps_on(visit.path).reversed()
   proof held_up_steps_wait(@rules, @goal, @solved, visit.draft, to_goal)
   var waiting = List<Step>()
-  undos = undo_each(@rules, visit.draft, budget, edit waiting, edit rng, @is_sparing)
+  undos = undo_each(@rules, @repertoire, visit.draft, budget, edit waiting, edit rng)
   @steering.add_waiting(@rules, edit progress.backlog, waiting, visit.draft, visit.distance)
   for undone in take undos {
     invariant @is_sound(progress, visit.distance)

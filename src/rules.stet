@@ -87,21 +87,15 @@ internal fn Rules.costs(self) -> List<Cost> {
   costs.sorted().reversed()
 }
 
-// Whether backward play could go on adding pieces, by undoing a move that uses one up. A move that
-// only merges pieces doesn't count, as when a crate and a hole become a filled hole. It leaves a
-// piece that no such move changes, so it can only be undone where there's one of those.
-internal fn Rules.can_pile_up_pieces(self) -> Bool {
-  patches = @moves.map(move => move.patch).filter(patch => patch.may_use_up_piece())
-  patches.any(patch => not patch.spots.any(spot => spot.changes.all(change => {
-    change.before != change.after
-      and has_piece(change.after)
-      and not patches.any(other => other.can_change(change.after))
-  })))
-}
+// Returns these rules without the moves at some indexes. The rest may change places, so a step of
+// one game means nothing in the other.
+internal fn Rules.without(self, left_out: Set<Size>) -> Rules<C> {
+  var moves = List<Move<C>>()
+  for index, move in @moves {
+    if not left_out.has(index) { moves.push(move) }
+  }
 
-// Returns these rules without the moves that always use up a piece.
-internal fn Rules.without_using_up(self) -> Rules<C> {
-  Rules { ..self, moves: @moves.filter(move => not move.patch.must_use_up_piece()) }
+  Rules { ..self, moves }
 }
 
 pub fn Rules.legal_steps(self, board: Grid<C>) -> List<Step> {

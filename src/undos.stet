@@ -2,7 +2,7 @@
 
 import random { Rng }
 import ./draft {
-  Draft, could_leave, is_held_up, is_in_range, leads_to, readiness, shares_terrain, undo,
+  Draft, Origins, could_leave, is_held_up, is_in_range, leads_to, readiness, shares_terrain, undo,
 }
 import ./grid { Point }
 import ./patch { Cell, Spot, has_piece }
@@ -13,16 +13,20 @@ part proofs/undos
 // A step, and the draft that it was played on.
 pub data Undo<C: Cell> { step: Step, earlier: Draft<C> }
 
-// Of the steps that cost at most `budget`, undoes each that's ready, and adds those that need more
-// cells to `waiting`. With `is_sparing`, it leaves out the moves that always use up a piece, and
-// undoes the others without adding one where it can.
+// Which undos backward play makes. `left_out` has the indexes of the moves that it doesn't try.
+pub data Repertoire { left_out: Set<Size>, origins: Origins }
+
+pub const every_undo = Repertoire { left_out: Set(), origins: :any_cell }
+
+// Of the repertoire's steps that cost at most `budget`, undoes each that's ready, and adds those
+// that need more cells to `waiting`.
 pub fn undo_each<C: Cell>(
   rules: Rules<C>,
+  repertoire: Repertoire,
   draft: Draft<C>,
   budget: Int,
   edit waiting: List<Step>,
   edit rng: Rng,
-  is_sparing: Bool,
 ) -> List<Undo<C>> {
   claim never panics
   claim every undone in result { undone.undoes(rules, draft) }
@@ -34,14 +38,13 @@ pub fn undo_each<C: Cell>(
 
   var undos = List<Undo<C>>()
   for step in candidate_steps(rules, draft) {
-    move = rules.moves[step.move]
-    if move.cost > budget or (is_sparing and move.patch.must_use_up_piece()) { continue }
+    if rules.moves[step.move].cost > budget or repertoire.left_out.has(step.move) { continue }
     match readiness(rules, draft, step) {
       :impossible => {}
       :needs_cells => waiting.push(step)
       :ready => {
-        earlier =
-          undo(rules, draft, step, edit rng, is_sparing) else panic("a ready step can be undone")
+        earlier = undo(rules, draft, step, edit rng, repertoire.origins)
+          else panic("a ready step can be undone")
         undos.push(Undo { step, earlier })
       }
     }
