@@ -30,6 +30,9 @@ type Tracer<C: Cell> {
   seen: Set<Draft<C>>,
 } where boards.size > steps.size
 
+// What an undo does to the number of pieces.
+type Effect = adds_piece | adds_none
+
 // Plays backward along a line again, and now and then undoes a move that uses up a piece, in place
 // of one of its steps or just before it. Returns as much of the new line as has all that's asked
 // for, or else the old one.
@@ -70,42 +73,64 @@ pub fn retrace<C: Cell>(
     invariant best.is_valid(rules, goal, aim.max_moves) and shares_terrain(grown.start, best.start)
 
     is_eager = rng.below(6) < eagerness
-    if not (is_eager and tracer.step_back(index, edit rng, adds_piece: true)) {
-      if not tracer.step_back(index, edit rng, adds_piece: false) { break }
-      if is_eager { _ = tracer.step_back(index, edit rng, adds_piece: true) }
-    }
-
+    if not tracer.step_back(index, is_eager, edit rng) { break }
     if aim.is_met_by(goal, tracer.line) { best = tracer.line }
   }
 
   best
 }
 
-// Undoes a step that leads back to the old line's board at this index, and that adds a piece or
-// doesn't, as asked. Returns false if there's none.
-fn Tracer.step_back(edit self, index: Size, edit rng: Rng, adds_piece: Bool) -> Bool {
+// Extends the new line back to the old one's board at this index, or returns false if it can't. If
+// it's eager, it tries to add a piece in place of the old line's step, or else just before it.
+fn Tracer.step_back(edit self, index: Size, is_eager: Bool, edit rng: Rng) -> Bool {
   proved require index < @steps.size, @line.is_valid(@rules, @goal, @max_moves)
   claim never panics
   claim @line.is_valid(@rules, @goal, @max_moves)
   claim shares_terrain((old @line).start, @line.start)
 
+  if is_eager and @choose_undo(index, :adds_piece, edit rng) is some(instead) {
+    @extend(instead)
+    return true
+  }
+
+  plain = @choose_undo(index, :adds_none, edit rng) else return false
+  @extend(plain)
+  if is_eager and @choose_undo(index, :adds_piece, edit rng) is some(extra) { @extend(extra) }
+  true
+}
+
+// Picks an undo that has this effect, and leads back to the old line's board at this index.
+fn Tracer.choose_undo(self, index: Size, wanted: Effect, edit rng: Rng) -> Undo<C>? {
+  proved require index < @steps.size
+  claim never panics
+  claim if result is some(chosen) { @can_extend(chosen) }
+
+  repertoire = match wanted {
+    :adds_piece => every_undo
+    :adds_none => @sparing
+  }
+
   var ignored = List<Step>(), choices = List<Undo<C>>()
   (draft, budget) = (@line.start, @max_moves - @line.cost)
   pieces = piece_count(draft)
-  repertoire = if adds_piece { every_undo } else { @sparing }
-  undos = undo_each(@rules, repertoire, draft, budget, edit ignored, edit rng)
-  for undone in undos {
-    invariant every choice in choices {
-      undos.has(choice) and not @goal.is_met_by_draft(choice.earlier)
-    }
+  for undone in undo_each(@rules, repertoire, draft, budget, edit ignored, edit rng) {
+    invariant every choice in choices { @can_extend(choice) }
 
     if @goal.is_met_by_draft(undone.earlier) or @seen.has(undone.earlier) { continue }
-    if (piece_count(undone.earlier) > pieces) == adds_piece and @keeps_to_line(undone, index) {
-      choices.push(undone)
-    }
+    effect: Effect = if piece_count(undone.earlier) > pieces { :adds_piece } else { :adds_none }
+    if effect == wanted and @keeps_to_line(undone, index) { choices.push(undone) }
   }
 
-  undone = rng.choice(choices) else return false
+  rng.choice(choices)
+}
+
+// Puts a step at the front of the new line.
+fn Tracer.extend(edit self, undone: Undo<C>) {
+  proved require @line.is_valid(@rules, @goal, @max_moves), @can_extend(undone)
+  claim never panics
+  claim @line.is_valid(@rules, @goal, @max_moves)
+  claim shares_terrain((old @line).start, @line.start)
+
   proof undo_extends_solution(@rules, @goal, @goal.arrangement, undone, @line.start, @line.solution)
   @seen.add(undone.earlier)
   @line = Line {
@@ -113,8 +138,6 @@ fn Tracer.step_back(edit self, index: Size, edit rng: Rng, adds_piece: Bool) -> 
     solution: [undone.step] + @line.solution,
     cost: @line.cost + @rules.moves[undone.step.move].cost,
   }
-
-  true
 }
 
 // Whether an undo leaves each of the old line's pieces where it was, and any others clear of its

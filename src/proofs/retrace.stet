@@ -1,5 +1,13 @@
 part of retrace
 
+// The undo leads to the new line's start from a draft that isn't a win, and fits in `max_moves`.
+spec fn Tracer.can_extend(self, undone: Undo<C>) -> Bool {
+  undone.undoes(@rules, @line.start)
+    and not @goal.is_met_by_draft(undone.earlier)
+    and undone.step.move < @rules.moves.size
+    and @line.cost + @rules.step_cost(undone.step) <= @max_moves
+}
+
 proof fn first_steps_can_be_played<C: Cell>(
   rules: Rules<C>,
   start: Grid<C>,
