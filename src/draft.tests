@@ -1,5 +1,5 @@
 import random
-import ./samples { Tile, board, pushing, sliding, tiles }
+import ./samples { Tile, board, drawn_draft, pushing, sliding, tiles }
 
 fn drafted(picture: Str) -> Draft<Tile> { tiles().goal(picture).arrangement }
 
@@ -70,7 +70,7 @@ test "a move may get any terrain that suits it, and may have taken any piece tha
     var draft = drafted("?@")
     fix_cells_for(rules, edit draft, rightward(0, x: 0), edit rng)
     earlier = undo(rules, draft, rightward(0, x: 0), edit rng) else panic("the step isn't ready")
-    pictures.add(earlier.draw(tile => tile?.symbol else '?'))
+    pictures.add(drawn_draft(earlier))
   }
 
   expect pictures.keys().sorted() == ["+$", "+@", "@$", "@@"]

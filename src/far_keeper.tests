@@ -4,16 +4,14 @@ import random { Rng }
 import ./generator { Options, Puzzle, generate }
 import ./goal { Goal }
 import ./grid { Point }
-import ./samples { Tile, board, pushing, tiles }
+import ./samples { Tile, board, large_goal, pushing, tiles }
 
 fn open_cells(puzzle: Puzzle<Tile>) -> Int { puzzle.start.cells.count(tile => tile is not :wall) }
 
 test "a short puzzle doesn't sprawl though the keeper is far from the crate" {
   (size, crate, walk, min_moves, max_moves) =
     each((50, 25, 1, 5, 10), (50, 25, 0, 3, 5), (40, 37, 1, 5, 10))
-  var goal = Goal<Tile>.new(size, size)
-  goal.want(Point { x: crate, y: crate }, [:crate_on_target])
-  goal.place(Point { x: 0, y: 0 }, :keeper)
+  goal = large_goal(size, keeper: (0, 0), crates: [(crate, crate)])
   puzzle = generate(pushing(walk), goal, Options { min_moves, max_moves }, each(0..10))
   expect open_cells(puzzle) < 200
 }
@@ -59,9 +57,7 @@ test "wherever a far keeper is, growth opens little more than its way to a crate
 // If growth also fixed cells to pull the loose crates about, there would be too many wins to
 // follow.
 test "loose crates beside a far keeper don't distract growth" {
-  var goal = Goal<Tile>.new(side, side)
-  goal.want(Point { x: 18, y: 18 }, [:crate_on_target])
-  goal.place(Point { x: 0, y: 0 }, :keeper)
+  var goal = large_goal(side, keeper: (0, 0), crates: [(18, 18)])
   for (x, y) in [(1, 0), (0, 2), (3, 3)] { goal.place(Point { x, y }, :crate) }
 
   options = Options { min_moves: 5, max_moves: 10 }
@@ -71,10 +67,7 @@ test "loose crates beside a far keeper don't distract growth" {
 // These counts are from before growth was steered.
 test "a keeper that's five cells from a home gives the puzzles that it always has" {
   (x, y, counts) = each((4, 5, [19, 10, 13]), (12, 7, [31, 40, 86]))
-  var goal = Goal<Tile>.new(15, 15)
-  goal.want(Point { x: 7, y: 7 }, [:crate_on_target])
-  goal.place(Point { x, y }, :keeper)
-
+  goal = large_goal(15, keeper: (x, y), crates: [(7, 7)])
   options = Options { min_moves: 5, max_moves: 10 }
   expect List.filled_by(3, seed => open_cells(generate(pushing(), goal, options, seed))) == counts
 }

@@ -1,13 +1,11 @@
 // The option `fill_pockets`, as `generate` applies it.
 
-import ./generator { Options, Puzzle, generate }
+import ./generator { Options, generate }
 import ./model { without_pockets }
 import ./rules { Rules }
-import ./samples { Tile, pushing, tiles }
+import ./samples { Tile, crates_demo_goal, drawn, pushing, readme_goal, tiles }
 
 const one_move = Options { min_moves: 1, max_moves: 1, obstacle_percent: 0 }
-
-fn drawn(puzzle: Puzzle<Tile>) -> Text { puzzle.start.draw(tile => tile.symbol) }
 
 // Returns the start of a puzzle that takes one push.
 fn start_of(solved: Str, fill_pockets: Bool, seed: Int) -> Text {
@@ -15,7 +13,7 @@ fn start_of(solved: Str, fill_pockets: Bool, seed: Int) -> Text {
   puzzle = generate(rules, goal, Options { ..one_move, fill_pockets }, seed)
   expect puzzle.solution.map(step => rules.moves[step.move].name) == ["push"]
   expect puzzle.search.verdict is :shortest
-  drawn(puzzle)
+  drawn(puzzle.start)
 }
 
 test "a pocket is only filled if I ask" (seed: Int) {
@@ -42,21 +40,23 @@ test "a pocket may be nearly all of a large board" {
 
 test "a saved Sokoban level comes back with only its pockets changed" {
   set_time_limit(120s)
-  goal = tiles().goal("???????\n????*??\n??*@???\n???????\n???*???\n???????", incidental: "@")
+  goal = crates_demo_goal()
   options = Options { min_moves: 30, max_moves: 50, obstacle_percent: 60 }
   seed = each(0..10)
   off = generate(pushing(), goal, options, seed)
   on = generate(pushing(), goal, Options { ..options, fill_pockets: true }, seed)
   expect on.solution == off.solution and on.cost == off.cost and on.search == off.search
-  expect drawn(on) == without_pockets(drawn(off))
-  expect drawn(on).count("#") - drawn(off).count("#") == [1, 0, 1, 0, 0, 0, 1, 1, 0, 1][seed]
+  expect drawn(on.start) == without_pockets(drawn(off.start))
+  expect drawn(on.start).count("#") - drawn(off.start).count("#")
+    == [1, 0, 1, 0, 0, 0, 1, 1, 0, 1][seed]
 }
 
 test "the README's board is as it shows, with the option off and on" {
-  goal = tiles().goal("??????\n??*@??\n???*??\n??????\n??????", incidental: "@")
+  goal = readme_goal()
   (fill_pockets, top_row) = each((false, "..#.@#"), (true, "###.@#"))
   options = Options { min_moves: 15, max_moves: 20, obstacle_percent: 60, fill_pockets }
-  expect drawn(generate(pushing(), goal, options, 1)) == "{top_row}\n##o.$.\n#..o..\n....$#\n#.#..#"
+  expect drawn(generate(pushing(), goal, options, 1).start)
+    == "{top_row}\n##o.$.\n#..o..\n....$#\n#.#..#"
 }
 
 test "floor that the goal drew stays, whether or not a win depends on it" (seed: Int) {
@@ -64,7 +64,7 @@ test "floor that the goal drew stays, whether or not a win depends on it" (seed:
 
   (rules, goal) = (pushing(), tiles().goal("*@?#.??", incidental: "@"))
   puzzle = generate(rules, goal, Options { ..one_move, fill_pockets: true }, seed)
-  expect drawn(puzzle) == "o$@#.##"
+  expect drawn(puzzle.start) == "o$@#.##"
   expect rules.play(puzzle.start, puzzle.solution) is some(end) and goal.is_met(end)
 }
 
@@ -76,7 +76,8 @@ fn hopping() -> Rules<Tile> {
 
 test "floor that a hop lands on stays, though it's walled in" (seed: Int) {
   options = Options { min_moves: 3, max_moves: 3, obstacle_percent: 0, fill_pockets: true }
-  expect drawn(generate(hopping(), tiles().goal("??????+##??"), options, seed)) == "@#.#.#o####"
+  expect drawn(generate(hopping(), tiles().goal("??????+##??"), options, seed).start)
+    == "@#.#.#o####"
 }
 
 test "the report is about the board whose pockets are filled" (seed: Int) {
@@ -85,8 +86,8 @@ test "the report is about the board whose pockets are filled" (seed: Int) {
 
   // The keeper can hop into the pocket on its left, which is one more board to look at.
   off = generate(hopping(), goal, options, seed)
-  expect drawn(off) == ".#@#.#o" and off.search.boards_seen == 3
+  expect drawn(off.start) == ".#@#.#o" and off.search.boards_seen == 3
 
   on = generate(hopping(), goal, Options { ..options, fill_pockets: true }, seed)
-  expect drawn(on) == "##@#.#o" and on.search.boards_seen == 2
+  expect drawn(on.start) == "##@#.#o" and on.search.boards_seen == 2
 }

@@ -1,7 +1,9 @@
 import sim
 import tasks
 import ./model { Game, could_follow_a_push, fewest_moves, positions_within }
-import ./samples { Tile, pushing, scattered, sliding, tiles }
+import ./samples {
+  Tile, crates_demo_goal, drawn, large_goal, pushing, readme_goal, scattered, sliding, tiles,
+}
 
 fn sample(game: Game) -> (Rules<Tile>, Goal<Tile>) {
   match game {
@@ -25,7 +27,7 @@ test "puzzles are solved by their solutions, and their verdicts agree with a mod
   expect rules.play(puzzle.start, puzzle.solution) is some(end) and goal.is_met(end)
   expect 5 <= puzzle.solution.size <= 10
 
-  fewest = fewest_moves(game, puzzle.start.draw(tile => tile.symbol)) else panic("it's unsolvable")
+  fewest = fewest_moves(game, drawn(puzzle.start)) else panic("it's unsolvable")
   match puzzle.search.verdict {
     :shortest => expect fewest == puzzle.solution.size
     :at_least(bound) => expect options.max_boards == 6 and bound <= fewest <= puzzle.solution.size
@@ -89,7 +91,7 @@ test "boards_seen agrees with a model, and is just the room that the search need
   seen = puzzle.search.boards_seen
 
   // A search that finds a shortcut stops partway through the positions at that distance.
-  picture = puzzle.start.draw(tile => tile.symbol)
+  picture = drawn(puzzle.start)
   nearer = positions_within(game, picture, puzzle.solution.size - 1)
   if puzzle.search.moves_saved == 0 {
     expect seen == nearer
@@ -116,16 +118,13 @@ test "an unfinished search gives the best bound that its room allows" {
 
   puzzle = generate(rules, goal, options, each(0..5))
   :at_least(bound) = puzzle.search.verdict else panic("8 moves take at least 8 boards to prove")
-  picture = puzzle.start.draw(tile => tile.symbol)
+  picture = drawn(puzzle.start)
   expect positions_within(game, picture, bound - 1) <= options.max_boards
   expect positions_within(game, picture, bound) > options.max_boards
 }
 
 test "a search that runs out of the default room can finish when it's given more" {
-  var goal = Goal<Tile>.new(9, 9)
-  goal.place(Point { x: 5, y: 4 }, :keeper)
-  for (x, y) in [(3, 3), (4, 3), (3, 4), (4, 4)] { goal.want(Point { x, y }, [:crate_on_target]) }
-
+  goal = large_goal(9, keeper: (5, 4), crates: [(3, 3), (4, 3), (3, 4), (4, 4)])
   options = Options { min_moves: 40, max_moves: 80 }
   cramped = generate(pushing(), goal, options, 4)
   expect cramped.solution.size == 80
@@ -202,14 +201,14 @@ test "only_shortest discards any bound, whatever keep_unproved says" (seed: Int)
 
 test "a later attempt replaces a puzzle that may be too easy, and keep_unproved gets it back" {
   set_time_limit(120s)
-  goal = tiles().goal("???????\n????*??\n??*@???\n???????\n???*???\n???????", incidental: "@")
+  goal = crates_demo_goal()
   options = Options { min_moves: 30, max_moves: 50, obstacle_percent: 30 }
   proved = generate(pushing(), goal, options, 2)
   expect proved.solution.size == 38 and proved.search.verdict is :shortest
 
   kept = generate(pushing(), goal, Options { ..options, keep_unproved: true }, 2)
   expect kept.solution.size == 50 and kept.search.verdict == :at_least(22)
-  expect fewest_moves(:pushing, kept.start.draw(tile => tile.symbol)) == 23
+  expect fewest_moves(:pushing, drawn(kept.start)) == 23
 }
 
 // With one attempt, each call has the same candidate, and keep_unproved shows what it is.
@@ -228,7 +227,7 @@ test "a candidate is kept just when a model says that the search had room to pro
 
     lenient = Options { ..options, keep_unproved: true }
     candidate = generate(rules, goal, lenient, seed) catch _ { continue }
-    picture = candidate.start.draw(tile => tile.symbol)
+    picture = drawn(candidate.start)
     fewest = fewest_moves(game, picture) else panic("it's unsolvable")
     if fewest >= options.min_moves
         and positions_within(game, picture, options.min_moves - 1) <= options.max_boards {
@@ -272,9 +271,7 @@ test "asking for more moves than the board has room for still gives a puzzle" {
 }
 
 test "a short puzzle is found though the goal's keeper is far from the crate" {
-  var goal = Goal<Tile>.new(20, 20)
-  goal.want(Point { x: 17, y: 17 }, [:crate_on_target])
-  goal.place(Point { x: 0, y: 0 }, :keeper)
+  var goal = large_goal(20, keeper: (0, 0), crates: [(17, 17)])
   for at in goal.arrangement.points_where(given => given is none) { goal.place(at, :floor) }
 
   expect generate(pushing(), goal, Options { min_moves: 2, max_moves: 3 }, 0).solution.size >= 2
@@ -323,7 +320,7 @@ test "a cell that a move hops over, whatever it is, is left for the fill" {
   (obstacle_percent, picture) = each((0, "@.......o"), (100, "@#.#.#.#o"))
   options = Options { min_moves: 4, max_moves: 4, obstacle_percent }
   puzzle = generate(rules, tiles().goal("????????+"), options, each(0..3))
-  expect puzzle.start.draw(tile => tile.symbol) == picture
+  expect drawn(puzzle.start) == picture
 }
 
 test "the defaults are those in the README" {
@@ -359,10 +356,10 @@ test "an option outside its range panics as the Options is built" {
 // If this changes on purpose, update the README. Makers' saved seeds will give other puzzles too.
 test "the README's example gives the puzzle that it shows" {
   rules = pushing()
-  goal = tiles().goal("??????\n??*@??\n???*??\n??????\n??????", incidental: "@")
+  goal = readme_goal()
   options = Options { min_moves: 15, max_moves: 20, fill_pockets: each(false, true) }
   puzzle = generate(rules, goal, options, 1)
-  expect puzzle.start.draw(tile => tile.symbol) == "###.@#\n##o.$.\n###o..\n#...$#\n###..#"
+  expect drawn(puzzle.start) == "###.@#\n##o.$.\n###o..\n#...$#\n###..#"
   expect puzzle.solution.map(step => rules.moves[step.move].direction.name).join(" ")
     == "left down down right right up left left down down down right up up right up left up left down"
   expect puzzle.search.verdict is :shortest and puzzle.cost == 20

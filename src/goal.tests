@@ -1,9 +1,9 @@
 import ./legend { SymbolError }
-import ./samples { board, tiles }
+import ./samples { board, drawn_draft, tiles }
 
 test "a win ignores incidental and undecided cells" {
   goal = tiles().goal("?@*", incidental: "@")
-  expect goal.arrangement.draw(tile => tile?.symbol else '?') == "?@*"
+  expect drawn_draft(goal.arrangement) == "?@*"
   expect goal.is_met(board("#@*")) and goal.is_met(board("@.*"))
   expect not goal.is_met(board("@$o")) and not goal.is_met(board("@*"))
 }

@@ -1,12 +1,11 @@
 import random
 import ./draft { fill }
-import ./samples { Tile, pushing, sliding, tiles }
-import ./grid { Point }
+import ./samples { Tile, drawn_draft, large_goal, pushing, sliding, tiles }
 
 fn grown(rules: Rules<Tile>, picture: Str, max_moves: Size, incidental: Str = "@") -> (Text, Int) {
   var rng = random.new(0)
   line = grow(rules, tiles().goal(picture, incidental), Aim { max_moves, breadth: 10 }, edit rng)
-  (line.start.draw(tile => tile?.symbol else '?'), line.solution.size)
+  (drawn_draft(line.start), line.solution.size)
 }
 
 test "cells that no move needs stay undecided" {
@@ -63,10 +62,8 @@ test "a line solves its start however the rest is filled, and only with its last
 }
 
 test "on a roomy board, walking doesn't crowd out pushing" {
-  rules = pushing()
-  var goal = Goal<Tile>.new(15, 15), rng = random.new(0), pushes = 0
-  goal.want(Point { x: 7, y: 7 }, [:crate_on_target])
-  goal.place(Point { x: 6, y: 6 }, :keeper)
+  (rules, goal) = (pushing(), large_goal(15, keeper: (6, 6), crates: [(7, 7)]))
+  var rng = random.new(0), pushes = 0
   for _ in 0..10 {
     line = grow(rules, goal, Aim { max_moves: 20, breadth: 20 }, edit rng)
     pushes += line.solution.count(step => rules.moves[step.move].name == "push")

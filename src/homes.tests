@@ -1,12 +1,8 @@
 // Puzzles whose pieces have to start away from home.
 
 import ./generator { NoPuzzle, Options, Puzzle, generate }
-import ./goal { Goal }
-import ./grid { Point }
 import ./model { least_cost }
-import ./samples { Tile, pushing, tiles }
-
-fn drawn(puzzle: Puzzle<Tile>) -> Text { puzzle.start.draw(tile => tile.symbol) }
+import ./samples { Tile, drawn, large_goal, pushing, readme_goal, tiles }
 
 // Only the second crate can be pulled off its target.
 fn in_a_row(options: Options, seed: Int) -> Puzzle<Tile> {
@@ -17,7 +13,7 @@ const up_to_five = Options { min_moves: 1, max_moves: 5, max_attempts: 4 }
 
 test "a start has min_away empty homes" (seed: Int) {
   puzzle = in_a_row(Options { ..up_to_five, min_away: 1 }, seed)
-  expect puzzle.cost == 2 and drawn(puzzle) is "*o$.@" | "*o.$@"
+  expect puzzle.cost == 2 and drawn(puzzle.start) is "*o$.@" | "*o.$@"
 }
 
 test "too few empty homes count as at_home, whatever keep_unproved says" (seed: Int) {
@@ -40,7 +36,7 @@ test "a short line with enough empty homes beats a long one without" {
   goal = tiles().goal(".+*####\n#.#####\n#......", incidental: ".")
   options = Options { min_moves: 1, max_moves: 9, min_away: 2, max_attempts: 4 }
   expect generate(pushing(), goal, Options { ..options, min_away: 1 }, 0).cost == 7
-  expect drawn(generate(pushing(), goal, options, 0)) == "@*o####\n#.#####\n#......"
+  expect drawn(generate(pushing(), goal, options, 0).start) == "@*o####\n#.#####\n#......"
 
   // Backward play reaches a cost of 2, so this isn't stuck.
   longer = Options { ..options, min_moves: 2 }
@@ -50,56 +46,52 @@ test "a short line with enough empty homes beats a long one without" {
 test "free moves may empty a home after the last paid one" (seed: Int) {
   goal = tiles().goal("*.+.", incidental: ".")
   options = Options { min_moves: 1, max_moves: 1, min_away: 2 }
-  expect drawn(generate(pushing(walk: 0), goal, options, seed)) == "o$o@"
+  expect drawn(generate(pushing(walk: 0), goal, options, seed).start) == "o$o@"
 }
 
 test "the README's goal gives puzzles of 8 to 12 pushes, with no crate on a target" {
   set_time_limit(120s)
-  goal = tiles().goal("??????\n??*@??\n???*??\n??????\n??????", incidental: "@")
+  goal = readme_goal()
   options = Options { min_moves: 8, max_moves: 12, min_away: 2 }
   puzzle = generate(pushing(walk: 0), goal, options, each(0..20))
-  expect puzzle.search.verdict is :shortest and not drawn(puzzle).has('*')
-  expect least_cost(drawn(puzzle), walk: 0, push: 1) == puzzle.cost and 8 <= puzzle.cost <= 12
+  expect puzzle.search.verdict is :shortest and not drawn(puzzle.start).has('*')
+  expect least_cost(drawn(puzzle.start), walk: 0, push: 1) == puzzle.cost and 8 <= puzzle.cost <= 12
 }
 
 // If this changes on purpose, update the README.
 test "the README's example in pushes gives the puzzle that it shows" {
-  goal = tiles().goal("??????\n??*@??\n???*??\n??????\n??????", incidental: "@")
+  goal = readme_goal()
   options = Options { min_moves: 8, max_moves: 12, min_away: 2 }
   puzzle = generate(pushing(walk: 0), goal, options, 1)
-  expect drawn(puzzle) == "....##\n..o...\n...o..\n..$@$.\n..####"
+  expect drawn(puzzle.start) == "....##\n..o...\n...o..\n..$@$.\n..####"
   expect puzzle.cost == 10 and puzzle.solution.size == 32 and puzzle.search.verdict is :shortest
 }
 
-// The keeper is in the middle of a 15 by 15 board, which is otherwise undecided.
-fn large_goal(crates: [(Int, Int)], walls: [(Int, Int)] = []) -> Goal<Tile> {
-  var goal = Goal<Tile>.new(15, 15)
-  goal.place(Point { x: 7, y: 7 }, :keeper)
-  for (x, y) in crates { goal.want(Point { x, y }, [:crate_on_target]) }
-  for (x, y) in walls { goal.place(Point { x, y }, :wall) }
-  goal
-}
-
 test "growth heads for homes that are far apart, with or without free walks" {
-  goal = large_goal([(2, 2), (12, 3), (7, 12)])
+  goal = large_goal(15, keeper: (7, 7), crates: [(2, 2), (12, 3), (7, 12)])
   (walk, max_moves) = each((0, 4), (1, 45))
   options = Options { min_moves: 3, max_moves, min_away: 3, max_attempts: 1, breadth: 20 }
-  expect not drawn(generate(pushing(walk), goal, options, each(0..3))).has('*')
+  expect not drawn(generate(pushing(walk), goal, options, each(0..3)).start).has('*')
 }
 
 test "growth gives up a home that can't be emptied, and goes on to the others" {
-  goal = large_goal([(7, 5), (2, 12), (12, 12)], walls: [(7, 3), (5, 5), (9, 5), (7, 6)])
+  goal = large_goal(15, keeper: (7, 7), crates: [(7, 5), (2, 12), (12, 12)], walls: [
+    (7, 3),
+    (5, 5),
+    (9, 5),
+    (7, 6),
+  ])
   options = Options { min_moves: 2, max_moves: 3, min_away: 2, max_attempts: 1, breadth: 20 }
   seed = each(0..3)
   puzzle = generate(pushing(walk: 0), goal, options, seed)
-  expect drawn(puzzle).count("*") == 1 and drawn(puzzle).count("#") > 150
+  expect drawn(puzzle.start).count("*") == 1 and drawn(puzzle.start).count("#") > 150
 
   all_three = Options { ..options, min_away: 3 }
   expect generate(pushing(walk: 0), goal, all_three, seed) fails NoPuzzle { at_home: 1, .. }
 }
 
 test "a candidate is stuck if its only home can't be emptied" {
-  goal = large_goal([(0, 0)], walls: [(2, 0), (0, 2)])
+  goal = large_goal(15, keeper: (7, 7), crates: [(0, 0)], walls: [(2, 0), (0, 2)])
   options = Options { min_moves: 1, max_moves: 3, min_away: 1, max_attempts: 1 }
   expect generate(pushing(), goal, options, 0) fails NoPuzzle { stuck: 1, .. }
 }

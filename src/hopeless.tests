@@ -2,25 +2,15 @@
 
 import random { Rng }
 import ./generator { NoPuzzle, Options, Puzzle, generate }
-import ./goal { Goal }
-import ./grid { Point }
 import ./model { has_sum_within }
 import ./rules { Cost, Rules }
-import ./samples { Tile, pushing, tiles }
-
-fn large_goal(crate: (Int, Int), keeper: (Int, Int), walls: [(Int, Int)] = []) -> Goal<Tile> {
-  var goal = Goal<Tile>.new(20, 20)
-  goal.want(Point { x: crate.0, y: crate.1 }, [:crate_on_target])
-  goal.place(Point { x: keeper.0, y: keeper.1 }, :keeper)
-  for (x, y) in walls { goal.want(Point { x, y }, [:wall]) }
-  goal
-}
+import ./samples { Tile, drawn, large_goal, pushing, tiles }
 
 // Draws the start without the rows and columns of wall that surround it.
 fn cropped(puzzle: Puzzle<Tile>) -> Text {
   open = puzzle.start.points_where(tile => tile is not :wall)
   (columns, rows) = (open.map(at => at.x).sorted(), open.map(at => at.y))
-  lines = puzzle.start.draw(tile => tile.symbol).lines().map(line => copy line)
+  lines = drawn(puzzle.start).lines().map(line => copy line)
   lines[rows[0]..rows[rows.size - 1] + 1]
     .map(line => line[columns[0]..columns[columns.size - 1] + 1])
     .join("/")
@@ -29,14 +19,14 @@ fn cropped(puzzle: Puzzle<Tile>) -> Text {
 const five_to_ten = Options { min_moves: 5, max_moves: 10 }
 
 test "a crate that's walled in is refused at once, but too few homes come first" {
-  goal = large_goal(crate: (0, 0), keeper: (5, 5), walls: [(1, 0), (0, 1)])
+  goal = large_goal(20, keeper: (5, 5), crates: [(0, 0)], walls: [(1, 0), (0, 1)])
   (min_away, counts) = each((0, NoPuzzle { stuck: 100 }), (2, NoPuzzle { at_home: 100 }))
   expect generate(pushing(), goal, Options { ..five_to_ten, min_away }, 0) fails NoPuzzle(found)
     and found == counts
 }
 
 test "a crate with one way out gives the puzzles that it always has" {
-  goal = large_goal(crate: (0, 0), keeper: (0, 1), walls: [(1, 0)])
+  goal = large_goal(20, keeper: (0, 1), crates: [(0, 0)], walls: [(1, 0)])
   expect List.filled_by(5, seed => cropped(generate(pushing(), goal, five_to_ten, seed))) == [
     "o##/.##/.##/.##/.##/..#/.##/.$@/..#/.##",
     "o#/.#/../.#/.#/.#/.#/../$#/.#/.#/@#",
@@ -47,7 +37,7 @@ test "a crate with one way out gives the puzzles that it always has" {
 }
 
 test "limits that the costs can't meet are refused at once, but too few homes come first" {
-  goal = large_goal(crate: (10, 10), keeper: (11, 10))
+  goal = large_goal(20, keeper: (11, 10), crates: [(10, 10)])
   (rules, min_moves, max_moves) = each((pushing(push: 100), 30, 50), (pushing(3, 5), 7, 7))
   (min_away, counts) = each((0, NoPuzzle { stuck: 100 }), (2, NoPuzzle { at_home: 100 }))
   expect generate(rules, goal, Options { min_moves, max_moves, min_away }, 0) fails NoPuzzle(found)
@@ -55,7 +45,7 @@ test "limits that the costs can't meet are refused at once, but too few homes co
 }
 
 test "limits that the costs can just meet give the puzzles that they always have" {
-  goal = large_goal(crate: (10, 10), keeper: (11, 10))
+  goal = large_goal(20, keeper: (11, 10), crates: [(10, 10)])
   (rules, min_moves, max_moves, starts) = each(
     (pushing(push: 100), 30, 100, ["o$@", "o$@", "o.#/$../@##", "o$@", "o$@/#.#"]),
     (pushing(3, 5), 8, 8, ["o$.@", "##@/o$.", "o$./..@/.##", "o$./##@", "o$.@/#.##"]),

@@ -5,7 +5,7 @@ import ./goal { Goal }
 import ./grid { Point }
 import ./legend { Legend }
 import ./model { fewest_moves }
-import ./samples { Tile, board, pushing, tiles }
+import ./samples { Tile, board, drawn, pushing, tiles }
 
 test "walking the keeper off drawn floor isn't part of a solution" (seed: Int) {
   (rules, goal) = (pushing(), tiles().goal("*.@", incidental: "@"))
@@ -55,6 +55,5 @@ test "in a drawn room, it takes min_moves to put the crates home" {
   (min_moves, max_moves) = each((5, 8), (15, 20))
   puzzle = generate(rules, goal, Options { min_moves, max_moves }, each(0..20))
   expect puzzle.solution.last() is some(step) and rules.moves[step.move].name == "push"
-  expect fewest_moves(:pushing, puzzle.start.draw(tile => tile.symbol)) is some(fewest)
-    and fewest >= min_moves
+  expect fewest_moves(:pushing, drawn(puzzle.start)) is some(fewest) and fewest >= min_moves
 }

@@ -1,12 +1,12 @@
 import random
 import ./model { without_pockets }
-import ./samples { Tile, board, pushing }
+import ./samples { Tile, board, drawn, pushing }
 
 // Fills a board's pockets, as if none of its cells had been fixed.
 fn filled(picture: Str, rules: Rules<Tile> = pushing()) -> Text {
   var start = board(picture)
   fill_pockets(rules, Draft<Tile>.filled(start.width, start.height, none), edit start)
-  start.draw(tile => tile.symbol)
+  drawn(start)
 }
 
 test "floor with only walls and edges round it is filled, whatever its size and shape" {

@@ -1,10 +1,10 @@
 import sim
 import tasks
-import ./samples { Tile, board, pushing, sliding, tiles }
+import ./samples { Tile, board, drawn, pushing, sliding, tiles }
 
 fn outcomes(rules: Rules<Tile>, picture: Str) -> List<Text> {
   start = board(picture)
-  rules.legal_steps(start).filter_map(step => rules.apply(start, step)?.draw(tile => tile.symbol))
+  rules.legal_steps(start).filter_map(step => rules.apply(start, step)).map(drawn)
 }
 
 expect outcomes(pushing(), "+$o") == ["o@*"]

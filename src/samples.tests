@@ -1,7 +1,9 @@
-// The cells and games that the tests share.
+// The cells, games and goals that the tests share.
 
 import random { Rng }
-import ./grid { Grid }
+import ./draft { Draft }
+import ./goal { Goal }
+import ./grid { Grid, Point }
 import ./legend { Legend }
 import ./patch { Cell }
 import ./rules { Cost, Rules }
@@ -50,6 +52,10 @@ fn tile_of(symbol: Char) -> Tile {
   Tile.all.first_where(tile => tile.symbol == symbol) else panic("'{symbol}' isn't a tile")
 }
 
+pub fn drawn(grid: Grid<Tile>) -> Text { grid.draw(tile => tile.symbol) }
+
+pub fn drawn_draft(draft: Draft<Tile>) -> Text { draft.draw(tile => tile?.symbol else '?') }
+
 // Returns a picture with these symbols in random places, and `rest` in all the others.
 pub fn scattered(symbols: Str, rest: Char, side: Size, edit rng: Rng) -> Text {
   var squares = symbols.char_list()
@@ -74,4 +80,27 @@ pub fn sliding() -> Rules<Tile> {
   }
 
   rules
+}
+
+pub const readme_picture = "??????\n??*@??\n???*??\n??????\n??????"
+
+pub fn readme_goal() -> Goal<Tile> { tiles().goal(readme_picture, incidental: "@") }
+
+pub fn crates_demo_goal() -> Goal<Tile> {
+  tiles().goal("???????\n????*??\n??*@???\n???????\n???*???\n???????", incidental: "@")
+}
+
+// A square board that's otherwise undecided. The keeper is incidental, and each crate is on a
+// target.
+pub fn large_goal(
+  side: Size,
+  keeper: (Int, Int),
+  crates: [(Int, Int)],
+  walls: [(Int, Int)] = [],
+) -> Goal<Tile> {
+  var goal = Goal<Tile>.new(side, side)
+  goal.place(Point { x: keeper.0, y: keeper.1 }, :keeper)
+  for (x, y) in crates { goal.want(Point { x, y }, [:crate_on_target]) }
+  for (x, y) in walls { goal.want(Point { x, y }, [:wall]) }
+  goal
 }

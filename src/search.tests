@@ -23,9 +23,7 @@ test "the search agrees with a model on shuffled boards" {
   (rules, winner) = if game is :pushing { (pushing(), '*') } else { (sliding(), '+') }
   var rng = random.new(1), solved = 0
   for _ in 0..200 {
-    var symbols = "@$$o##..........".char_list()
-    rng.shuffle(edit symbols)
-    picture = Grid.of_rows(symbols.chunks(4).map(row => copy row)).draw(symbol => symbol)
+    picture = scattered("@$$o##", '.', 4, edit rng)
     start = board(picture)
     goal = tiles().goal(start.draw(tile => if tile is :target { winner } else { '?' }))
     fewest = fewest_moves(game, picture)
