@@ -30,4 +30,4 @@ test "a cell that's refused leaves the goal as it was" {
   expect goal == tiles().goal("*?")
 }
 
-expect tiles().goal("?@*", incidental: "p") fails SymbolError.unknown('p')
+expect tiles().goal("?@*", incidental: "z") fails SymbolError.unknown('z')

@@ -2,28 +2,37 @@
 
 import random { Rng }
 import ./draft { Draft }
+import ./generator { Puzzle }
 import ./goal { Goal }
 import ./grid { Grid, Point }
 import ./legend { Legend }
 import ./patch { Cell }
 import ./rules { Cost, Rules }
 
-pub table Tile     | symbol: Char {
-  floor            | '.'
-  wall             | '#'
-  target           | 'o'
-  keeper           | '@'
-  keeper_on_target | '+'
-  crate            | '$'
-  crate_on_target  | '*'
+pub table Tile         | symbol: Char {
+  floor                | '.'
+  wall                 | '#'
+  target               | 'o'
+  keeper               | '@'
+  keeper_on_target     | '+'
+  crate                | '$'
+  crate_on_target      | '*'
+  key_holder           | 'K'
+  key_holder_on_target | 'L'
+  hole                 | 'H'
+  filled_hole          | 'F'
+  coin                 | 'c'
+  key                  | 'k'
+  door                 | 'D'
+  peg                  | 'p'
 }
 
 pub Tile is Cell {
   fn terrain(self) -> Tile {
     match self {
-      :floor | :keeper | :crate => :floor
-      :target | :keeper_on_target | :crate_on_target => :target
+      :target | :keeper_on_target | :key_holder_on_target | :crate_on_target => :target
       :wall => :wall
+      else => :floor
     }
   }
 }
@@ -37,6 +46,14 @@ pub fn tiles() -> Legend<Tile> {
     ('+', [:keeper_on_target]),
     ('$', [:crate, :crate_on_target]),
     ('*', [:crate_on_target]),
+    ('K', [:key_holder, :key_holder_on_target]),
+    ('H', [:hole]),
+    ('F', [:filled_hole]),
+    ('c', [:coin]),
+    ('k', [:key]),
+    ('D', [:door]),
+    ('p', [:peg]),
+    ('x', [:floor, :target, :coin]),
     ('X', [:wall, :crate, :crate_on_target]),
     ('P', [:keeper, :crate]),
     ('_', [:floor, :wall]),
@@ -82,6 +99,30 @@ pub fn sliding() -> Rules<Tile> {
   rules
 }
 
+// Each move is its name, its picture before and its picture after, with spaces between. It
+// costs 1, unless `costs` has a number for each.
+pub fn game(moves: [Str], costs: [Cost] = []) -> Rules<Tile> {
+  var rules = Rules<Tile>.new(:floor, :wall)
+  for index, move in moves {
+    [name, before, after] = move.split(' ').list() else panic("a move has three parts")
+    rules.add(name, tiles().patch(before, after), cost: costs.get(index) else 1)
+  }
+
+  rules
+}
+
+pub const walk_move = "walk @. .@"
+
+pub const push_move = "push @$. .@$"
+
+pub const fill_move = "fill @$H .@."
+
+pub const keys_and_doors = [walk_move, "walk K. .K", "take @k .K", "open KD .@"]
+
+pub fn count_steps(name: Str, rules: Rules<Tile>, puzzle: Puzzle<Tile>) -> Int {
+  puzzle.solution.count(step => rules.moves[step.move].name == name)
+}
+
 pub const readme_picture = "??????\n??*@??\n???*??\n??????\n??????"
 
 pub fn readme_goal() -> Goal<Tile> { tiles().goal(readme_picture, incidental: "@") }
@@ -102,5 +143,12 @@ pub fn large_goal(
   goal.place(Point { x: keeper.0, y: keeper.1 }, :keeper)
   for (x, y) in crates { goal.want(Point { x, y }, [:crate_on_target]) }
   for (x, y) in walls { goal.want(Point { x, y }, [:wall]) }
+  goal
+}
+
+// An undecided square board, with one piece in the middle.
+pub fn lone_goal(piece: Tile, side: Size) -> Goal<Tile> {
+  var goal = Goal<Tile>.new(side, side)
+  goal.want(Point { x: side / 2, y: side / 2 }, [piece])
   goal
 }

@@ -1,79 +1,9 @@
 // Games with a move that leaves fewer pieces than it found.
 
-import backward { Cell, Cost, Goal, Legend, Options, Point, Puzzle, Rules, SearchReport }
-
-table Tile             | symbol: Char {
-  floor                | '.'
-  wall                 | '#'
-  target               | 'o'
-  keeper               | '@'
-  keeper_on_target     | '+'
-  key_holder           | 'K'
-  key_holder_on_target | 'L'
-  crate                | '$'
-  crate_on_target      | '*'
-  hole                 | 'H'
-  filled_hole          | 'F'
-  coin                 | 'c'
-  key                  | 'k'
-  door                 | 'D'
-  peg                  | 'p'
-}
-
-Tile is Cell {
-  fn terrain(self) -> Tile {
-    match self {
-      :target | :keeper_on_target | :key_holder_on_target | :crate_on_target => :target
-      :wall => :wall
-      else => :floor
-    }
-  }
-}
-
-fn tiles() -> Legend<Tile> {
-  Legend<Tile>.new([
-    ('.', [:floor, :target]),
-    ('x', [:floor, :target, :coin]),
-    ('@', [:keeper, :keeper_on_target]),
-    ('+', [:keeper_on_target]),
-    ('K', [:key_holder, :key_holder_on_target]),
-    ('$', [:crate, :crate_on_target]),
-    ('*', [:crate_on_target]),
-    ('H', [:hole]),
-    ('F', [:filled_hole]),
-    ('c', [:coin]),
-    ('k', [:key]),
-    ('D', [:door]),
-    ('p', [:peg]),
-  ])
-}
-
-// Each move is its name, its picture before and its picture after, with spaces between. It
-// costs 1, unless `costs` has a number for each.
-fn game(moves: [Str], costs: [Cost] = []) -> Rules<Tile> {
-  var rules = Rules<Tile>.new(:floor, :wall)
-  for index, move in moves {
-    [name, before, after] = move.split(' ').list() else panic("a move has three parts")
-    rules.add(name, tiles().patch(before, after), cost: costs.get(index) else 1)
-  }
-
-  rules
-}
-
-const walk = "walk @. .@"
-const push = "push @$. .@$"
-const fill = "fill @$H .@."
-const keys_and_doors = [walk, "walk K. .K", "take @k .K", "open KD .@"]
-
-// An undecided square board, with one piece in the middle.
-fn lone(piece: Tile, side: Size) -> Goal<Tile> {
-  var goal = Goal<Tile>.new(side, side)
-  goal.want(Point { x: side / 2, y: side / 2 }, [piece])
-  goal
-}
-
-fn count_steps(name: Str, rules: Rules<Tile>, puzzle: Puzzle<Tile>) -> Int {
-  puzzle.solution.count(step => rules.moves[step.move].name == name)
+import backward { Goal, Options, Rules, SearchReport }
+import ../src/samples {
+  Tile, count_steps, crates_demo_goal, drawn, fill_move, game, keys_and_doors, lone_goal, push_move,
+  readme_goal, tiles, walk_move,
 }
 
 // Each of the first `seeds` seeds has to give a puzzle. Counts the solutions that have the move.
@@ -90,21 +20,21 @@ fn count_with(
 
 test "the crates demo gives puzzles with a hole that fills, and a fair share fill one" {
   set_time_limit(120s)
-  rules = game([walk, push, fill])
-  goal = tiles().goal("???????\n????*??\n??*@???\n???????\n???*???\n???????", incidental: "@")
+  rules = game([walk_move, push_move, fill_move])
+  goal = crates_demo_goal()
   expect count_with("fill", rules, goal, Options { min_moves: 30, max_moves: 50 }, 20) >= 5
 }
 
 test "coins, and keys with doors, have a part in a fair share of puzzles" {
-  (rules, name) = each((game([walk, "take @c .@"]), "take"), (game(keys_and_doors), "open"))
+  (rules, name) = each((game([walk_move, "take @c .@"]), "take"), (game(keys_and_doors), "open"))
 
   options = Options { min_moves: 15, max_moves: 20 }
-  expect count_with(name, rules, lone(:keeper_on_target, 6), options, 20) >= 5
+  expect count_with(name, rules, lone_goal(:keeper_on_target, 6), options, 20) >= 5
 }
 
 test "peg solitaire, in which every move uses up a piece, gives puzzles" {
   options = Options { min_moves: 3, max_moves: 6 }
-  expect count_with("jump", game(["jump pp. ..p"]), lone(:peg, 5), options, 20) == 20
+  expect count_with("jump", game(["jump pp. ..p"]), lone_goal(:peg, 5), options, 20) == 20
 }
 
 // Invents a move in which the keeper takes a coin from any square near it, and steps forward or
@@ -121,10 +51,10 @@ test "any move that takes a piece has a part in a fair share of puzzles" {
   after[prey] = '.'
   if steps_forward { after[1] = '@' }
 
-  var rules = game([walk])
+  var rules = game([walk_move])
   rules.add("take", tiles().patch(two_rows(before), two_rows(after)))
   options = Options { min_moves: 12, max_moves: 18 }
-  expect count_with("take", rules, lone(:keeper_on_target, 7), options, 20) >= 5
+  expect count_with("take", rules, lone_goal(:keeper_on_target, 7), options, 20) >= 5
 }
 
 fn two_rows(symbols: [Char]) -> Text {
@@ -132,7 +62,7 @@ fn two_rows(symbols: [Char]) -> Text {
 }
 
 test "a walk that takes any coin in its way gives puzzles that have coins" {
-  (rules, goal) = (game(["walk @x .@"]), lone(:keeper_on_target, 6))
+  (rules, goal) = (game(["walk @x .@"]), lone_goal(:keeper_on_target, 6))
   options = Options { min_moves: 15, max_moves: 20 }
   starts = List.filled_by(20, seed => backward.generate(rules, goal, options, seed).start)
   expect starts.count(start => start.cells.has(:coin)) >= 5
@@ -140,8 +70,11 @@ test "a walk that takes any coin in its way gives puzzles that have coins" {
 
 test "a move that merges two pieces, or packs one to carry it, has a part in most puzzles" {
   (rules, picture) = each(
-    (game([walk, push, "merge @$H .@F"]), "??????\n??F@??\n???*??\n??????\n??????"),
-    (game([walk, "walk K. .K", "merge @$ .K", "drop K. @$"]), "??????\n??*@??\n???*??\n??????"),
+    (game([walk_move, push_move, "merge @$H .@F"]), "??????\n??F@??\n???*??\n??????\n??????"),
+    (
+      game([walk_move, "walk K. .K", "merge @$ .K", "drop K. @$"]),
+      "??????\n??*@??\n???*??\n??????",
+    ),
   )
 
   options = Options { min_moves: 12, max_moves: 20 }
@@ -150,7 +83,7 @@ test "a move that merges two pieces, or packs one to carry it, has a part in mos
 
 // No cell of this room is over four walks from the target, but a win needs its floor to be bare.
 test "a puzzle may be hard only because its coins have to be taken" {
-  (rules, goal) = (game([walk, "take @c .@"]), tiles().goal("....\n.+..\n....\n...."))
+  (rules, goal) = (game([walk_move, "take @c .@"]), tiles().goal("....\n.+..\n....\n...."))
   expect count_with("take", rules, goal, Options { min_moves: 8, max_moves: 12 }, 10) == 10
 }
 
@@ -173,18 +106,17 @@ test "a solution never comes back to a board, though a move that uses up a piece
 }
 
 test "a saved seed keeps its puzzle with a hole that fills" {
-  rules = game([walk, push, fill])
-  goal = tiles().goal("???????\n????*??\n??*@???\n???????\n???*???\n???????", incidental: "@")
+  rules = game([walk_move, push_move, fill_move])
+  goal = crates_demo_goal()
   puzzle = backward.generate(rules, goal, Options { min_moves: 30, max_moves: 50 }, 0)
-  expect puzzle.start.draw(tile => tile.symbol)
-    == "####...\n.@$H*..\n..o..$.\n###.#..\n###o#$#\n###...#"
+  expect drawn(puzzle.start) == "####...\n.@$H*..\n..o..$.\n###.#..\n###o#$#\n###...#"
   expect puzzle.cost == 32 and count_steps("fill", rules, puzzle) == 1
   expect puzzle.search == SearchReport { verdict: :shortest, moves_saved: 18, boards_seen: 33_154 }
 }
 
 test "a saved seed keeps its puzzle with a hole, costs, empty homes and filled pockets" {
-  rules = game([walk, push, fill], costs: [0, 1, 2])
-  goal = tiles().goal("??????\n??*@??\n???*??\n??????\n??????", incidental: "@")
+  rules = game([walk_move, push_move, fill_move], costs: [0, 1, 2])
+  goal = readme_goal()
   options = Options {
     min_moves: 8,
     max_moves: 12,
@@ -194,15 +126,15 @@ test "a saved seed keeps its puzzle with a hole, costs, empty homes and filled p
   }
 
   puzzle = backward.generate(rules, goal, options, 0)
-  expect puzzle.start.draw(tile => tile.symbol) == "###..#\n##o...\n...+$H\n...$$$\n#.#..H"
+  expect drawn(puzzle.start) == "###..#\n##o...\n...+$H\n...$$$\n#.#..H"
   expect puzzle.cost == 9 and puzzle.solution.size == 15 and puzzle.search.verdict is :shortest
   expect count_steps("push", rules, puzzle) == 5 and count_steps("fill", rules, puzzle) == 2
 }
 
 test "a saved seed keeps its puzzle with keys and doors" {
-  (rules, goal) = (game(keys_and_doors), lone(:keeper_on_target, 6))
+  (rules, goal) = (game(keys_and_doors), lone_goal(:keeper_on_target, 6))
   puzzle = backward.generate(rules, goal, Options { min_moves: 15, max_moves: 20 }, 2)
-  expect puzzle.start.draw(tile => tile.symbol) == "####.@\n##...#\n.k.###\n..#o..\n.###..\n.D.kD."
+  expect drawn(puzzle.start) == "####.@\n##...#\n.k.###\n..#o..\n.###..\n.D.kD."
   expect puzzle.cost == 17 and puzzle.search.verdict is :shortest
   expect count_steps("take", rules, puzzle) == 2 and count_steps("open", rules, puzzle) == 2
 }
