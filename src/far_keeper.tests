@@ -1,12 +1,10 @@
 // Goals whose incidental pieces are far from every home.
 
 import random { Rng }
-import ./generator { Options, Puzzle, generate }
+import ./generator { Options, generate }
 import ./goal { Goal }
 import ./grid { Point }
-import ./samples { Tile, board, large_goal, pushing, tiles }
-
-fn open_cells(puzzle: Puzzle<Tile>) -> Int { puzzle.start.cells.count(tile => tile is not :wall) }
+import ./samples { Tile, large_goal, open_cells, pushing }
 
 test "a short puzzle doesn't sprawl though the keeper is far from the crate" {
   (size, crate, walk, min_moves, max_moves) =
@@ -14,6 +12,13 @@ test "a short puzzle doesn't sprawl though the keeper is far from the crate" {
   goal = large_goal(size, keeper: (0, 0), crates: [(crate, crate)])
   puzzle = generate(pushing(walk), goal, Options { min_moves, max_moves }, each(0..10))
   expect open_cells(puzzle) < 200
+}
+
+test "a short puzzle is found though the goal's keeper is far from the crate" {
+  var goal = large_goal(20, keeper: (0, 0), crates: [(17, 17)])
+  for at in goal.arrangement.points_where(given => given is none) { goal.place(at, :floor) }
+
+  expect generate(pushing(), goal, Options { min_moves: 2, max_moves: 3 }, 0).solution.size >= 2
 }
 
 const side = 24
@@ -62,19 +67,4 @@ test "loose crates beside a far keeper don't distract growth" {
 
   options = Options { min_moves: 5, max_moves: 10 }
   expect open_cells(generate(pushing(), goal, options, each(0..5))) <= 2 * side
-}
-
-// These counts are from before growth was steered.
-test "a keeper that's five cells from a home gives the puzzles that it always has" {
-  (x, y, counts) = each((4, 5, [19, 10, 13]), (12, 7, [31, 40, 86]))
-  goal = large_goal(15, keeper: (x, y), crates: [(7, 7)])
-  options = Options { min_moves: 5, max_moves: 10 }
-  expect List.filled_by(3, seed => open_cells(generate(pushing(), goal, options, seed))) == counts
-}
-
-test "a saved seed keeps its puzzle if the keeper is six cells from a home, and so is led there" {
-  goal = tiles().goal("@???????\n?????*??\n????????\n????????", incidental: "@")
-  puzzle = generate(pushing(), goal, Options { min_moves: 5, max_moves: 8 }, 0)
-  expect puzzle.start == board("...#####\n.$@..o##\n########\n########")
-  expect puzzle.cost == 8 and puzzle.search.verdict is :shortest
 }

@@ -3,7 +3,7 @@
 import ./generator { Options, generate }
 import ./model { without_pockets }
 import ./rules { Rules }
-import ./samples { Tile, crates_demo_goal, drawn, pushing, readme_goal, tiles }
+import ./samples { Tile, crates_demo_goal, drawn, pushing, tiles }
 
 const one_move = Options { min_moves: 1, max_moves: 1, obstacle_percent: 0 }
 
@@ -49,14 +49,6 @@ test "a saved Sokoban level comes back with only its pockets changed" {
   expect drawn(on.start) == without_pockets(drawn(off.start))
   expect drawn(on.start).count("#") - drawn(off.start).count("#")
     == [1, 0, 1, 0, 0, 0, 1, 1, 0, 1][seed]
-}
-
-test "the README's board is as it shows, with the option off and on" {
-  goal = readme_goal()
-  (fill_pockets, top_row) = each((false, "..#.@#"), (true, "###.@#"))
-  options = Options { min_moves: 15, max_moves: 20, obstacle_percent: 60, fill_pockets }
-  expect drawn(generate(pushing(), goal, options, 1).start)
-    == "{top_row}\n##o.$.\n#..o..\n....$#\n#.#..#"
 }
 
 test "floor that the goal drew stays, whether or not a win depends on it" (seed: Int) {

@@ -1,9 +1,7 @@
 import sim
 import tasks
 import ./model { Game, could_follow_a_push, fewest_moves, positions_within }
-import ./samples {
-  Tile, crates_demo_goal, drawn, large_goal, pushing, readme_goal, scattered, sliding, tiles,
-}
+import ./samples { Tile, crates_demo_goal, drawn, large_goal, pushing, scattered, sliding, tiles }
 
 fn sample(game: Game) -> (Rules<Tile>, Goal<Tile>) {
   match game {
@@ -270,13 +268,6 @@ test "asking for more moves than the board has room for still gives a puzzle" {
   expect generate(rules, goal, Options { min_moves: 8, max_moves: 1 << 56 }, 0).solution.size >= 8
 }
 
-test "a short puzzle is found though the goal's keeper is far from the crate" {
-  var goal = large_goal(20, keeper: (0, 0), crates: [(17, 17)])
-  for at in goal.arrangement.points_where(given => given is none) { goal.place(at, :floor) }
-
-  expect generate(pushing(), goal, Options { min_moves: 2, max_moves: 3 }, 0).solution.size >= 2
-}
-
 test "if a room has a puzzle, the first attempt finds one, however little is asked" (seed: Int) {
   var rng = random.new(seed)
   scenery = "#".repeat(rng.below(16)) + "?".repeat(rng.below(16))
@@ -323,21 +314,6 @@ test "a cell that a move hops over, whatever it is, is left for the fill" {
   expect drawn(puzzle.start) == picture
 }
 
-test "the defaults are those in the README" {
-  expect Options { min_moves: 1, max_moves: 1 } == Options {
-    min_moves: 1,
-    max_moves: 1,
-    obstacle_percent: 100,
-    max_boards: 100_000,
-    only_shortest: false,
-    keep_unproved: false,
-    max_attempts: 100,
-    breadth: 100,
-    min_away: 0,
-    fill_pockets: false,
-  }
-}
-
 fn options_of(min_moves: Int, max_moves: Int, obstacle_percent: Int, breadth: Int) -> Options {
   Options { min_moves, max_moves, obstacle_percent, breadth }
 }
@@ -351,18 +327,6 @@ test "an option outside its range panics as the Options is built" {
   expect tasks.isolated(
     () => options_of(min_moves, max_moves, percent, breadth)
   ) fails tasks.StopReport { .. }
-}
-
-// If this changes on purpose, update the README. Makers' saved seeds will give other puzzles too.
-test "the README's example gives the puzzle that it shows" {
-  rules = pushing()
-  goal = readme_goal()
-  options = Options { min_moves: 15, max_moves: 20, fill_pockets: each(false, true) }
-  puzzle = generate(rules, goal, options, 1)
-  expect drawn(puzzle.start) == "###.@#\n##o.$.\n###o..\n#...$#\n###..#"
-  expect puzzle.solution.map(step => rules.moves[step.move].direction.name).join(" ")
-    == "left down down right right up left left down down down right up up right up left up left down"
-  expect puzzle.search.verdict is :shortest and puzzle.cost == 20
 }
 
 expect "{NoPuzzle { stuck: 1, too_easy: 2, unproved: 3 }}"

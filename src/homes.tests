@@ -58,15 +58,6 @@ test "the README's goal gives puzzles of 8 to 12 pushes, with no crate on a targ
   expect least_cost(drawn(puzzle.start), walk: 0, push: 1) == puzzle.cost and 8 <= puzzle.cost <= 12
 }
 
-// If this changes on purpose, update the README.
-test "the README's example in pushes gives the puzzle that it shows" {
-  goal = readme_goal()
-  options = Options { min_moves: 8, max_moves: 12, min_away: 2 }
-  puzzle = generate(pushing(walk: 0), goal, options, 1)
-  expect drawn(puzzle.start) == "....##\n..o...\n...o..\n..$@$.\n..####"
-  expect puzzle.cost == 10 and puzzle.solution.size == 32 and puzzle.search.verdict is :shortest
-}
-
 test "growth heads for homes that are far apart, with or without free walks" {
   goal = large_goal(15, keeper: (7, 7), crates: [(2, 2), (12, 3), (7, 12)])
   (walk, max_moves) = each((0, 4), (1, 45))

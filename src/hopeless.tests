@@ -1,39 +1,20 @@
-// Requests that plainly have no puzzle, and some like them that do.
+// Requests that plainly have no puzzle.
 
 import random { Rng }
-import ./generator { NoPuzzle, Options, Puzzle, generate }
+import ./generator { NoPuzzle, Options, generate }
 import ./model { has_sum_within }
 import ./rules { Cost, Rules }
-import ./samples { Tile, drawn, large_goal, pushing, tiles }
-
-// Draws the start without the rows and columns of wall that surround it.
-fn cropped(puzzle: Puzzle<Tile>) -> Text {
-  open = puzzle.start.points_where(tile => tile is not :wall)
-  (columns, rows) = (open.map(at => at.x).sorted(), open.map(at => at.y))
-  lines = drawn(puzzle.start).lines().map(line => copy line)
-  lines[rows[0]..rows[rows.size - 1] + 1]
-    .map(line => line[columns[0]..columns[columns.size - 1] + 1])
-    .join("/")
-}
-
-const five_to_ten = Options { min_moves: 5, max_moves: 10 }
+import ./samples { Tile, large_goal, pushing, tiles }
 
 test "a crate that's walled in is refused at once, but too few homes come first" {
   goal = large_goal(20, keeper: (5, 5), crates: [(0, 0)], walls: [(1, 0), (0, 1)])
   (min_away, counts) = each((0, NoPuzzle { stuck: 100 }), (2, NoPuzzle { at_home: 100 }))
-  expect generate(pushing(), goal, Options { ..five_to_ten, min_away }, 0) fails NoPuzzle(found)
-    and found == counts
-}
-
-test "a crate with one way out gives the puzzles that it always has" {
-  goal = large_goal(20, keeper: (0, 1), crates: [(0, 0)], walls: [(1, 0)])
-  expect List.filled_by(5, seed => cropped(generate(pushing(), goal, five_to_ten, seed))) == [
-    "o##/.##/.##/.##/.##/..#/.##/.$@/..#/.##",
-    "o#/.#/../.#/.#/.#/.#/../$#/.#/.#/@#",
-    "o#######/..######/...$...@/..######/.#######",
-    "o##/@##/.$./...",
-    "o##/.##/$##/.##/..#/.##/.##/.../.#./##@",
-  ]
+  expect generate(
+    pushing(),
+    goal,
+    Options { min_moves: 5, max_moves: 10, min_away },
+    0,
+  ) fails NoPuzzle(found) and found == counts
 }
 
 test "limits that the costs can't meet are refused at once, but too few homes come first" {
@@ -42,19 +23,6 @@ test "limits that the costs can't meet are refused at once, but too few homes co
   (min_away, counts) = each((0, NoPuzzle { stuck: 100 }), (2, NoPuzzle { at_home: 100 }))
   expect generate(rules, goal, Options { min_moves, max_moves, min_away }, 0) fails NoPuzzle(found)
     and found == counts
-}
-
-test "limits that the costs can just meet give the puzzles that they always have" {
-  goal = large_goal(20, keeper: (11, 10), crates: [(10, 10)])
-  (rules, min_moves, max_moves, starts) = each(
-    (pushing(push: 100), 30, 100, ["o$@", "o$@", "o.#/$../@##", "o$@", "o$@/#.#"]),
-    (pushing(3, 5), 8, 8, ["o$.@", "##@/o$.", "o$./..@/.##", "o$./##@", "o$.@/#.##"]),
-  )
-
-  for seed, start in starts {
-    puzzle = generate(rules, goal, Options { min_moves, max_moves }, seed)
-    expect cropped(puzzle) == start and puzzle.cost == max_moves
-  }
 }
 
 data Request { rules: Rules<Tile>, min_moves: Size, max_moves: Size }

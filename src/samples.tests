@@ -73,6 +73,10 @@ pub fn drawn(grid: Grid<Tile>) -> Text { grid.draw(tile => tile.symbol) }
 
 pub fn drawn_draft(draft: Draft<Tile>) -> Text { draft.draw(tile => tile?.symbol else '?') }
 
+pub fn open_cells(puzzle: Puzzle<Tile>) -> Int {
+  puzzle.start.cells.count(tile => tile is not :wall)
+}
+
 // Returns a picture with these symbols in random places, and `rest` in all the others.
 pub fn scattered(symbols: Str, rest: Char, side: Size, edit rng: Rng) -> Text {
   var squares = symbols.char_list()

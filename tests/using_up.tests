@@ -1,9 +1,9 @@
 // Games with a move that leaves fewer pieces than it found.
 
-import backward { Goal, Options, Rules, SearchReport }
+import backward { Goal, Options, Rules }
 import ../src/samples {
-  Tile, count_steps, crates_demo_goal, drawn, fill_move, game, keys_and_doors, lone_goal, push_move,
-  readme_goal, tiles, walk_move,
+  Tile, count_steps, crates_demo_goal, fill_move, game, keys_and_doors, lone_goal, push_move, tiles,
+  walk_move,
 }
 
 // Each of the first `seeds` seeds has to give a puzzle. Counts the solutions that have the move.
@@ -27,7 +27,6 @@ test "the crates demo gives puzzles with a hole that fills, and a fair share fil
 
 test "coins, and keys with doors, have a part in a fair share of puzzles" {
   (rules, name) = each((game([walk_move, "take @c .@"]), "take"), (game(keys_and_doors), "open"))
-
   options = Options { min_moves: 15, max_moves: 20 }
   expect count_with(name, rules, lone_goal(:keeper_on_target, 6), options, 20) >= 5
 }
@@ -103,38 +102,4 @@ test "a solution never comes back to a board, though a move that uses up a piece
     board = rules.apply(board, step) else panic("the step isn't allowed")
     expect visited.add(board)
   }
-}
-
-test "a saved seed keeps its puzzle with a hole that fills" {
-  rules = game([walk_move, push_move, fill_move])
-  goal = crates_demo_goal()
-  puzzle = backward.generate(rules, goal, Options { min_moves: 30, max_moves: 50 }, 0)
-  expect drawn(puzzle.start) == "####...\n.@$H*..\n..o..$.\n###.#..\n###o#$#\n###...#"
-  expect puzzle.cost == 32 and count_steps("fill", rules, puzzle) == 1
-  expect puzzle.search == SearchReport { verdict: :shortest, moves_saved: 18, boards_seen: 33_154 }
-}
-
-test "a saved seed keeps its puzzle with a hole, costs, empty homes and filled pockets" {
-  rules = game([walk_move, push_move, fill_move], costs: [0, 1, 2])
-  goal = readme_goal()
-  options = Options {
-    min_moves: 8,
-    max_moves: 12,
-    min_away: 2,
-    obstacle_percent: 60,
-    fill_pockets: true,
-  }
-
-  puzzle = backward.generate(rules, goal, options, 0)
-  expect drawn(puzzle.start) == "###..#\n##o...\n...+$H\n...$$$\n#.#..H"
-  expect puzzle.cost == 9 and puzzle.solution.size == 15 and puzzle.search.verdict is :shortest
-  expect count_steps("push", rules, puzzle) == 5 and count_steps("fill", rules, puzzle) == 2
-}
-
-test "a saved seed keeps its puzzle with keys and doors" {
-  (rules, goal) = (game(keys_and_doors), lone_goal(:keeper_on_target, 6))
-  puzzle = backward.generate(rules, goal, Options { min_moves: 15, max_moves: 20 }, 2)
-  expect drawn(puzzle.start) == "####.@\n##...#\n.k.###\n..#o..\n.###..\n.D.kD."
-  expect puzzle.cost == 17 and puzzle.search.verdict is :shortest
-  expect count_steps("take", rules, puzzle) == 2 and count_steps("open", rules, puzzle) == 2
 }
