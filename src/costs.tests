@@ -1,7 +1,7 @@
 // Puzzles whose moves have costs.
 
 import ./generator { NoPuzzle, Options, Puzzle, SearchReport, generate }
-import ./model { least_cost }
+import ./models/games { least_cost }
 import ./rules { Rules }
 import ./samples { Tile, drawn, pushing, readme_picture, tiles }
 

@@ -1,7 +1,7 @@
 // The option `fill_pockets`, as `generate` applies it.
 
 import ./generator { Options, generate }
-import ./model { without_pockets }
+import ./models/pockets { without_pockets }
 import ./rules { Rules }
 import ./samples { Tile, crates_demo_goal, drawn, pushing, tiles }
 

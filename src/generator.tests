@@ -1,6 +1,6 @@
 import sim
 import tasks
-import ./model { Game, could_follow_a_push, fewest_moves, positions_within }
+import ./models/games { Game, could_follow_a_push, fewest_moves, positions_within }
 import ./samples { Tile, crates_demo_goal, drawn, large_goal, pushing, scattered, sliding, tiles }
 
 fn sample(game: Game) -> (Rules<Tile>, Goal<Tile>) {

@@ -1,7 +1,7 @@
 // Puzzles whose pieces have to start away from home.
 
 import ./generator { NoPuzzle, Options, Puzzle, generate }
-import ./model { least_cost }
+import ./models/games { least_cost }
 import ./samples { Tile, drawn, large_goal, pushing, readme_goal, tiles }
 
 // Only the second crate can be pulled off its target.

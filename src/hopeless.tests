@@ -2,7 +2,7 @@
 
 import random { Rng }
 import ./generator { NoPuzzle, Options, generate }
-import ./model { has_sum_within }
+import ./models/sums { has_sum_within }
 import ./rules { Cost, Rules }
 import ./samples { Tile, large_goal, pushing, tiles }
 

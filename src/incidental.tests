@@ -4,7 +4,7 @@ import ./generator { NoPuzzle, Options, generate }
 import ./goal { Goal }
 import ./grid { Point }
 import ./legend { Legend }
-import ./model { fewest_moves }
+import ./models/games { fewest_moves }
 import ./samples { Tile, board, drawn, pushing, tiles }
 
 test "walking the keeper off drawn floor isn't part of a solution" (seed: Int) {

@@ -1,5 +1,5 @@
 import random
-import ./model { without_pockets }
+import ./models/pockets { without_pockets }
 import ./samples { Tile, board, drawn, pushing }
 
 // Fills a board's pockets, as if none of its cells had been fixed.

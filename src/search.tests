@@ -1,5 +1,5 @@
 import random
-import ./model { Game, fewest_moves, least_cost, positions_costing }
+import ./models/games { Game, fewest_moves, least_cost, positions_costing }
 import ./samples { Tile, board, pushing, scattered, sliding, tiles }
 
 fn search_corridor(known_moves: Size, max_boards: Size) -> SearchResult {

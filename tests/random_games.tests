@@ -3,7 +3,7 @@
 
 import backward { Cell, Cost, Goal, Grid, NoPuzzle, Options, Patch, Point, Rules }
 import random { Rng }
-import ../src/model { without_pockets }
+import ../src/models/pockets { without_pockets }
 
 // Piece 0 is no piece.
 data Square { ground: Int, piece: Int }

@@ -2,9 +2,10 @@
 
 pub type Game = pushing | sliding
 
-type Rows = List<List<Char>>
+pub type Rows = List<List<Char>>
 
-fn symbol_at(rows: Rows, x: Int, y: Int) -> Char {
+// Beyond the edge is all wall.
+pub fn symbol_at(rows: Rows, x: Int, y: Int) -> Char {
   if 0 <= y < rows.size and 0 <= x < rows[y].size { rows[y][x] } else { '#' }
 }
 
@@ -125,48 +126,4 @@ pub fn could_follow_a_push(picture: Str) -> Bool {
   }
 
   false
-}
-
-// Returns the picture with a wall on each cell of a pocket. It floods each group of floor in turn,
-// and then looks at what's round it.
-pub fn without_pockets(picture: Str) -> Text {
-  var rows = picture.lines().map(line => line.char_list()), flooded = Set<(Int, Int)>()
-  for top in 0..rows.size {
-    for left in 0..rows[top].size {
-      if rows[top][left] != '.' or flooded.has((left, top)) { continue }
-      var group = Set<(Int, Int)>.of([(left, top)]), border = Set<Char>(), next = 0
-      while next < group.size {
-        (x, y) = group.key_at(next)
-        for (dx, dy) in [(1, 0), (0, 1), (-1, 0), (0, -1)] {
-          symbol = symbol_at(rows, x + dx, y + dy)
-          if symbol == '.' { group.add((x + dx, y + dy)) } else { border.add(symbol) }
-        }
-
-        next += 1
-      }
-
-      flooded.add_all(group)
-      if border.all(symbol => symbol == '#') {
-        for (x, y) in group { rows[y][x] = '#' }
-      }
-    }
-  }
-
-  rows.map(row => row.map(symbol => "{symbol}").join("")).join("\n")
-}
-
-// Whether some number of steps at each of these costs adds up to a total within the limits. It
-// tries each count for all but the last cost. A count of `last` or more is never needed, since that
-// many steps cost the same as some at the last cost.
-pub fn has_sum_within(costs: [Int], least: Int, most: Int) -> Bool {
-  paid = costs.filter(cost => cost > 0).sorted().reversed()
-  last = paid.last() else return false
-  var totals = Set<Int>.of([0])
-  for cost in paid[..paid.size - 1] {
-    for total in totals.keys() {
-      totals.extend(List.filled_by(last, count => total + count * cost))
-    }
-  }
-
-  totals.any(total => total <= most and total + (most - total) / last * last >= least)
 }
