@@ -96,7 +96,7 @@ const home = Point { x: 1, y: 1 }
 
 fn is_won(board: Grid<Square>) -> Bool { board.get(home)?.piece == 1 }
 
-data Game { drawings: List<Drawing>, rules: Rules<Square>, goal: Goal<Square> }
+data Game { drawings: List<Drawing>, costs: List<Cost>, rules: Rules<Square>, goal: Goal<Square> }
 
 fn random_game(edit rng: Rng, costs: [Cost] = [1, 1, 1]) -> Game {
   var rules = Rules.new(floor, wall, [sand])
@@ -108,13 +108,41 @@ fn random_game(edit rng: Rng, costs: [Cost] = [1, 1, 1]) -> Game {
   var goal = Goal<Square>.new(4, 3)
   goal.want(home, standing(1))
   goal.place(Point { x: 2, y: rng.below(3) }, Square { ..sand, piece: 2 })
-  Game { drawings, rules, goal }
+  Game { drawings, costs, rules, goal }
 }
 
-// Returns false if the game that the seed invents gives no puzzle.
-fn check_random_game(seed: Int, keep_unproved: Bool, fill_pockets: Bool = false) -> Bool {
+// Replays a puzzle's solution on the model, and looks there for one that costs less than the
+// verdict allows. Returns false if the game gives no puzzle.
+fn check_puzzle(game: Game, options: Options, seed: Int) -> Bool {
+  Game { drawings, costs, rules, goal } = game
+  puzzle = backward.generate(rules, goal, options, seed) catch _ { return false }
+  var board = copy puzzle.start, visited = Set.of([puzzle.start]), cost = 0
+  for step in puzzle.solution {
+    expect not is_won(board)
+    expect Set.of(rules.legal_steps(board).filter_map(legal => rules.apply(board, legal)))
+      == successors(drawings, board)
+
+    // Each drawing was added in four directions.
+    drawing = step.move / 4
+    next = rules.apply(board, step) else panic("the step isn't allowed")
+    expect successors([drawings[drawing]], board).has(next) and visited.add(next)
+    expect next.map(square => square.ground) == puzzle.start.map(square => square.ground)
+    cost += costs[drawing]
+    board = next
+  }
+
+  expect is_won(board) and cost == puzzle.cost and options.min_moves <= cost <= options.max_moves
+
+  bound = if puzzle.search.verdict is :at_least(least) { least } else { puzzle.cost }
+  expect options.keep_unproved or bound >= options.min_moves
+  expect not can_win_for_less(drawings, costs, puzzle.start, bound)
+  true
+}
+
+// Checks a game in which every move costs 1.
+fn check_plain_game(seed: Int, keep_unproved: Bool, fill_pockets: Bool = false) -> Bool {
   var rng = random.new(seed)
-  Game { drawings, rules, goal } = random_game(edit rng)
+  game = random_game(edit rng)
   options = Options {
     min_moves: 2,
     max_moves: 6,
@@ -126,43 +154,22 @@ fn check_random_game(seed: Int, keep_unproved: Bool, fill_pockets: Bool = false)
     fill_pockets,
   }
 
-  puzzle = backward.generate(rules, goal, options, seed) catch _ { return false }
-  var board = copy puzzle.start
-  for step in puzzle.solution {
-    expected = successors(drawings, board)
-    expect Set.of(rules.legal_steps(board).filter_map(legal => rules.apply(board, legal)))
-      == expected
-    expect not is_won(board)
-    board = rules.apply(board, step) else panic("the step isn't allowed")
-    expect board.map(square => square.ground) == puzzle.start.map(square => square.ground)
-  }
-
-  expect is_won(board)
-
-  bound = if puzzle.search.verdict is :at_least(moves) { moves } else { puzzle.solution.size }
-  expect keep_unproved or bound >= options.min_moves
-  var reached = Set.of([puzzle.start])
-  for _ in 1..bound {
-    reached = Set.of(reached.keys().flat_map(near => successors(drawings, near).keys()))
-    expect not reached.any(is_won)
-  }
-
-  true
+  check_puzzle(game, options, seed)
 }
 
 test "the model agrees on any invented game" (seed: Int) {
-  for keep_unproved in [true, false] { _ = check_random_game(seed, keep_unproved) }
+  for keep_unproved in [true, false] { _ = check_plain_game(seed, keep_unproved) }
 }
 
 test "the model agrees on any invented game whose pockets are filled" (seed: Int) {
   for keep_unproved in [true, false] {
-    _ = check_random_game(seed, keep_unproved, fill_pockets: true)
+    _ = check_plain_game(seed, keep_unproved, fill_pockets: true)
   }
 }
 
 test "most invented games give a puzzle" {
   keep_unproved = each(true, false)
-  outcomes = List.filled_by(60, seed => check_random_game(seed, keep_unproved))
+  outcomes = List.filled_by(60, seed => check_plain_game(seed, keep_unproved))
   expect outcomes.count(gave_one => gave_one) > 30
 }
 
@@ -186,11 +193,11 @@ fn can_win_for_less(drawings: [Drawing], costs: [Cost], start: Grid<Square>, lim
   false
 }
 
-// Returns false if the game that the seed invents, with costs from 0 to 3, gives no puzzle.
+// Checks a game with costs from 0 to 3, whose limits and empty homes are random too.
 fn check_costed_game(seed: Int) -> Bool {
   var rng = random.new(seed)
   costs = List.filled_by(3, _ => Cost(rng.below(4)))
-  Game { drawings, rules, goal } = random_game(edit rng, costs)
+  game = random_game(edit rng, costs)
   options = Options {
     min_moves: rng.between(1, 4),
     max_moves: rng.between(4, 9),
@@ -202,27 +209,10 @@ fn check_costed_game(seed: Int) -> Bool {
     min_away: rng.below(2),
   }
 
-  puzzle = backward.generate(rules, goal, options, seed) catch _ { return false }
-  var board = copy puzzle.start, visited = Set.of([puzzle.start]), cost = 0
-  for step in puzzle.solution {
-    expect not is_won(board)
-    next = rules.apply(board, step) else panic("the step isn't allowed")
-    expect successors([drawings[step.move / 4]], board).has(next) and visited.add(next)
-    cost += costs[step.move / 4]
-    board = next
-  }
-
-  expect is_won(board) and cost == puzzle.cost and options.min_moves <= cost <= options.max_moves
-
-  bound = if puzzle.search.verdict is :at_least(least) { least } else { puzzle.cost }
-  expect options.keep_unproved or bound >= options.min_moves
-  expect not can_win_for_less(drawings, costs, puzzle.start, bound)
-  true
+  check_puzzle(game, options, seed)
 }
 
-test "the model agrees on any invented game with costs, and no board comes twice" (seed: Int) {
-  _ = check_costed_game(seed)
-}
+test "the model agrees on any invented game with costs" (seed: Int) { _ = check_costed_game(seed) }
 
 test "many invented games with costs give a puzzle" {
   expect List.filled_by(60, seed => check_costed_game(seed)).count(gave_one => gave_one) > 25
@@ -286,7 +276,7 @@ fn are_all_used(drawings: [Drawing], solved: Grid<Square>, spare: [Point], fixed
 // Returns how many cells were fixed in the game that the seed invents.
 fn check_fixed_cells(seed: Int) -> Int {
   var rng = random.new(seed)
-  Game { drawings, rules, goal } = random_game(edit rng)
+  Game { drawings, rules, goal, .. } = random_game(edit rng)
 
   // The cells that were left for the fill are those that depend on obstacle_percent.
   options = Options { min_moves: 1, max_moves: 5, max_boards: 1, max_attempts: 1, breadth: 2 }
