@@ -7,7 +7,7 @@ set -eu
 folder=$(mktemp -d)
 trap 'rm -r "$folder"' EXIT
 
-stet build demo/awkward.stet -o "$folder/awkward"
+stet build bench/time_awkward_requests.stet -o "$folder/awkward"
 timeout 5 "$folder/awkward" 50 far | grep "open cells"
 "$folder/awkward" 100 far | grep "open cells"
 for request in walled_in dear_push no_sum; do

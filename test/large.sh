@@ -5,7 +5,7 @@ set -eu
 folder=$(mktemp -d)
 trap 'rm -r "$folder"' EXIT
 
-stet build demo/timing.stet -o "$folder/timing"
+stet build bench/time_large_puzzles.stet -o "$folder/timing"
 "$folder/timing" 20 2
 "$folder/timing" 50 1
 "$folder/timing" 20 20 pushes

@@ -6,6 +6,6 @@ set -eu
 folder=$(mktemp -d)
 trap 'rm -r "$folder"' EXIT
 
-stet build demo/pockets.stet -o "$folder/pockets"
+stet build bench/time_fill_pockets.stet -o "$folder/pockets"
 timeout 1 "$folder/pockets" 200
 "$folder/pockets" 2000

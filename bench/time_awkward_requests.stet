@@ -1,8 +1,9 @@
 // Times Sokoban requests that are awkward for growth, on a square board: one whose keeper is far
 // from the crate, and three that have no puzzle.
 
-import backward { Cost, Goal, Legend, Options, Point, Rules }
-import ./crates { Tile }
+import backward { Cost, Goal, Options, Point }
+import ../demo/crates { Tile }
+import ./sokoban
 
 table Request | walk: Cost | push: Cost | min_moves: Size | max_moves: Size {
   far         | 1          | 1          | 5               | 10
@@ -16,20 +17,11 @@ fn main() -> u8 {
   side_given = arguments.get(0)?.to_int()
   named = if arguments.get(1) is some(name) { Request.from_name(name) } else { none }
   (some(side), some(request)) = (side_given, named) else {
-    Log.line("usage: awkward SIDE far|walled_in|dear_push|no_sum")
+    Log.line("usage: time_awkward_requests SIDE far|walled_in|dear_push|no_sum")
     return 2
   }
 
-  legend = Legend<Tile>.new([
-    ('.', [:floor, :target]),
-    ('@', [:keeper, :keeper_on_target]),
-    ('$', [:crate, :crate_on_target]),
-  ])
-
-  var rules = Rules<Tile>.new(floor: :floor, obstacle: :wall)
-  rules.add("walk", legend.patch("@.", ".@"), cost: request.walk)
-  rules.add("push", legend.patch("@$.", ".@$"), cost: request.push)
-
+  rules = sokoban.rules(request.walk, request.push)
   var goal = Goal<Tile>.new(side, side)
   center = Point { x: side / 2, y: side / 2 }
   goal.want(center, [:crate_on_target])

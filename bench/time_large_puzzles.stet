@@ -1,7 +1,8 @@
 // Times Sokoban puzzles of four crates, as the README reports them.
 
-import backward { Cost, Goal, Legend, Options, Point, Rules }
-import ./crates { Tile }
+import backward { Cost, Goal, Options, Point }
+import ../demo/crates { Tile }
+import ./sokoban
 
 // What to ask for. A push always costs 1.
 table Request | walk_cost: Cost | min_moves: Size | max_moves: Size | min_away: Size {
@@ -16,20 +17,11 @@ fn main() -> u8 {
   seeds_given = arguments.get(1)?.to_int()
   named = if arguments.get(2) is some(name) { Request.from_name(name) } else { Request.moves }
   (some(side), some(seeds), some(request)) = (side_given, seeds_given, named) else {
-    Log.line("usage: timing SIDE SEEDS [moves|away|pushes]")
+    Log.line("usage: time_large_puzzles SIDE SEEDS [moves|away|pushes]")
     return 2
   }
 
-  legend = Legend<Tile>.new([
-    ('.', [:floor, :target]),
-    ('@', [:keeper, :keeper_on_target]),
-    ('$', [:crate, :crate_on_target]),
-  ])
-
-  var rules = Rules<Tile>.new(floor: :floor, obstacle: :wall)
-  rules.add("walk", legend.patch("@.", ".@"), cost: request.walk_cost)
-  rules.add("push", legend.patch("@$.", ".@$"))
-
+  rules = sokoban.rules(request.walk_cost)
   var goal = Goal<Tile>.new(side, side)
   center = Point { x: side / 2, y: side / 2 }
   goal.place(center, :keeper)

@@ -1,31 +1,20 @@
 // Times `fill_pockets` on a square board that's nearly all one pocket, or nearly all open floor.
 
-import backward { Legend, Options, Rules }
-import ./crates { Tile }
+import backward { Options }
+import ./sokoban
 
 fn main() -> u8 {
   side = Env.args().get(0)?.to_int() else 0
   if side < 4 {
-    Log.line("usage: pockets SIDE, which is at least 4")
+    Log.line("usage: time_fill_pockets SIDE, which is at least 4")
     return 2
   }
 
-  legend = Legend<Tile>.new([
-    ('.', [:floor, :target]),
-    ('#', [:wall]),
-    ('@', [:keeper, :keeper_on_target]),
-    ('$', [:crate, :crate_on_target]),
-    ('*', [:crate_on_target]),
-  ])
-
-  var rules = Rules<Tile>.new(floor: :floor, obstacle: :wall)
-  rules.add("walk", legend.patch("@.", ".@"))
-  rules.add("push", legend.patch("@$.", ".@$"))
-
+  rules = sokoban.rules()
   for (name, second_row, open_cells) in [("pocket", "####", 3), ("open", "##.#", side * side - 4)] {
     rest = "?".repeat(side - 4)
     solved = "*@.#{rest}\n{second_row}{rest}" + "\n????{rest}".repeat(side - 2)
-    goal = legend.goal(solved, incidental: ".#@")
+    goal = sokoban.legend().goal(solved, incidental: ".#@")
     for fill_pockets in [false, true] {
       options = Options { min_moves: 1, max_moves: 1, obstacle_percent: 0, fill_pockets }
       started = Clock.monotonic()
