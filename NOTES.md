@@ -18,12 +18,12 @@
 - Rotating a patch moves its squares, and doesn't change its cells. Patches are never mirrored.
 - A patch is refused if it changes nothing, or if no square of its "before" picture has to hold a piece.
 - `other_terrain` counts among the terrain that could block a move. A cell that a move needs is fixed as any terrain that suits the move, even one that can't hold a piece that the move may take there.
+- At each distance, free moves add at most 10 times `breadth` positions to backward play. It also keeps up to `max_moves` times `breadth` winning positions. Either limit is one for each cell if that's more.
 - Growth measures distance in cost, from the winning positions that it knows of. When it comes to another, it measures again, but at most 100 times for each move that it fixes cells for.
 - When cells have to be fixed, each name of a move gets the same chance, so the variants of one move, such as a slide's lengths, should share a name. But while growth is heading for a home, it fixes the nearest cells, whatever the move's name:
   - Until a position has `min_away` empty homes, those are the nearest to a filled home. It gives a home up after more than 20 rounds in a row come no nearer to emptying it.
   - Otherwise, for a far keeper, they're the nearest to a step that could fill a home. That's measured from side to side, round the goal's obstacles and homes.
 - A candidate is the costliest line that growth had with enough empty homes, on the board as it was then. Growth stops 10 rounds after that line has all that I asked for, and has no room under `max_moves` for the dearest move. So with mixed costs, a puzzle may stop short of `max_moves` on a board that has room.
-- A candidate is `stuck` if backward play never reached a cost within the limits, and `at_home` if it did, but never with enough empty homes.
 - If a move can leave fewer pieces than it found, each attempt grows up to 20 lines without using up a piece, and works such moves into the first that has all that I asked for. If none has, it grows one with every move, and that line is the candidate. A move that only merges pieces is grown like any other. That's one that leaves a piece which no move that uses up pieces can change, such as a filled hole.
 - A puzzle with keys and doors may start with a keeper who already has a key.
 - `NoPuzzle`'s text says that raising `max_boards` may help just when `unproved` isn't 0, and that lowering `min_away` may help just when `at_home` isn't 0.
