@@ -73,7 +73,10 @@ fn Ending.anchors_of(self, patch: Patch<C>) -> List<Point> {
     invariant @lists_anchors(patch, patch.spots[..done], anchors)
 
     for at, cells in @accepted {
+      // The earlier spots keep their anchors.
       invariant @lists_anchors(patch, patch.spots[..done], anchors)
+
+      // This spot has its anchor for each point that's done.
       invariant every other, its_cells in @accepted {
         _rest.has(other) or @lists_anchor(patch, spot, other, its_cells, anchors)
       }

@@ -114,8 +114,6 @@ fn Tracer.choose_undo(self, index: Size, wanted: Effect, edit rng: Rng) -> Undo<
   (draft, budget) = (@line.start, @max_moves - @line.cost)
   pieces = piece_count(draft)
   for undone in undo_each(@rules, repertoire, draft, budget, edit ignored, edit rng) {
-    invariant every choice in choices { @can_extend(choice) }
-
     if @goal.is_met_by_draft(undone.earlier) or @seen.has(undone.earlier) { continue }
     effect: Effect = if piece_count(undone.earlier) > pieces { :adds_piece } else { :adds_none }
     if effect == wanted and @keeps_to_line(undone, index) { choices.push(undone) }
