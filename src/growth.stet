@@ -97,7 +97,8 @@ fn grow_in_rounds<C: Cell>(
     proof line_has_needed_cells(rules, goal, solved, round.line.start, round.line.solution)
 
     // New cells can open shortcuts, so the last round isn't always the best.
-    if steering.rank(round.line.start, round.line.cost) > steering.rank(best.start, best.cost) {
+    if steering.rank(goal, round.line.start, round.line.cost)
+        > steering.rank(goal, best.start, best.cost) {
       best = round.line
     }
 
@@ -125,7 +126,7 @@ type Stage = growing | closing | done
 // other cost, it would use up the board.
 type Finish<C: Cell> { rules: read Rules<C>, goal: read Goal<C>, aim: Aim, unit: Size }
 
-fn Finish.stage_of(self, best: Line<C>, steering: Steering<C>) -> Stage {
+fn Finish.stage_of(self, best: Line<C>, steering: Steering) -> Stage {
   // Once too many homes have been given up, all that's left to learn is whether growth is stuck.
   if steering.has_given_up {
     return if best.cost >= @aim.min_moves { :done } else { :growing }

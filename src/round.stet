@@ -31,7 +31,7 @@ pub data Rewinder<C: Cell> {
   solved: read Draft<C>,
   aim: Aim,
   distances: Size,
-  steering: read Steering<C>,
+  steering: read Steering,
   repertoire: read Repertoire,
 } where distances >= 1
 
@@ -209,8 +209,8 @@ fn Rewinder.expand(
   claim @free_room_left(progress) + queue.size <= @free_room_left(old progress) + old queue.size
   claim if result is some(win) { @is_line(win, []) and may_recount }
 
-  if @steering.rank(visit.draft, visit.distance)
-      > @steering.rank(progress.best.draft, progress.best.distance) {
+  if @steering.rank(@goal, visit.draft, visit.distance)
+      > @steering.rank(@goal, progress.best.draft, progress.best.distance) {
     progress.best = visit
   }
 
@@ -221,7 +221,7 @@ fn Rewinder.expand(
   proof held_up_steps_wait(@rules, @goal, @solved, visit.draft, to_goal)
   var waiting = List<Step>()
   undos = undo_each(@rules, @repertoire, visit.draft, budget, edit waiting, edit rng)
-  @steering.add_waiting(@rules, edit progress.backlog, waiting, visit.draft, visit.distance)
+  @steering.add_waiting(@rules, @goal, edit progress.backlog, waiting, visit.draft, visit.distance)
   for undone in take undos {
     invariant @is_sound(progress, visit.distance)
       and keeps_paths((old progress).trail, progress.trail)
@@ -279,7 +279,7 @@ fn Rewinder.choose_layer(
   rng.shuffle(edit layer)
   if @steering.away_wanted() > 0 and layer.size > @aim.breadth {
     var rest = layer.split_off(@aim.breadth * 3 / 4)
-    rest.sort_by_int(visit => -@steering.away(visit.draft))
+    rest.sort_by_int(visit => -@steering.away(@goal, visit.draft))
     layer.append(rest)
   }
 

@@ -52,8 +52,7 @@ fn Priority.beats(self, other: Priority) -> Bool {
 // wins.
 fn Lead.rank(self) -> (Size, Bool, Int, Size) { (@away, @gap is not none, -(@gap else 0), @target) }
 
-pub type Steering<C: Cell> {
-  goal: read Goal<C>,
+pub type Steering {
   aim: Aim,
   targets: List<Target>,
   // The best lead to a home since one was last given up, and how many rounds haven't beaten it.
@@ -63,14 +62,14 @@ pub type Steering<C: Cell> {
   pub readonly has_given_up: Bool = false,
 }
 
-pub fn Steering.new(rules: Rules<C>, goal: Goal<C>, aim: Aim, edit rng: Rng) -> Steering<C> {
+pub fn Steering.new<C: Cell>(rules: Rules<C>, goal: Goal<C>, aim: Aim, edit rng: Rng) -> Steering {
   claim never panics
 
   var homes: List<Point> = if aim.min_away > 0 { goal.homes() } else { [] }
   rng.shuffle(edit homes)
   var targets = homes.map(home => Target.home(home))
   if find_way_home(rules, goal, aim.max_moves) is some(way) { targets.push(way) }
-  Steering { goal, aim, targets }
+  Steering { aim, targets }
 }
 
 // How many empty homes growth is still trying for.
@@ -79,20 +78,26 @@ pub fn Steering.away_wanted(self) -> Size {
 }
 
 // Counts a draft's empty homes, up to as many as are wanted.
-pub fn Steering.away(self, draft: Draft<C>) -> Size {
-  if @away_wanted() == 0 { 0 } else { min(@goal.empty_homes(draft), @away_wanted()) }
+pub fn Steering.away<C: Cell>(self, goal: Goal<C>, draft: Draft<C>) -> Size {
+  if @away_wanted() == 0 { 0 } else { min(goal.empty_homes(draft), @away_wanted()) }
 }
 
 // Orders lines. Reaching `min_moves` comes first, so that the best line shows whether any did. Then
 // come empty homes, and then cost.
-pub fn Steering.rank(self, start: Draft<C>, cost: Size) -> (Bool, Size, Size) {
-  (cost >= @aim.min_moves, @away(start), cost)
+pub fn Steering.rank<C: Cell>(
+  self,
+  goal: Goal<C>,
+  start: Draft<C>,
+  cost: Size,
+) -> (Bool, Size, Size) {
+  (cost >= @aim.min_moves, @away(goal, start), cost)
 }
 
 // Adds the steps that were held up at a draft to the backlog.
-pub fn Steering.add_waiting(
+pub fn Steering.add_waiting<C: Cell>(
   self,
   rules: Rules<C>,
+  goal: Goal<C>,
   edit backlog: Backlog,
   steps: [Step],
   draft: Draft<C>,
@@ -105,10 +110,10 @@ pub fn Steering.add_waiting(
   }
 
   if steps.is_empty() { return }
-  away = @away(draft)
+  away = @away(goal, draft)
   var is_led = false
   for index, target in @targets {
-    if not @has_to_reach(target, draft, away, distance) { continue }
+    if not @has_to_reach(goal, target, draft, away, distance) { continue }
     is_led = true
     for step in steps {
       move = rules.moves[step.move]
@@ -125,15 +130,16 @@ pub fn Steering.add_waiting(
 
 // A position with too few empty homes heads for those that are filled. One with enough only needs
 // leading while it's no distance from a win, as when a far keeper is still walking to a crate.
-fn Steering.has_to_reach(
+fn Steering.has_to_reach<C: Cell>(
   self,
+  goal: Goal<C>,
   target: Target,
   draft: Draft<C>,
   away: Size,
   distance: Size,
 ) -> Bool {
   match target {
-    :home(home) => away < @away_wanted() and @goal.is_filled(draft, home)
+    :home(home) => away < @away_wanted() and goal.is_filled(draft, home)
     :way_home(_) => away >= @away_wanted() and distance == 0
   }
 }
